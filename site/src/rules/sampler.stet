@@ -1,0 +1,173 @@
+// The cloth, the floss and the needle. Only this file can change them, so its claims hold whatever
+// the rest of the page does.
+import json { Json }
+import ./figure { Figure, Placement }
+import ./patterns { starters }
+import ./threads { Color }
+
+pub type Sampler {
+  // They're in the order that they were placed, so the unfinished ones are the queue.
+  pub readonly figures: List<Figure>,
+  // The position in `figures` of the one that the needle last worked on.
+  pub readonly needle: Size?,
+  spools: Map<Color, Size>,
+  // All the floss that has ever been put on the spools.
+  supplied: Map<Color, Size>,
+}
+  // Figures are on the cloth, and never overlap.
+  claim every figure in @figures { figure.plot().is_on_cloth() }
+  // allow(slow-guard): The cloth has room for fewer than 140 figures.
+  claim every later in 0..@figures.size {
+    every earlier in 0..later {
+      not @figures[earlier].plot().overlaps(@figures[later].plot())
+    }
+  }
+  // Every length that was ever supplied is on its spool, or is one cross of its own color.
+  claim every color in Color.all {
+    (@spools.get(color) else 0) + @figures.sum(figure => figure.used(color))
+      == (@supplied.get(color) else 0)
+  }
+  // A finished figure stays for good.
+  claim every method { keeps_finished(old self, self) }
+
+pub Sampler is Json
+
+pub spec fn keeps_finished(before: Sampler, after: Sampler) -> Bool {
+  every figure in before.figures {
+    if figure.is_finished() { after.figures.has(figure) }
+  }
+}
+
+// A bare cloth, with just the floss for one of each starter.
+pub fn Sampler.new() -> Sampler {
+  var sampler = Sampler { figures: [], needle: none, spools: Map(), supplied: Map() }
+  for pattern in starters {
+    for color in Color.all { sampler.add_floss(color, pattern.chart().lengths(color)) }
+  }
+
+  sampler
+}
+
+pub fn Sampler.floss(self, color: Color) -> Size { @spools.get(color) else 0 }
+
+pub fn Sampler.add_floss(edit self, color: Color, lengths: Size) {
+  claim @figures == old @figures
+  claim every other: Color {
+    @floss(other) == old @floss(other) + (if other == color { lengths } else { 0 })
+  }
+
+  @spools.get_or_insert(color, 0) += lengths
+  @supplied.get_or_insert(color, 0) += lengths
+}
+
+pub fn Sampler.has_room(self, placement: Placement) -> Bool {
+  plot = placement.plot()
+  plot.is_on_cloth() and not @figures.any(figure => figure.plot().overlaps(plot))
+}
+
+// Puts a figure at the end of the queue, or returns false if there's no room for it there.
+pub fn Sampler.place(edit self, placement: Placement, paid: Size) -> Bool {
+  claim result == old @has_room(placement)
+  claim if result { @figures == old @figures + [Figure { placement, paid }] }
+  claim if not result { identical(self, old self) }
+
+  if not @has_room(placement) { return false }
+  @figures.push(Figure { placement, paid })
+  true
+}
+
+// Takes an unfinished figure off the cloth, and winds its floss back on the spools.
+pub fn Sampler.unpick(edit self, at: Size) -> Figure? {
+  claim (result is not none) == (at < old @figures.size and not (old @figures)[at].is_finished())
+  claim if result is none { identical(self, old self) }
+  claim if result is some(figure) {
+    figure == (old @figures)[at]
+      and @figures == (old @figures)[..at] + (old @figures)[at + 1..]
+      and every color: Color { @floss(color) == old @floss(color) + figure.used(color) }
+  }
+
+  figure = try @figures.get(at)
+  if figure.is_finished() { return none }
+  @spools = wound_back(@spools, figure)
+  _ = @figures.remove(at)
+  @needle = match @needle {
+    some(needle) if needle > at => needle - 1
+    some(needle) if needle < at => needle
+    else => none
+  }
+
+  figure
+}
+
+fn wound_back(spools: Map<Color, Size>, figure: Figure) -> Map<Color, Size> {
+  claim every color: Color {
+    result.get(color) == (spools.get(color) else 0) + figure.used(color)
+  }
+
+  Map.of(Color.all, color => (color, (spools.get(color) else 0) + figure.used(color)))
+}
+
+// Whether the figure at this position is unfinished, and there's floss for its next cross.
+pub fn Sampler.can_continue(self, at: Size) -> Bool {
+  cross = @figures.get(at)?.next_cross() else return false
+  @floss(cross.color) > 0
+}
+
+// The needle stays with its figure for as long as it can, and then moves to the earliest one that
+// it can continue.
+pub fn Sampler.next_figure(self) -> Size? {
+  claim (result is none) == (every at in 0..@figures.size { not @can_continue(at) })
+  claim if result is some(at) { @can_continue(at) }
+  claim if @needle is some(needle) and @can_continue(needle) {
+    result == needle
+  } else {
+    every earlier in 0..(result else 0) { not @can_continue(earlier) }
+  }
+
+  if @needle is some(needle) and @can_continue(needle) { return needle }
+  for at in 0..@figures.size {
+    if @can_continue(at) { return at }
+  }
+
+  none
+}
+
+// Makes one cross, and returns the position of its figure. It's none if no figure can be continued.
+pub fn Sampler.stitch(edit self) -> Size? {
+  claim result == old @next_figure()
+  claim if result is none { identical(self, old self) }
+  claim if result is some(at) { @needle == at and has_one_more_cross(old self, self, at) }
+
+  at = try @next_figure()
+  cross = @figures[at].next_cross() else panic("the needle chose a finished figure")
+  @spools[cross.color] = @floss(cross.color) - 1
+  @figures[at].stitched += 1
+  @needle = at
+  at
+}
+
+// One figure has gained its next cross, for one length of that cross's color, and that is all.
+spec fn has_one_more_cross(before: Sampler, after: Sampler, at: Size) -> Bool {
+  figure = before.figures[at]
+  cross = figure.next_cross() else return false
+  after.figures.size == before.figures.size
+    and after.figures[at].placement == figure.placement
+    and after.figures[at].stitched == figure.stitched + 1
+    and (every other in 0..before.figures.size {
+      other == at or after.figures[other] == before.figures[other]
+    })
+    and every color: Color {
+      after.floss(color) == before.floss(color) - (if color == cross.color { 1 } else { 0 })
+    }
+}
+
+// This is the harm of an overlap, stated without plots: two figures' crosses on one square.
+pub proof fn figures_share_no_square(sampler: Sampler, earlier: Size, later: Size) {
+  require earlier < later < sampler.figures.size
+
+  spec first = sampler.figures[earlier].placement
+  spec second = sampler.figures[later].placement
+  claim every a in first.pattern.chart().crosses {
+    every b in second.pattern.chart().crosses { first.square_of(a) != second.square_of(b) }
+  }
+}

@@ -1,0 +1,78 @@
+import ./patterns { Pattern }
+
+fn bare_cloth() -> Sampler {
+  Sampler { figures: [], needle: none, spools: Map(), supplied: Map() }
+}
+
+// The figures go side by side, in the order given.
+fn queued(patterns: [Pattern]) -> Sampler {
+  var sampler = bare_cloth()
+  for at, pattern in patterns {
+    expect sampler.place(Placement { pattern, left: at * 15, top: 0 }, 0)
+  }
+
+  sampler
+}
+
+fn stitch_while_possible(edit sampler: Sampler) {
+  while sampler.stitch() is not none {}
+}
+
+fn progress(sampler: Sampler) -> List<Size> { sampler.figures.map(figure => figure.stitched) }
+
+test "a new basket has exactly the floss for the five starters" {
+  var sampler = Sampler()
+  for at, pattern in starters {
+    expect sampler.place(Placement { pattern, left: at * 15, top: 0 }, 0)
+  }
+
+  stitch_while_possible(edit sampler)
+  expect sampler.figures.all(figure => figure.is_finished())
+  expect Color.all.all(color => sampler.floss(color) == 0)
+}
+
+test "a figure may touch another or the edge, but not cross either" {
+  var sampler = queued([:sheep])
+  expect not sampler.place(Placement { pattern: :heart, left: 13, top: 9 }, 0)
+  expect not sampler.place(Placement { pattern: :heart, left: 90, top: 54 }, 0)
+  expect not sampler.place(Placement { pattern: :heart, left: 89, top: 55 }, 0)
+  expect sampler.place(Placement { pattern: :heart, left: 14, top: 9 }, 0)
+  expect sampler.place(Placement { pattern: :heart, left: 89, top: 54 }, 0)
+}
+
+test "when a color runs out, the needle moves to the earliest figure that it can continue" {
+  // A sheep starts in cream, and both flowers start in brown.
+  var sampler = queued([:sheep, :marigold, :poppy])
+  sampler.add_floss(:cream, 2)
+  sampler.add_floss(:brown, 3)
+  stitch_while_possible(edit sampler)
+  expect progress(sampler) == [2, 3, 0]
+}
+
+test "the needle stays where it is when an earlier figure gets its color, and goes back later" {
+  var sampler = queued([:sheep, :marigold, :poppy])
+  sampler.add_floss(:brown, 9)
+  expect sampler.stitch() == 1
+  sampler.add_floss(:cream, 1)
+
+  // The marigold has five brown crosses, and then needs green.
+  expect List.filled_by(7, _ => sampler.stitch()) == [1, 1, 1, 1, 0, 2, 2]
+}
+
+test "unpicking gives back the floss, and leaves the needle with its own figure" {
+  var sampler = queued([:sheep, :sheep, :poppy])
+  sampler.add_floss(:cream, 5)
+  stitch_while_possible(edit sampler)
+  sampler.add_floss(:brown, 2)
+  expect sampler.stitch() == 2
+  expect sampler.unpick(0) is not none
+  expect sampler.floss(:cream) == 5 and sampler.stitch() == 1
+}
+
+test "a finished figure can't be unpicked" {
+  var sampler = queued([:heart])
+  sampler.add_floss(:cream, 1)
+  sampler.add_floss(:red, 26)
+  stitch_while_possible(edit sampler)
+  expect sampler.unpick(0) is none and progress(sampler) == [27]
+}
