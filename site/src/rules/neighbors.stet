@@ -1,0 +1,60 @@
+// What figures do to those near them.
+import ./figure { Figure, Placement }
+import ./patterns { Pattern }
+import ./plot { Plot }
+
+// Two figures are near if no more than this many squares lie between them, both across and down.
+pub const reach = 4
+
+pub type Effect = helps | frightens
+
+pub table effect_of(source: Pattern, target: Pattern) -> Effect? {
+  :fox      | :hen   => :frightens
+  :heart    | :hen   => :helps
+  :sheepdog | :sheep => :helps
+  :beehive  | :cornflower or :marigold or :poppy or :bramble => :helps
+  :cottage  | :wheel => :helps
+  :oak      | :moth  => :helps
+  :bramble  | :fox   => :helps
+  _         | _      => none
+}
+
+pub fn are_near(a: Plot, b: Plot) -> Bool {
+  gap_across = max(a.left - b.right(), b.left - a.right())
+  gap_down = max(a.top - b.bottom(), b.top - a.bottom())
+  gap_across <= reach and gap_down <= reach
+}
+
+// What one figure does to another from where it is, once both are finished.
+pub fn effect_between(source: Placement, target: Placement) -> Effect? {
+  effect = try effect_of(source.pattern, target.pattern)
+  if are_near(source.plot(), target.plot()) { effect } else { none }
+}
+
+// A lively figure works twice as fast as a steady one, and the other two don't work at all.
+pub type Mood = unfinished | frightened | steady | lively
+
+pub fn mood_of(figure: Figure, figures: [Figure]) -> Mood {
+  claim (result == :unfinished) == not figure.is_finished()
+
+  // Any hen near a finished fox is frightened, whatever else is near her, and nothing else ever is.
+  claim (result == :frightened)
+    == (figure.is_finished() and figure.pattern() == :hen and any fox in figures {
+      fox.pattern() == :fox and fox.is_finished() and are_near(fox.plot(), figure.plot())
+    })
+
+  claim if result == :lively {
+    any helper in figures {
+      helper.is_finished() and are_near(helper.plot(), figure.plot())
+    }
+  }
+
+  if not figure.is_finished() { return :unfinished }
+  if figures.any(other => acts_on(other, figure, :frightens)) { return :frightened }
+  if figures.any(other => acts_on(other, figure, :helps)) { return :lively }
+  :steady
+}
+
+pub fn acts_on(source: Figure, target: Figure, effect: Effect) -> Bool {
+  source.is_finished() and effect_between(source.placement, target.placement) == effect
+}
