@@ -1,0 +1,112 @@
+// The whole game, which moves on a tick at a time.
+import json { Json }
+import ./figure { Figure }
+import ./neighbors { mood_of }
+import ./pantry { Pantry }
+import ./sampler { Sampler, keeps_finished }
+import ./spinning { color_to_spin, skein }
+import ./threads { Color, Good }
+
+pub const ticks_a_second = 20
+pub const first_pennies = 60
+
+// The needle's speeds are in crosses a second.
+const needle_speed = 6
+pub const bluebird_speed = 2
+
+pub type Game {
+  pub readonly sampler: Sampler,
+  pub readonly pantry: Pantry,
+  pub readonly ticks: Size,
+}
+  claim every method { keeps_finished(old @sampler, @sampler) }
+
+pub Game is Json
+
+pub type Product = good(Good) | pennies(Int) | floss(Color)
+
+pub data Harvest { figure: Figure, product: Product }
+
+// What happened in one tick. `stitched` is the figure that gained a cross, as it is now.
+pub data News { harvests: List<Harvest>, stitched: Figure? }
+
+pub fn Game.new(take sampler: Sampler = Sampler(), pennies: Size = first_pennies) -> Game {
+  Game { sampler, pantry: Pantry { pennies }, ticks: 0 }
+}
+
+pub fn Game.tick(edit self) -> News {
+  claim every harvest in result.harvests { harvest.figure.is_finished() }
+  claim if result.harvests.is_empty() {
+    @pantry == old @pantry
+      and every color: Color { @sampler.floss(color) <= old @sampler.floss(color) }
+  }
+
+  @ticks += 1
+  harvests = @gather()
+  at = if @is_needle_due() { @sampler.stitch() } else { none }
+  News { harvests, stitched: at.map(position => @sampler.figures[position]) }
+}
+
+pub fn Game.crosses_a_second(self) -> Int {
+  birds = @sampler.figures.count(figure => figure.pattern() == :bluebird and figure.is_finished())
+  min(needle_speed + birds * bluebird_speed, ticks_a_second)
+}
+
+// This spreads a second's crosses as evenly as it can over that second's ticks.
+fn Game.is_needle_due(self) -> Bool {
+  speed = @crosses_a_second()
+  @ticks % ticks_a_second * speed % ticks_a_second < speed
+}
+
+// Has each figure whose turn has come do its job.
+fn Game.gather(edit self) -> List<Harvest> {
+  claim @sampler.figures == old @sampler.figures
+  claim every harvest in result { harvest.figure.is_finished() }
+  claim if result.is_empty() { identical(self, old self) }
+
+  var harvests = List<Harvest>()
+  for figure in copy @sampler.figures {
+    if @work(figure) is some(product) { harvests.push(Harvest { figure, product }) }
+  }
+
+  harvests
+}
+
+fn Game.work(edit self, figure: Figure) -> Product? {
+  claim @sampler.figures == old @sampler.figures
+  claim if mood_of(figure, @sampler.figures) is :unfinished | :frightened { result is none }
+  claim if result is none { identical(self, old self) }
+
+  if not @is_due(figure) { return none }
+  match figure.pattern().job {
+    :grow(good) => if @pantry.shelve(good) { :good(good) } else { @earn(1) }
+    :earn(pennies) => @earn(pennies)
+    :spin => @spin()
+    :keep_company => none
+  }
+}
+
+fn Game.is_due(self, figure: Figure) -> Bool {
+  ticks_a_job = figure.pattern().seconds * ticks_a_second
+
+  // Each figure keeps its own time, so that a flock doesn't all give wool at once.
+  clock = @ticks + figure.placement.left * 7 + figure.placement.top * 13
+  if clock % (ticks_a_job / 2) != 0 { return false }
+  match mood_of(figure, @sampler.figures) {
+    :unfinished | :frightened => false
+    :steady => clock % ticks_a_job == 0
+    :lively => true
+  }
+}
+
+fn Game.earn(edit self, pennies: Int) -> Product {
+  @pantry.pennies += pennies
+  :pennies(pennies)
+}
+
+fn Game.spin(edit self) -> Product? {
+  color = try color_to_spin(@sampler, @pantry)
+  @pantry.use_goods_for(color)
+  @sampler.add_floss(color, skein)
+  :floss(color)
+}

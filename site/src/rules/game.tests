@@ -1,0 +1,48 @@
+import ./helpers { finished, planned, sampler_of }
+
+fn game_of(figures: List<Figure>, floss: [(Color, Int)] = []) -> Game {
+  Game(sampler: sampler_of(figures, floss: floss), pennies: 0)
+}
+
+fn after(seconds: Int, take game: Game) -> Game {
+  for _ in 0..seconds * ticks_a_second { _ = game.tick() }
+  game
+}
+
+test "the needle makes six crosses a second, and two more for each finished bluebird" {
+  sheep = planned(:sheep, 0, 0)
+  birds: List<Figure> = [
+    finished(:bluebird, 20, 0), finished(:bluebird, 40, 0), planned(:bluebird, 60, 0),
+  ]
+  expect after(3, game_of([sheep], floss: [(:cream, 62)])).sampler.figures[0].stitched == 18
+  expect after(3, game_of([sheep] + birds, floss: [(:cream, 62)])).sampler.figures[0].stitched == 30
+}
+
+test "a sheep that lacks one stitch gives nothing, and gives wool once it has it" {
+  almost = Figure { ..planned(:sheep, 0, 0), stitched: 87 }
+  expect after(60, game_of([almost])).pantry == Pantry { pennies: 0 }
+  expect after(12, game_of([almost], floss: [(:brown, 1)])).pantry.count(:wool) == 3
+}
+
+test "a wheel turns one wool and one blue dye into six lengths of blue" {
+  var game = game_of([finished(:wheel, 0, 0)], floss: [(:cream, 24), (:brown, 24)])
+  game.pantry.shelves = Map.of([Good.wool, :blue_dye], good => (good, 1))
+  game = after(10, game)
+  expect game.sampler.floss(:blue) == 6
+  expect game.pantry.count(:wool) == 0 and game.pantry.count(:blue_dye) == 0
+}
+
+test "what doesn't fit on its shelf is sold for a penny" {
+  game = after(60, game_of([finished(:sheep, 0, 0)]))
+  expect game.pantry.count(:wool) == 12 and game.pantry.pennies == 3
+}
+
+test "a hen earns twice as much beside a heart, and nothing beside a fox" {
+  hen = finished(:hen, 0, 0)
+  expect after(8, game_of([hen])).pantry.pennies == 6
+  expect after(8, game_of([hen, finished(:heart, 12, 0)])).pantry.pennies == 12
+
+  // The fox earns 40 of its own.
+  expect after(8, game_of([hen, finished(:fox, 14, 0)])).pantry.pennies == 40
+  expect after(8, game_of([hen, finished(:fox, 15, 0)])).pantry.pennies == 46
+}
