@@ -1,9 +1,10 @@
 // The whole game, which moves on a tick at a time.
 import json { Json }
-import ./figure { Figure }
+import ./figure { Figure, Placement }
 import ./neighbors { mood_of }
 import ./pantry { Pantry }
 import ./sampler { Sampler, keeps_finished }
+import ./shop { is_on_sale, price_of }
 import ./spinning { color_to_spin, skein }
 import ./threads { Color, Good }
 
@@ -32,6 +33,47 @@ pub data News { harvests: List<Harvest>, stitched: Figure? }
 
 pub fn Game.new(take sampler: Sampler = Sampler(), pennies: Size = first_pennies) -> Game {
   Game { sampler, pantry: Pantry { pennies }, ticks: 0 }
+}
+
+pub type Refusal = not_on_sale | too_dear | no_room
+
+pub fn Game.refusal(self, placement: Placement) -> Refusal? {
+  if not is_on_sale(@sampler.figures, placement.pattern) { return :not_on_sale }
+  if @pantry.pennies < price_of(@sampler.figures, placement.pattern) { return :too_dear }
+  if not @sampler.has_room(placement) { return :no_room }
+  none
+}
+
+// Pays for a pattern and queues it, or does neither and says why.
+pub fn Game.buy(edit self, placement: Placement) -> Refusal? {
+  spec price = price_of(old @sampler.figures, placement.pattern)
+  claim result == old @refusal(placement)
+  claim if result is none {
+    @pantry.pennies == old @pantry.pennies - price
+      and @sampler.figures == old @sampler.figures + [Figure { placement, paid: price }]
+  } else {
+    identical(self, old self)
+  }
+
+  if @refusal(placement) is some(refusal) { return refusal }
+  paid = price_of(@sampler.figures, placement.pattern)
+  if @sampler.place(placement, paid) { @pantry.pennies -= paid }
+  none
+}
+
+// Takes an unfinished figure off the cloth, and gives back its floss and what was paid for it.
+pub fn Game.unpick(edit self, placement: Placement) -> Figure? {
+  claim @pantry.pennies == old @pantry.pennies + (result?.paid else 0)
+  claim if result is some(figure) {
+    figure.placement == placement
+  } else {
+    identical(self, old self)
+  }
+
+  at = try @sampler.figures.find_where(figure => figure.placement == placement)
+  figure = try @sampler.unpick(at)
+  @pantry.pennies += figure.paid
+  figure
 }
 
 pub fn Game.tick(edit self) -> News {

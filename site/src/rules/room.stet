@@ -1,0 +1,42 @@
+// Looks for bare cloth.
+import ./figure { Placement }
+import ./patterns { Pattern }
+import ./plot { Plot, Square, cloth_height, cloth_width }
+
+// Centers a pattern on a square, as nearly as the edges of the cloth allow.
+pub fn centered(pattern: Pattern, middle: Square, is_mirrored: Bool = false) -> Placement {
+  chart = pattern.chart()
+  left = (middle.column - chart.width / 2).clamp(0, cloth_width - chart.width)
+  top = (middle.row - chart.height / 2).clamp(0, cloth_height - chart.height)
+  Placement { pattern, left, top, is_mirrored }
+}
+
+// The first place, in reading order, where a pattern overlaps none of these plots.
+pub fn first_room(taken: [Plot], pattern: Pattern) -> Placement? {
+  chart = pattern.chart()
+  for top in 0..=cloth_height - chart.height {
+    var left = 0
+    while left <= cloth_width - chart.width {
+      plot = Plot { left, top, width: chart.width, height: chart.height }
+      in_the_way = taken.first_where(other => other.overlaps(plot))
+        else return Placement { pattern, left, top }
+      left = in_the_way.right()
+    }
+  }
+
+  none
+}
+
+test "a pattern is centered on a square, but never hangs off the cloth" {
+  expect centered(:sheep, Square { column: 50, row: 30 })
+    == Placement { pattern: :sheep, left: 43, top: 25 }
+  expect centered(:sheep, Square { column: -9, row: 99 })
+    == Placement { pattern: :sheep, left: 0, top: 50 }
+}
+
+test "room is found in the last corner, and not if that's a square too small" {
+  above = Plot { left: 0, top: 0, width: 96, height: 54 }
+  beside = Plot { left: 0, top: 54, width: 89, height: 6 }
+  expect first_room([above, beside], :heart) == Placement { pattern: :heart, left: 89, top: 54 }
+  expect first_room([above, Plot { ..beside, width: 90 }], :heart) is none
+}

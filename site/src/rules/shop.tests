@@ -1,0 +1,33 @@
+import ./helpers { finished, planned }
+
+fn on_sale(figures: [Figure]) -> List<Pattern> {
+  Pattern.all.filter(pattern => is_on_sale(figures, pattern))
+}
+
+// The shop doesn't care where a figure is.
+fn all_finished(patterns: [Pattern]) -> List<Figure> {
+  patterns.map(pattern => finished(pattern, 0, 0))
+}
+
+test "each copy costs half the first price more, rounded down" {
+  sheep = planned(:sheep, 0, 0)
+  expect price_of([], :sheep) == 10 and price_of([sheep], :sheep) == 15
+  expect price_of([sheep, sheep, planned(:hen, 0, 0)], :sheep) == 20
+}
+
+test "a bare cloth offers one of each starter" {
+  expect on_sale([]) == starters
+  expect on_sale([planned(:sheep, 0, 0)]) == [:cornflower, :wheel, :marigold, :poppy]
+}
+
+test "a second sheep waits until a sheep and a wheel are both finished" {
+  expect missing_for([finished(:sheep, 0, 0), planned(:wheel, 20, 0)], :sheep) == [:wheel]
+  expect is_on_sale(all_finished([:sheep, :wheel]), :sheep)
+}
+
+test "the large figures wait for the smaller ones that supply their colors" {
+  figures = all_finished(starters)
+  expect missing_for(figures, :fox) == [:oak]
+  expect missing_for(figures, :peacock) == [:oak, :bramble, :moth]
+  expect on_sale(all_finished(starters + [:oak, :bramble, :moth])) == Pattern.all
+}
