@@ -1,0 +1,45 @@
+import json
+import test_tabs { BrowserTab, css, open_blank_tab }
+import ./rules/figure { Figure }
+import ./rules/game { Game }
+import ./rules/helpers { sampler_of }
+import ./rules/plot { cloth_width }
+import ./rules/threads { Color }
+import ./session { Save }
+
+// Opens the page on a game that was saved with these figures, this floss and this much money.
+pub fn open_game(
+  figures: List<Figure>,
+  floss: [(Color, Int)] = [],
+  pennies: Size = 0,
+) -> BrowserTab {
+  tab = open_blank_tab()
+  tab.set_frame_rate(4)
+  tab.visit("/")
+  game = Game(sampler: sampler_of(figures, floss: floss), pennies: pennies)
+  tab.store(:local, "sampler", json.encode(Save { game }), is_heard: false)
+  tab.reload()
+  tab
+}
+
+pub fn saved_game(tab: BrowserTab) -> Game {
+  json.try_decode<Save>(tab.stored(:local, "sampler") else "")?.game else panic("no game is saved")
+}
+
+// The middle of a square, in the screen's pixels from the corner of the cloth.
+pub fn middle_of(tab: BrowserTab, column: Int, row: Int) -> (F64, F64) {
+  side = tab.bounding_box(css("#cloth")).width / F64(cloth_width)
+  ((F64(column) + 0.5) * side, (F64(row) + 0.5) * side)
+}
+
+// Whether a square has a cross of this color, allowing for the glint on the thread.
+pub fn shows_cross(tab: BrowserTab, column: Int, row: Int, color: Color) -> Bool {
+  (x, y) = middle_of(tab, column, row)
+  seen = tab.color_at(css("#cloth"), x, y)
+  for at, channel in [seen.r, seen.g, seen.b] {
+    wanted = color.shade[1 + 2 * at..3 + 2 * at].parse_digits(16) else panic("a shade isn't hex")
+    if (channel - wanted).abs() > 40 { return false }
+  }
+
+  true
+}

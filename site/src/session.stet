@@ -1,0 +1,58 @@
+// The game that's being played: its clock, and keeping it in the browser.
+import json { Json }
+import page
+import storage
+import ./rules/game { Game, ticks_a_second }
+
+const tick_ms = 1000.0 / F64(ticks_a_second)
+
+// A hidden tab gets no frames, and the game doesn't try to catch up afterward.
+const longest_frame_ms = 500.0
+
+// A save names its tab, so that other tabs hear of it even if the game hasn't changed.
+pub data Save { game: Game, tab: Text = "" }
+Save is Json
+
+var this_tab = page.uuid()
+live saved = storage.slot("sampler", Save { game: Game() }, on.outside_change: yield_to_other_tab())
+
+pub var game = @saved.value.game
+pub var is_paused = false
+
+pub live figures = @game.sampler.figures
+
+// If two tabs both played on, each would save over the other's stitches.
+fn yield_to_other_tab() {
+  @game = @saved.value.game
+  @is_paused = true
+}
+
+pub fn toggle_pause() {
+  @is_paused = not @is_paused
+  save()
+}
+
+fn save() { @saved.set(Save { game: @game, tab: @this_tab }) }
+
+task keep_time {
+  run while not @is_paused
+
+  // The tab that started last is the one that plays.
+  save()
+  var last_frame = await Window.next_frame(), owed_ms = 0.0
+  loop {
+    now = await Window.next_frame()
+    owed_ms += min(now - last_frame, longest_frame_ms)
+    last_frame = now
+    while owed_ms >= tick_ms {
+      owed_ms -= tick_ms
+      tick()
+    }
+  }
+}
+
+fn tick() {
+  news = @game.tick()
+  has_finished_one = news.stitched?.is_finished() else false
+  if has_finished_one or @game.ticks % ticks_a_second == 0 { save() }
+}

@@ -1,0 +1,32 @@
+import test_tabs { open_tab, wait }
+import ./page_helpers { open_game, saved_game }
+import ./rules/helpers { planned }
+
+with test_tabs
+
+test "the needle stops while the game is paused, and its work outlasts a reload" {
+  tab = open_game([planned(:sheep, 0, 0)], floss: [(:cream, 62)])
+  wait(2s)
+  tab.click("Pause")
+  stitched = saved_game(tab).sampler.figures[0].stitched
+  expect 10 <= stitched <= 12
+  wait(5s)
+  tab.reload()
+  tab.click("Pause")
+  expect saved_game(tab).sampler.figures[0].stitched == stitched
+}
+
+test "only one of two tabs plays at a time, and the other carries on from its stitches" {
+  first = open_game([planned(:sheep, 0, 0)], floss: [(:cream, 62)])
+  wait(2s)
+  second = open_tab("/")
+  second.set_frame_rate(4)
+  wait(3s)
+  expect first.is_visible("Resume") and second.is_visible("Pause")
+
+  stitched = saved_game(first).sampler.figures[0].stitched
+  first.click("Resume")
+  wait(2s)
+  expect first.is_visible("Pause") and second.is_visible("Resume")
+  expect stitched >= 18 and saved_game(first).sampler.figures[0].stitched >= stitched + 6
+}
