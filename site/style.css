@@ -11,6 +11,7 @@
   --felt: #263d38;
   --on-felt: #f4ead3;
   --paper: #faf4e6;
+  --linen: #dccaa6;
   --rule: #d8c8a6;
   --ink: #38291c;
   --soft-ink: #6e5b45;
@@ -25,7 +26,7 @@ body {
 
 .app {
   display: grid;
-  grid-template: "masthead masthead" auto "worktable side" minmax(0, 1fr) / minmax(0, 1fr) 21.5rem;
+  grid-template: "masthead masthead" auto "worktable sidebar" minmax(0, 1fr) / minmax(0, 1fr) 21.5rem;
   gap: 0.6rem 1.25rem;
   height: 100dvh;
   padding: 0.6rem 1.25rem 1rem;
@@ -58,4 +59,47 @@ body {
   /* The cloth is as large as the window's height allows, once the rest has its room. */
   width: min(100%, max(40rem, (100dvh - 16.5rem) * 1.6));
   margin-inline: auto;
+}
+
+.sidebar {
+  grid-area: sidebar;
+  display: flex;
+  flex-direction: column;
+  gap: 0.6rem;
+  min-height: 0;
+  overflow-y: auto;
+}
+
+.panel {
+  padding: 0.55rem 0.7rem 0.7rem;
+  border-radius: var(--radius);
+  background: var(--paper);
+}
+
+.panel > header {
+  display: flex;
+  align-items: baseline;
+  justify-content: space-between;
+  margin-bottom: 0.45rem;
+}
+
+.panel h2 {
+  font-size: 1.1rem;
+  font-style: italic;
+  font-weight: 600;
+}
+
+.thumbnail {
+  width: 100%;
+  height: 100%;
+  shape-rendering: crispEdges;
+}
+
+.coin {
+  display: inline-block;
+  width: 0.85em;
+  height: 0.85em;
+  border-radius: 50%;
+  background: radial-gradient(circle at 35% 30%, #f0b27a, #b5651d);
+  box-shadow: inset 0 0 0 1px #85450f;
 }

@@ -1,4 +1,6 @@
 import icons { Icon }
+import widgets/toasts
+import ./book { Book }
 import ./cloth { Cloth }
 import ./session
 
@@ -17,5 +19,9 @@ view Page() {
     <main class="worktable">
       <Cloth/>
     </main>
+    <aside class="sidebar">
+      <Book/>
+    </aside>
+    <toasts.ToastList/>
   </div>
 }

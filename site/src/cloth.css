@@ -10,3 +10,7 @@ canvas {
   width: 100%;
   height: auto;
 }
+
+canvas.placing {
+  cursor: crosshair;
+}

@@ -1,23 +1,62 @@
 // The cloth in its frame.
 import browser
-import ./paint/figures { paint_plan, paint_stitches }
+import extra/zoomable { Zoomable }
+import ./hand
+import ./paint/figures { paint_held, paint_plan, paint_stitches }
 import ./paint/stitches { Stamps }
 import ./paint/surface { full_height, full_width }
+import ./rules/plot { Square, cloth_height, cloth_width }
 import ./session
 
 pub view Cloth() {
   live finished = session.figures.count(figure => figure.is_finished())
 
   <div class="frame">
-    <canvas
-      id="cloth"
-      width={full_width}
-      height={full_height}
-      role="img"
-      aria-label="The cloth, with {@finished.with_noun("finished figure", "finished figures")}"
-      on.mount={await animate(element)}
-    ></canvas>
+    <Zoomable label="Embroidery frame" most={4.0}>
+      <canvas
+        id="cloth"
+        width={full_width}
+        height={full_height}
+        tabindex="0"
+        role="img"
+        aria-label="The cloth, with {@finished.with_noun("finished figure", "finished figures")}"
+        class.placing={hand.held is not none}
+        on.mount={await animate(element)}
+        on.pointermove={if not event.touch { hand.point_at(square_under(event)) }}
+        on.click={click(event)}
+        on.keydown={press(event)}
+      ></canvas>
+    </Zoomable>
   </div>
+}
+
+fn square_under(event: PointerEvent) -> Square {
+  column = (event.x / event.width * F64(cloth_width)).floor().to_int_clamped(0, cloth_width - 1)
+  row = (event.y / event.height * F64(cloth_height)).floor().to_int_clamped(0, cloth_height - 1)
+  Square { column, row }
+}
+
+// A finger hides what it's on, so a tap only moves the pattern, and a button puts it down.
+fn click(event: PointerEvent) {
+  hand.point_at(square_under(event))
+  if not event.touch { hand.put_down() }
+}
+
+// The arrows pan the frame, unless there's a pattern for them to move.
+fn press(event: KeyEvent) {
+  if hand.held is none { return }
+  step = if event.shift { 5 } else { 1 }
+  match event.key {
+    "ArrowLeft" => hand.nudge(-step, 0)
+    "ArrowRight" => hand.nudge(step, 0)
+    "ArrowUp" => hand.nudge(0, -step)
+    "ArrowDown" => hand.nudge(0, step)
+    "Enter" => if not event.repeat { hand.put_down() }
+    else => return
+  }
+
+  event.prevent_default()
+  event.stop_propagation()
 }
 
 fn animate(canvas: HTMLCanvasElement) {
@@ -35,4 +74,6 @@ fn paint(pen: CanvasRenderingContext2D, stamps: Stamps) {
     if not figure.is_finished() { paint_plan(pen, stamps, figure) }
     paint_stitches(pen, stamps, figure)
   }
+
+  if hand.held is some(placement) { paint_held(pen, stamps, placement, hand.refusal is none) }
 }

@@ -1,8 +1,9 @@
 import json
 import test_tabs { BrowserTab, css, open_blank_tab }
-import ./rules/figure { Figure }
+import ./rules/figure { Figure, Placement }
 import ./rules/game { Game }
 import ./rules/helpers { sampler_of }
+import ./rules/patterns { Pattern }
 import ./rules/plot { cloth_width }
 import ./rules/threads { Color }
 import ./session { Save }
@@ -31,6 +32,25 @@ pub fn middle_of(tab: BrowserTab, column: Int, row: Int) -> (F64, F64) {
   side = tab.bounding_box(css("#cloth")).width / F64(cloth_width)
   ((F64(column) + 0.5) * side, (F64(row) + 0.5) * side)
 }
+
+pub fn point_at_square(tab: BrowserTab, column: Int, row: Int) {
+  (x, y) = middle_of(tab, column, row)
+  tab.point_at(css("#cloth"), x, y)
+}
+
+pub fn click_square(tab: BrowserTab, column: Int, row: Int) {
+  point_at_square(tab, column, row)
+  tab.pointer_down()
+  tab.pointer_up()
+}
+
+pub fn choose(tab: BrowserTab, pattern: Pattern) { tab.click(css("#card-{pattern.name}")) }
+
+pub fn placements(tab: BrowserTab) -> List<Placement> {
+  saved_game(tab).sampler.figures.map(figure => figure.placement)
+}
+
+pub fn text_of(tab: BrowserTab, selector: Str) -> Text { tab.texts(css(selector)).join(" | ") }
 
 // Whether a square has a cross of this color, allowing for the glint on the thread.
 pub fn shows_cross(tab: BrowserTab, column: Int, row: Int, color: Color) -> Bool {

@@ -2,7 +2,8 @@
 import json { Json }
 import page
 import storage
-import ./rules/game { Game, ticks_a_second }
+import ./rules/figure { Placement }
+import ./rules/game { Game, Refusal, ticks_a_second }
 
 const tick_ms = 1000.0 / F64(ticks_a_second)
 
@@ -20,11 +21,18 @@ pub var game = @saved.value.game
 pub var is_paused = false
 
 pub live figures = @game.sampler.figures
+pub live plots = @figures.map(figure => figure.plot())
 
 // If two tabs both played on, each would save over the other's stitches.
 fn yield_to_other_tab() {
   @game = @saved.value.game
   @is_paused = true
+}
+
+pub fn buy(placement: Placement) -> Refusal? {
+  refusal = @game.buy(placement)
+  save()
+  refusal
 }
 
 pub fn toggle_pause() {

@@ -1,6 +1,6 @@
 // The figures on the cloth.
 import browser
-import ../rules/figure { Figure }
+import ../rules/figure { Figure, Placement }
 import ../rules/plot { Plot }
 import ./stitches { Stamps }
 import ./surface { pixels }
@@ -18,6 +18,22 @@ pub fn paint_plan(pen: CanvasRenderingContext2D, stamps: Stamps, figure: Figure)
   stamps.paint_whole(pen, figure.placement)
   pen.global_alpha = 1
   paint_tacking(pen, figure.plot(), "rgb(90 62 30 / 0.45)")
+}
+
+// The pattern in the player's hand. It's marked in red if it can't be put down where it is.
+pub fn paint_held(
+  pen: CanvasRenderingContext2D,
+  stamps: Stamps,
+  placement: Placement,
+  is_allowed: Bool,
+) {
+  plot = placement.plot()
+  pen.fill_style = if is_allowed { "rgb(255 255 255 / 0.22)" } else { "rgb(200 30 35 / 0.3)" }
+  pen.fill_rect(pixels(plot.left), pixels(plot.top), pixels(plot.width), pixels(plot.height))
+  pen.global_alpha = 0.7
+  stamps.paint_whole(pen, placement)
+  pen.global_alpha = 1
+  paint_tacking(pen, plot, if is_allowed { "#38291c" } else { "#a52a2f" })
 }
 
 pub fn paint_tacking(pen: CanvasRenderingContext2D, plot: Plot, color: Str) {

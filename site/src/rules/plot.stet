@@ -11,6 +11,10 @@ pub fn Plot.right(self) -> Int { @left + @width }
 
 pub fn Plot.bottom(self) -> Int { @top + @height }
 
+pub fn Plot.middle(self) -> Square {
+  Square { column: @left + @width / 2, row: @top + @height / 2 }
+}
+
 pub fn Plot.has(self, square: Square) -> Bool {
   @left <= square.column < @right() and @top <= square.row < @bottom()
 }

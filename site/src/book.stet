@@ -1,0 +1,58 @@
+// The pattern book, with a card for each pattern.
+import icons { Icon }
+import ./hand
+import ./rules/patterns { Pattern }
+import ./rules/room { first_room }
+import ./rules/shop { is_on_sale, price_of }
+import ./session
+import ./thumbnail { Thumbnail }
+import ./words
+
+pub view Book() {
+  <section class="panel" aria-label="Pattern book">
+    <header>
+      <h2>"Pattern book"</h2>
+      <p id="purse"><span class="coin"></span>{words.pennies(session.game.pantry.pennies)}</p>
+    </header>
+    <div class="cards">
+      for pattern in Pattern.all { <Card pattern={pattern}/> }
+    </div>
+  </section>
+}
+
+// A card can be picked up even if it can't be bought yet, to see where it would fit.
+view Card(pattern: Pattern) {
+  live price = price_of(session.figures, pattern)
+  live is_locked = not is_on_sale(session.figures, pattern)
+  live has_room = first_room(session.plots, pattern) is not none
+  live is_held = hand.held?.pattern == pattern
+
+  fn choose() {
+    if @is_held { return hand.put_back() }
+    hand.pick_up(pattern)
+    Window.focus("cloth")
+  }
+
+  <button
+    id="card-{pattern.name}"
+    class="plain pattern"
+    class.locked={@is_locked or not @has_room}
+    class.dear={@price > session.game.pantry.pennies}
+    aria-pressed={@is_held}
+    on.click={choose()}
+  >
+    <Thumbnail pattern={pattern}/>
+    <span class="name">{pattern.label}</span>
+    <span class="price">
+      if not @has_room {
+        "No room"
+      } else if @is_locked {
+        <Icon name={icons.lock}/>
+        <span class="sr-only">"Locked"</span>
+      } else {
+        <span class="coin"></span>
+        "{@price}"
+      }
+    </span>
+  </button>
+}

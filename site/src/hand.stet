@@ -1,0 +1,47 @@
+// The pattern that the player is holding, and where on the cloth they're pointing.
+import widgets/toasts
+import ./rules/figure { Placement }
+import ./rules/patterns { Pattern }
+import ./rules/plot { Square }
+import ./rules/room { centered, first_room }
+import ./session
+import ./words
+
+// The held pattern, where it would go. Nothing is paid for it until it's put down.
+pub var held: Placement? = none
+
+pub live refusal = if @held is some(placement) { session.game.refusal(placement) } else { none }
+
+pub fn pick_up(pattern: Pattern) {
+  @held = first_room(session.plots, pattern) else Placement { pattern, left: 0, top: 0 }
+}
+
+pub fn put_back() { @held = none }
+
+pub fn point_at(square: Square) {
+  if @held is some(placement) {
+    @held = centered(placement.pattern, square, is_mirrored: placement.is_mirrored)
+  }
+}
+
+pub fn nudge(across: Int, down: Int) {
+  middle = @held?.plot().middle() else return
+  point_at(Square { column: middle.column + across, row: middle.row + down })
+}
+
+pub fn mirror() {
+  if edit @held is some(placement) { placement.is_mirrored = not placement.is_mirrored }
+}
+
+pub fn put_down() {
+  placement = @held else return
+  if session.buy(placement) is some(reason) {
+    toasts.show(
+      words.refusal(session.game, placement.pattern, reason),
+      kind: :warning,
+      duration: 3s,
+    )
+  } else {
+    @held = none
+  }
+}
