@@ -103,3 +103,12 @@ body {
   background: radial-gradient(circle at 35% 30%, #f0b27a, #b5651d);
   box-shadow: inset 0 0 0 1px #85450f;
 }
+
+.swatch {
+  display: inline-block;
+  flex: none;
+  width: 0.75em;
+  height: 0.75em;
+  border-radius: 50%;
+  box-shadow: inset 0 0 0 1px #0005;
+}

@@ -1,7 +1,10 @@
 import icons { Icon }
 import widgets/toasts
+import widgets/tooltips
+import ./basket { Basket }
 import ./book { Book }
 import ./cloth { Cloth }
+import ./queue { Queue }
 import ./session
 
 view Page() {
@@ -18,10 +21,13 @@ view Page() {
     </header>
     <main class="worktable">
       <Cloth/>
+      <Basket/>
     </main>
     <aside class="sidebar">
       <Book/>
+      <Queue/>
     </aside>
     <toasts.ToastList/>
+    <tooltips.Tooltips/>
   </div>
 }

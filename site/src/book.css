@@ -13,11 +13,11 @@
 }
 
 .pattern {
-  position: relative;
   display: grid;
-  grid-template: 3.2rem auto / minmax(0, 1fr);
-  gap: 0.1rem;
-  padding: 0.45rem 0.1rem 0.15rem;
+  grid-template: 2.7rem auto auto / minmax(0, 1fr);
+  gap: 0.05rem;
+  padding: 0.3rem 0.1rem 0.2rem;
+  line-height: 1.15;
   border-radius: 5px;
   background: var(--linen);
   text-align: center;
@@ -41,23 +41,17 @@
 }
 
 .price {
-  position: absolute;
-  top: -0.15rem;
-  right: -0.15rem;
   display: flex;
   align-items: center;
+  justify-content: center;
   gap: 0.2em;
-  min-height: 1.05rem;
-  padding: 0 0.3em;
-  border-radius: 0.6rem;
-  background: var(--paper);
-  font-size: 0.76rem;
+  height: 0.95rem;
+  font-size: 0.8rem;
   font-weight: 700;
-  line-height: 1;
 }
 
 .dear .price {
-  color: var(--bad);
+  color: #8f1d22;
 }
 
 .locked {
@@ -67,6 +61,7 @@
 
 .locked .price {
   color: var(--soft-ink);
+  font-weight: 400;
 }
 
 .locked :global(.thumbnail) {

@@ -22,6 +22,7 @@ pub var is_paused = false
 
 pub live figures = @game.sampler.figures
 pub live plots = @figures.map(figure => figure.plot())
+pub live under_needle = @game.sampler.next_figure().map(at => @figures[at])
 
 // If two tabs both played on, each would save over the other's stitches.
 fn yield_to_other_tab() {
@@ -33,6 +34,11 @@ pub fn buy(placement: Placement) -> Refusal? {
   refusal = @game.buy(placement)
   save()
   refusal
+}
+
+pub fn unpick(placement: Placement) {
+  _ = @game.unpick(placement)
+  save()
 }
 
 pub fn toggle_pause() {

@@ -1,0 +1,44 @@
+import test_tabs { wait }
+import ./page_helpers { choose, click_square, open_game, text_of }
+import ./rules/helpers { finished, planned }
+
+with test_tabs
+
+test "the queue says where the needle is, and what each figure is waiting for" {
+  figures = [
+    finished(:hen, 60, 0), planned(:sheep, 0, 0), planned(:wheel, 20, 0), planned(:poppy, 40, 0),
+    planned(:marigold, 50, 0),
+  ]
+  tab = open_game(figures, floss: [(:cream, 3), (:brown, 9), (:green, 15)])
+  wait(2s)
+  expect text_of(tab, ".queue b") == "Sheep | Spinning wheel | Poppy | Marigold"
+  expect text_of(tab, ".state")
+    == "needs cream | needs cream | stitching in green | waiting its turn"
+  wait(4s)
+  expect text_of(tab, ".count") == "3/88 | 0/70 | 19/48 | 5/51"
+  expect text_of(tab, ".state") == "needs cream | needs cream | needs red | needs green"
+}
+
+test "a finished figure leaves the queue, so it can't be unpicked" {
+  tab = open_game([planned(:heart, 0, 0)], floss: [(:cream, 1), (:red, 26)])
+  expect tab.is_visible("Unpick the heart")
+  wait(5s)
+  expect not tab.is_visible("Unpick the heart")
+  expect tab.is_visible("Nothing is queued. The needle is resting.")
+}
+
+test "unpicking gives back the floss and the pennies" {
+  tab = open_game([], floss: [(:cream, 5)], pennies: 12)
+  choose(tab, :sheep)
+  click_square(tab, 50, 30)
+  wait(2s)
+  expect text_of(tab, "#spool-cream b") == "0" and text_of(tab, "#purse") == "2 pennies"
+  tab.click("Unpick the sheep")
+  expect text_of(tab, "#spool-cream b") == "5" and text_of(tab, "#purse") == "12 pennies"
+}
+
+test "a double click unpicks only one figure" {
+  tab = open_game([planned(:sheep, 0, 0), planned(:poppy, 40, 0)])
+  tab.double_click("Unpick the sheep")
+  expect text_of(tab, ".queue b") == "Poppy"
+}
