@@ -2,10 +2,9 @@
 import browser
 import extra/zoomable { Zoomable }
 import ./hand
-import ./paint/figures { paint_held, paint_plan, paint_stitches }
-import ./paint/stitches { Stamps }
 import ./paint/surface { full_height, full_width }
 import ./rules/plot { Square, cloth_height, cloth_width }
+import ./scene { animate }
 import ./session
 
 pub view Cloth() {
@@ -57,23 +56,4 @@ fn press(event: KeyEvent) {
 
   event.prevent_default()
   event.stop_propagation()
-}
-
-fn animate(canvas: HTMLCanvasElement) {
-  pen = canvas.get_context("2d", alpha: false) else return
-  stamps = Stamps()
-  loop {
-    paint(pen, stamps)
-    _ = await Window.next_frame()
-  }
-}
-
-fn paint(pen: CanvasRenderingContext2D, stamps: Stamps) {
-  pen.draw_image(stamps.linen, 0, 0)
-  for figure in session.figures {
-    if not figure.is_finished() { paint_plan(pen, stamps, figure) }
-    paint_stitches(pen, stamps, figure)
-  }
-
-  if hand.held is some(placement) { paint_held(pen, stamps, placement, hand.refusal is none) }
 }

@@ -1,5 +1,5 @@
-import test_tabs
-import ./page_helpers { open_game, shows_cross }
+import test_tabs { BrowserTab, css, wait }
+import ./page_helpers { middle_of, open_game, shows_cross }
 import ./rules/figure { Figure, Placement }
 import ./rules/helpers { finished, planned }
 
@@ -19,4 +19,31 @@ test "a mirrored figure faces the other way" {
     Figure { ..cottage, placement: Placement { ..cottage.placement, is_mirrored: true } },
   ])
   expect shows_cross(tab, 46, 12, :brown) and not shows_cross(tab, 54, 12, :brown)
+}
+
+// Whether the end of a spoke changes in a second, for a wheel whose corner is at (40, 20).
+fn does_wheel_turn(tab: BrowserTab) -> Bool {
+  (x, y) = middle_of(tab, 44, 21)
+  var seen = Set<(Int, Int, Int)>()
+  for _ in 0..4 {
+    wait(250ms)
+    color = tab.color_at(css("#cloth"), x, y)
+    seen.add((color.r, color.g, color.b))
+  }
+
+  seen.size > 1
+}
+
+test "a finished figure moves, except in a pause or for someone who asks for less motion" {
+  tab = open_game([finished(:wheel, 40, 20)])
+  expect does_wheel_turn(tab)
+  tab.click("Pause")
+  expect not does_wheel_turn(tab)
+  tab.click("Resume")
+  tab.set_reduced_motion(true)
+  expect not does_wheel_turn(tab)
+}
+
+test "a figure that lacks one stitch doesn't move" {
+  expect not does_wheel_turn(open_game([Figure { ..planned(:wheel, 40, 20), stitched: 69 }]))
 }

@@ -2,6 +2,7 @@
 import json { Json }
 import page
 import storage
+import ./paint/cheers { Cheer, cheer_seconds }
 import ./rules/figure { Placement }
 import ./rules/game { Game, Refusal, ticks_a_second }
 
@@ -19,6 +20,10 @@ live saved = storage.slot("sampler", Save { game: Game() }, on.outside_change: y
 
 pub var game = @saved.value.game
 pub var is_paused = false
+
+// Animations go by this clock, which stops while the game is paused.
+pub var seconds = 0.0
+pub var cheers: List<Cheer> = []
 
 pub live figures = @game.sampler.figures
 pub live plots = @figures.map(figure => figure.plot())
@@ -56,8 +61,12 @@ task keep_time {
   var last_frame = await Window.next_frame(), owed_ms = 0.0
   loop {
     now = await Window.next_frame()
-    owed_ms += min(now - last_frame, longest_frame_ms)
+    elapsed_ms = min(now - last_frame, longest_frame_ms)
     last_frame = now
+    @seconds += elapsed_ms / 1000.0
+    expired = @seconds - cheer_seconds
+    @cheers.retain(cheer => cheer.began > expired)
+    owed_ms += elapsed_ms
     while owed_ms >= tick_ms {
       owed_ms -= tick_ms
       tick()
@@ -67,6 +76,18 @@ task keep_time {
 
 fn tick() {
   news = @game.tick()
-  has_finished_one = news.stitched?.is_finished() else false
-  if has_finished_one or @game.ticks % ticks_a_second == 0 { save() }
+  for harvest in news.harvests {
+    @cheers.push(Cheer {
+      plot: harvest.figure.plot(),
+      occasion: :made(harvest.product),
+      began: @seconds,
+    })
+  }
+
+  if news.stitched is some(figure) and figure.is_finished() {
+    @cheers.push(Cheer { plot: figure.plot(), occasion: :finished, began: @seconds })
+    save()
+  } else if @game.ticks % ticks_a_second == 0 {
+    save()
+  }
 }

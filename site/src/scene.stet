@@ -1,0 +1,48 @@
+// Paints the game on the cloth's canvas, frame after frame.
+import browser
+import ./hand
+import ./paint/cheers { paint_alarm }
+import ./paint/figures { paint_held, paint_plan, paint_stitches }
+import ./paint/life { paint_alive }
+import ./paint/needle { Needle }
+import ./paint/stitches { Stamps }
+import ./rules/neighbors { mood_of }
+import ./session
+
+live moods = session.figures.map(figure => mood_of(figure, session.figures))
+
+pub fn animate(canvas: HTMLCanvasElement) {
+  pen = canvas.get_context("2d", alpha: false) else return
+  stamps = Stamps()
+  var needle = Needle(), last_seconds = session.seconds
+  loop {
+    is_calm = Window.matches_media("(prefers-reduced-motion: reduce)")
+    needle.follow(session.under_needle, session.seconds - last_seconds)
+    last_seconds = session.seconds
+
+    pen.draw_image(stamps.linen, 0, 0)
+    paint_figures(pen, stamps, is_calm)
+    if not is_calm {
+      for cheer in session.cheers { cheer.paint(pen, session.seconds) }
+    }
+
+    needle.paint(pen, if is_calm { 0.0 } else { session.seconds })
+    if hand.held is some(placement) { paint_held(pen, stamps, placement, hand.refusal is none) }
+    _ = await Window.next_frame()
+  }
+}
+
+fn paint_figures(pen: CanvasRenderingContext2D, stamps: Stamps, is_calm: Bool) {
+  for at, figure in session.figures {
+    if not figure.is_finished() { paint_plan(pen, stamps, figure) }
+    if figure.is_finished() and not is_calm {
+      paint_alive(pen, stamps, figure.placement, @moods[at], session.seconds)
+    } else {
+      paint_stitches(pen, stamps, figure)
+    }
+  }
+
+  for at, figure in session.figures {
+    if @moods[at] == :frightened { paint_alarm(pen, figure.plot()) }
+  }
+}
