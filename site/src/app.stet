@@ -4,6 +4,7 @@ import widgets/tooltips
 import ./basket { Basket }
 import ./book { Book }
 import ./cloth { Cloth }
+import ./note { Note }
 import ./queue { Queue }
 import ./session
 
@@ -25,6 +26,7 @@ view Page() {
     </main>
     <aside class="sidebar">
       <Book/>
+      <Note/>
       <Queue/>
     </aside>
     <toasts.ToastList/>

@@ -40,6 +40,10 @@ view Card(pattern: Pattern) {
     class.dear={@price > session.game.pantry.pennies}
     aria-pressed={@is_held}
     on.click={choose()}
+    on.pointerenter={hand.browse(pattern)}
+    on.pointerleave={hand.browse(none)}
+    on.focus={hand.browse(pattern)}
+    on.blur={hand.browse(none)}
   >
     <Thumbnail pattern={pattern}/>
     <span class="name">{pattern.label}</span>

@@ -17,11 +17,12 @@ pub view Cloth() {
         width={full_width}
         height={full_height}
         tabindex="0"
-        role="img"
+        role="application"
         aria-label="The cloth, with {@finished.with_noun("finished figure", "finished figures")}"
         class.placing={hand.held is not none}
         on.mount={await animate(element)}
         on.pointermove={if not event.touch { hand.point_at(square_under(event)) }}
+        on.pointerleave={if not event.touch { hand.point_away() }}
         on.click={click(event)}
         on.keydown={press(event)}
       ></canvas>

@@ -10,6 +10,17 @@ import ./words
 // The held pattern, where it would go. Nothing is paid for it until it's put down.
 pub var held: Placement? = none
 
+// The card in the pattern book that the pointer or the focus is on.
+pub var browsed: Pattern? = none
+
+var pointer: Square? = none
+
+pub live pointed_figure = if @pointer is some(square) {
+  session.figures.first_where(figure => figure.plot().has(square))
+} else {
+  none
+}
+
 pub live refusal = if @held is some(placement) { session.game.refusal(placement) } else { none }
 
 pub fn pick_up(pattern: Pattern) {
@@ -18,7 +29,13 @@ pub fn pick_up(pattern: Pattern) {
 
 pub fn put_back() { @held = none }
 
+pub fn browse(pattern: Pattern?) { @browsed = pattern }
+
+pub fn point_away() { @pointer = none }
+
 pub fn point_at(square: Square) {
+  @pointer = square
+  @browsed = none
   if @held is some(placement) {
     @held = centered(placement.pattern, square, is_mirrored: placement.is_mirrored)
   }

@@ -4,6 +4,7 @@ import ./hand
 import ./paint/cheers { paint_alarm }
 import ./paint/figures { paint_held, paint_plan, paint_stitches }
 import ./paint/life { paint_alive }
+import ./paint/links { paint_links }
 import ./paint/needle { Needle }
 import ./paint/stitches { Stamps }
 import ./rules/neighbors { mood_of }
@@ -27,7 +28,7 @@ pub fn animate(canvas: HTMLCanvasElement) {
     }
 
     needle.paint(pen, if is_calm { 0.0 } else { session.seconds })
-    if hand.held is some(placement) { paint_held(pen, stamps, placement, hand.refusal is none) }
+    paint_hand(pen, stamps)
     _ = await Window.next_frame()
   }
 }
@@ -44,5 +45,14 @@ fn paint_figures(pen: CanvasRenderingContext2D, stamps: Stamps, is_calm: Bool) {
 
   for at, figure in session.figures {
     if @moods[at] == :frightened { paint_alarm(pen, figure.plot()) }
+  }
+}
+
+fn paint_hand(pen: CanvasRenderingContext2D, stamps: Stamps) {
+  if hand.held is some(placement) {
+    paint_held(pen, stamps, placement, hand.refusal is none)
+    paint_links(pen, placement, session.figures)
+  } else if hand.pointed_figure is some(figure) {
+    paint_links(pen, figure.placement, session.figures)
   }
 }

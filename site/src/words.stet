@@ -1,12 +1,14 @@
 // The sentences that the page uses about patterns.
-import ./rules/game { Game, Refusal }
+import ./rules/game { Game, Refusal, bluebird_speed, ticks_a_second }
+import ./rules/neighbors { Mood, effect_of }
 import ./rules/patterns { Pattern }
 import ./rules/shop { missing_for, price_of }
+import ./rules/spinning { skein }
 
 // Joins words as a sentence would, as in "a, b and c".
-pub fn listed(words: [Text]) -> Text {
+pub fn listed(words: [Text], last_word: Str = "and") -> Text {
   last = words.last() else return ""
-  if words.size == 1 { last } else { "{words[..words.size - 1].join(", ")} and {last}" }
+  if words.size == 1 { last } else { "{words[..words.size - 1].join(", ")} {last_word} {last}" }
 }
 
 pub fn name(pattern: Pattern) -> Text { pattern.label.lower_ascii() }
@@ -16,6 +18,51 @@ pub fn one(pattern: Pattern) -> Text {
 }
 
 pub fn pennies(count: Int) -> Text { count.with_noun("penny", "pennies") }
+
+// What a pattern does once it's finished, and how it gets on with its neighbors.
+pub fn purpose(pattern: Pattern) -> Text {
+  var sentences = List<Text>()
+  if job(pattern) is some(sentence) { sentences.push(sentence) }
+  for other in Pattern.all {
+    match effect_of(other, pattern) {
+      some(:helps) => sentences.push("Twice as fast near {one(other)}.")
+      some(:frightens) => sentences.push("Stops near {one(other)}.")
+      none => {}
+    }
+
+    if effect_of(pattern, other) == :frightens {
+      sentences.push("Frightens any {name(other)} nearby.")
+    }
+  }
+
+  helped = Pattern.all.filter(other => effect_of(pattern, other) == :helps)
+  if not helped.is_empty() {
+    sentences.push("Doubles the pace of any {listed(helped.map(name), last_word: "or")} nearby.")
+  }
+
+  sentences.join(" ")
+}
+
+fn job(pattern: Pattern) -> Text? {
+  if pattern == :bluebird {
+    return "Speeds the needle by {bluebird_speed} crosses a second, up to {ticks_a_second}."
+  }
+
+  often = "every {pattern.seconds} seconds"
+  match pattern.job {
+    :grow(good) => "Gives {good.label.lower_ascii()} {often}."
+    :earn(count) => "Earns {pennies(count)} {often}."
+    :spin => "Spins {skein} lengths of floss {often}, in whichever color the queue needs first."
+    :keep_company => none
+  }
+}
+
+pub table mood(mood: Mood) -> Str {
+  :unfinished => "not finished, so not alive yet"
+  :frightened => "frightened by a fox"
+  :steady     => "alive and well"
+  :lively     => "working twice as fast"
+}
 
 pub fn refusal(game: Game, pattern: Pattern, reason: Refusal) -> Text {
   figures = game.sampler.figures
