@@ -34,6 +34,10 @@ body {
   color: var(--ink);
 }
 
+:where(.app) p {
+  margin: 0;
+}
+
 .masthead {
   grid-area: masthead;
   display: flex;

@@ -4,6 +4,7 @@ import widgets/tooltips
 import ./basket { Basket }
 import ./book { Book }
 import ./cloth { Cloth }
+import ./guide { Guide }
 import ./note { Note }
 import ./queue { Queue }
 import ./session
@@ -21,6 +22,7 @@ view Page() {
       </button>
     </header>
     <main class="worktable">
+      <Guide/>
       <Cloth/>
       <Basket/>
     </main>

@@ -68,3 +68,8 @@
   filter: saturate(0.35) brightness(0.85);
   opacity: 0.45;
 }
+
+.advised {
+  outline: 2px dashed var(--bad);
+  outline-offset: 1px;
+}

@@ -1,5 +1,6 @@
 // The pattern book, with a card for each pattern.
 import icons { Icon }
+import ./guide
 import ./hand
 import ./rules/patterns { Pattern }
 import ./rules/room { first_room }
@@ -38,6 +39,7 @@ view Card(pattern: Pattern) {
     class="plain pattern"
     class.locked={@is_locked or not @has_room}
     class.dear={@price > session.game.pantry.pennies}
+    class.advised={guide.next_step.pattern == pattern and hand.held is none}
     aria-pressed={@is_held}
     on.click={choose()}
     on.pointerenter={hand.browse(pattern)}

@@ -14,3 +14,8 @@ canvas {
 canvas.placing {
   cursor: crosshair;
 }
+
+/* The zoom buttons would cover a corner of the cloth, so they go above the frame. */
+.frame :global(.zoomable-buttons) {
+  inset: auto -12px calc(100% + 1.65rem) auto;
+}

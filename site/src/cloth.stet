@@ -12,6 +12,7 @@ pub view Cloth() {
 
   <div class="frame">
     <Zoomable label="Embroidery frame" most={4.0}>
+      // allow(a11y): The arrows and Enter do all that a click does.
       <canvas
         id="cloth"
         width={full_width}

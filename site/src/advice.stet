@@ -1,0 +1,88 @@
+// What the page suggests doing next, and what it foresees for a pattern that's about to be placed.
+import ./rules/figure { Figure, Placement }
+import ./rules/neighbors { Effect, effect_between }
+import ./rules/patterns { Pattern }
+import ./rules/plot { Plot }
+import ./rules/room { first_room }
+import ./rules/shop { copies, has_finished }
+import ./words
+
+// The way from a bare cloth to the peacock.
+table Lesson | pattern: Pattern | text: Str {
+  wool       | :sheep           | "Start with a sheep, for wool. Pick it from the pattern book, then choose its place on the cloth."
+  blue       | :cornflower      | "A figure comes alive at its last stitch. Queue a cornflower next, for blue dye."
+  floss      | :wheel           | "The basket won't last. A spinning wheel turns wool and dye into new floss."
+  yellow     | :marigold        | "A marigold gives yellow dye, and yellow with blue makes green."
+  red        | :poppy           | "A poppy gives red dye, which a hen will need for her comb."
+  pennies    | :hen             | "Hens earn the pennies for everything else. Once your first five figures are finished, stitch one."
+  black      | :oak             | "Add sheep for more floss and hens for more pennies, then save for an oak. Its dye makes black."
+  berries    | :bramble         | "A bramble's berries make pink and violet. Keep a large space bare, for the peacock."
+  fox        | :fox             | "The fox earns more than six hens do, but keep it well away from them."
+  silk       | :moth            | "A silk moth is the only way to teal and gold."
+  peacock    | :peacock         | "One great work remains. Save for the peacock."
+}
+
+pub data Advice { text: Text, pattern: Pattern? = none }
+
+pub fn advice_for(figures: [Figure]) -> Advice {
+  if has_finished(figures, :peacock) {
+    return Advice {
+      text: "The peacock is finished. Fill what's left of the cloth, or save your sampler as it is.",
+    }
+  }
+
+  if copies(figures, :peacock) > 0 {
+    return Advice {
+      text: "The peacock takes a great deal of silk. More moths would hurry it along.",
+    }
+  }
+
+  plots = figures.map(figure => figure.plot())
+  for lesson in Lesson.all {
+    if copies(figures, lesson.pattern) == 0 and first_room(plots, lesson.pattern) is not none {
+      return Advice { text: lesson.text, pattern: lesson.pattern }
+    }
+  }
+
+  Advice {
+    text: "There's no room for the peacock on this cloth. Fill it as you like, and save your sampler.",
+  }
+}
+
+pub data Forecast { text: Text, is_bad: Bool }
+
+// What would come of a figure here, once it and its neighbors were finished. The worst is first.
+pub fn forecasts(figures: [Figure], placement: Placement) -> List<Forecast> {
+  var found = List<Forecast>()
+  if crowds_out_peacock(figures, placement) {
+    found.push(Forecast { text: "This leaves no room for the peacock.", is_bad: true })
+  }
+
+  for (effect, active, passive) in [
+    (Effect.frightens, "Frightens", "Frightened by"),
+    (:helps, "Helps", "Helped by"),
+  ] {
+    is_bad = effect == :frightens
+    targets = figures.filter(other => effect_between(placement, other.placement) == effect)
+    if not targets.is_empty() {
+      found.push(Forecast {
+        text: "{active} {targets.size.with_noun("neighbor", "neighbors")}.",
+        is_bad,
+      })
+    }
+
+    if figures.first_where(other => effect_between(other.placement, placement) == effect)
+        is some(source) {
+      found.push(Forecast { text: "{passive} {words.one(source.pattern())}.", is_bad })
+    }
+  }
+
+  found
+}
+
+fn crowds_out_peacock(figures: [Figure], placement: Placement) -> Bool {
+  if placement.pattern == :peacock or copies(figures, :peacock) > 0 { return false }
+  plots: List<Plot> = figures.map(figure => figure.plot())
+  first_room(plots, :peacock) is not none
+    and first_room(plots + [placement.plot()], :peacock) is none
+}

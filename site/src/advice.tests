@@ -1,0 +1,40 @@
+import ./rules/helpers { finished, planned }
+
+fn foreseen(figures: [Figure], figure: Figure) -> List<Text> {
+  forecasts(figures, figure.placement).map(forecast => forecast.text)
+}
+
+// Only the right of the cloth is left with room for a peacock.
+const crowded: List<Figure> = [finished(:cottage, 5, 21), finished(:cottage, 40, 21)]
+
+test "the advice is the first lesson that hasn't been placed" {
+  expect advice_for([]).pattern == :sheep
+  expect advice_for([planned(:sheep, 0, 0), planned(:wheel, 20, 0)]).pattern == :cornflower
+  expect advice_for([planned(:peacock, 0, 0)]).text.starts_with("The peacock takes")
+  expect advice_for([finished(:peacock, 0, 0)]).text.starts_with("The peacock is finished")
+}
+
+test "nothing is advised that has no room" {
+  var figures = List<Figure>()
+  for left in 0..4 {
+    for top in 0..3 { figures.push(finished(:cottage, left * 25, top * 22)) }
+  }
+
+  expect advice_for(figures).pattern is none
+}
+
+test "a forecast counts neighbors that aren't finished yet, and puts harm before help" {
+  figures: List<Figure> = [
+    planned(:hen, 0, 0), finished(:hen, 0, 12), finished(:hen, 80, 0), planned(:bramble, 40, 0),
+  ]
+  expect foreseen(figures, planned(:fox, 12, 0))
+    == ["Frightens 2 neighbors.", "Helped by a bramble."]
+  expect foreseen([planned(:fox, 12, 0)], planned(:hen, 0, 0)) == ["Frightened by a fox."]
+}
+
+test "only the placement that takes the peacock's last room is warned of" {
+  expect foreseen(crowded, planned(:cottage, 70, 21)) == ["This leaves no room for the peacock."]
+  expect foreseen(crowded, planned(:cottage, 70, 0)).is_empty()
+  expect foreseen(crowded, planned(:peacock, 65, 20)).is_empty()
+  expect foreseen(crowded + [planned(:cottage, 70, 21)], planned(:heart, 0, 0)).is_empty()
+}

@@ -1,0 +1,60 @@
+// The line above the cloth. It gives advice, or the choices for the pattern in the player's hand.
+import icons { Icon }
+import ./advice { advice_for, forecasts }
+import ./hand
+import ./rules/figure { Placement }
+import ./session
+import ./words
+
+pub live next_step = advice_for(session.figures)
+
+pub view Guide() {
+  <div class="guide">
+    <p id="guide" role="status">
+      if hand.held is some(placement) {
+        <Outlook placement={placement}/>
+      } else if session.is_paused {
+        "The needle and every figure are paused."
+      } else {
+        {@next_step.text}
+      }
+    </p>
+    if hand.held is not none {
+      <div class="choices">
+        <button
+          class="primary small"
+          disabled={hand.refusal is not none}
+          on.click={hand.put_down()}
+        >
+          "Stitch here"
+        </button>
+        <button class="small" on.click={mirror()}>
+          <Icon name={icons.arrow_left_right}/>"Mirror"
+        </button>
+        <button class="small" on.click={hand.put_back()}>"Put back"</button>
+      </div>
+    }
+  </div>
+}
+
+// The focus goes back to the cloth, so that the arrows and Enter still place the pattern.
+fn mirror() {
+  hand.mirror()
+  Window.focus("cloth")
+}
+
+view Outlook(placement: Placement) {
+  live foreseen = forecasts(session.figures, placement)
+
+  if hand.refusal is some(reason) {
+    <span class="bad">{words.refusal(session.game, placement.pattern, reason)}</span>
+  } else if @foreseen.is_empty() {
+    "Choose a place for the {words.name(placement.pattern)}. Once finished, it stays for good."
+  } else {
+    for forecast in @foreseen key forecast.text {
+      <span class={if forecast.is_bad { "bad" } else { "good" }}>
+        "{forecast.text} "
+      </span>
+    }
+  }
+}
