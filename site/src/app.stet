@@ -4,10 +4,12 @@ import widgets/tooltips
 import ./basket { Basket }
 import ./book { Book }
 import ./cloth { Cloth }
+import ./framing { Framing }
 import ./guide { Guide }
 import ./note { Note }
 import ./queue { Queue }
 import ./session
+import ./sheets
 
 view Page() {
   <div class="app light">
@@ -20,6 +22,7 @@ view Page() {
           <Icon name={icons.pause}/>"Pause"
         }
       </button>
+      <button on.click={sheets.show(:framing)}><Icon name={icons.frame}/>"Save picture"</button>
     </header>
     <main class="worktable">
       <Guide/>
@@ -31,6 +34,7 @@ view Page() {
       <Note/>
       <Queue/>
     </aside>
+    if sheets.open == :framing { <Framing on.close={sheets.close()}/> }
     <toasts.ToastList/>
     <tooltips.Tooltips/>
   </div>

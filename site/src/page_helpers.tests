@@ -1,5 +1,5 @@
 import json
-import test_tabs { BrowserTab, css, open_blank_tab }
+import test_tabs { BrowserTab, TestColor, css, open_blank_tab }
 import ./rules/figure { Figure, Placement }
 import ./rules/game { Game }
 import ./rules/helpers { sampler_of }
@@ -55,10 +55,13 @@ pub fn text_of(tab: BrowserTab, selector: Str) -> Text { tab.texts(css(selector)
 // Whether a square has a cross of this color, allowing for the glint on the thread.
 pub fn shows_cross(tab: BrowserTab, column: Int, row: Int, color: Color) -> Bool {
   (x, y) = middle_of(tab, column, row)
-  seen = tab.color_at(css("#cloth"), x, y)
+  is_shade(tab.color_at(css("#cloth"), x, y), color.shade, within: 40)
+}
+
+pub fn is_shade(seen: TestColor, shade: Str, within: Int) -> Bool {
   for at, channel in [seen.r, seen.g, seen.b] {
-    wanted = color.shade[1 + 2 * at..3 + 2 * at].parse_digits(16) else panic("a shade isn't hex")
-    if (channel - wanted).abs() > 40 { return false }
+    wanted = shade[1 + 2 * at..3 + 2 * at].parse_digits(16) else panic("a shade isn't hex")
+    if (channel - wanted).abs() > within { return false }
   }
 
   true

@@ -3,8 +3,9 @@ import json { Json }
 import page
 import storage
 import ./paint/cheers { Cheer, cheer_seconds }
-import ./rules/figure { Placement }
+import ./rules/figure { Figure, Placement }
 import ./rules/game { Game, Refusal, ticks_a_second }
+import ./sheets
 
 const tick_ms = 1000.0 / F64(ticks_a_second)
 
@@ -85,9 +86,16 @@ fn tick() {
   }
 
   if news.stitched is some(figure) and figure.is_finished() {
-    @cheers.push(Cheer { plot: figure.plot(), occasion: :finished, began: @seconds })
+    celebrate(figure)
     save()
   } else if @game.ticks % ticks_a_second == 0 {
     save()
   }
+}
+
+fn celebrate(figure: Figure) {
+  @cheers.push(Cheer { plot: figure.plot(), occasion: :finished, began: @seconds })
+  is_first =
+    @figures.count(other => other.pattern() == figure.pattern() and other.is_finished()) == 1
+  if is_first and figure.pattern() == :peacock { sheets.show(:framing) }
 }
