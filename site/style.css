@@ -38,22 +38,6 @@ body {
   margin: 0;
 }
 
-.masthead {
-  grid-area: masthead;
-  display: flex;
-  align-items: center;
-  gap: 0.5rem;
-  color: var(--on-felt);
-}
-
-.masthead h1 {
-  margin: 0 auto 0 0;
-  font-size: 1.7rem;
-  font-style: italic;
-  font-weight: 500;
-  white-space: nowrap;
-}
-
 .worktable {
   grid-area: worktable;
   display: grid;

@@ -1,4 +1,5 @@
-import icons { Icon }
+// The Living Sampler. The game's rules are in rules/, and its canvas drawing is in paint/.
+import widgets/dialog
 import widgets/toasts
 import widgets/tooltips
 import ./basket { Basket }
@@ -6,24 +7,16 @@ import ./book { Book }
 import ./cloth { Cloth }
 import ./framing { Framing }
 import ./guide { Guide }
+import ./help { Help }
+import ./keys
+import ./masthead { Masthead }
 import ./note { Note }
 import ./queue { Queue }
-import ./session
 import ./sheets
 
 view Page() {
-  <div class="app light">
-    <header class="masthead">
-      <h1>"The Living Sampler"</h1>
-      <button on.click={session.toggle_pause()}>
-        if session.is_paused {
-          <Icon name={icons.play}/>"Resume"
-        } else {
-          <Icon name={icons.pause}/>"Pause"
-        }
-      </button>
-      <button on.click={sheets.show(:framing)}><Icon name={icons.frame}/>"Save picture"</button>
-    </header>
+  <div class="app light" on.keydown={keys.press(event)}>
+    <Masthead/>
     <main class="worktable">
       <Guide/>
       <Cloth/>
@@ -34,7 +27,12 @@ view Page() {
       <Note/>
       <Queue/>
     </aside>
-    if sheets.open == :framing { <Framing on.close={sheets.close()}/> }
+    match sheets.open {
+      some(:framing) => <Framing on.close={sheets.close()}/>
+      some(:help) => <Help on.close={sheets.close()}/>
+      none => {}
+    }
+    <dialog.ConfirmDialog/>
     <toasts.ToastList/>
     <tooltips.Tooltips/>
   </div>

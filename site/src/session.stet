@@ -2,12 +2,17 @@
 import json { Json }
 import page
 import storage
+import widgets/toasts
 import ./paint/cheers { Cheer, cheer_seconds }
 import ./rules/figure { Figure, Placement }
 import ./rules/game { Game, Refusal, ticks_a_second }
+import ./rules/shop { unlocked_by }
 import ./sheets
+import ./words
 
 const tick_ms = 1000.0 / F64(ticks_a_second)
+
+const hurried_pace = 3.0
 
 // A hidden tab gets no frames, and the game doesn't try to catch up afterward.
 const longest_frame_ms = 500.0
@@ -21,6 +26,7 @@ live saved = storage.slot("sampler", Save { game: Game() }, on.outside_change: y
 
 pub var game = @saved.value.game
 pub var is_paused = false
+pub var is_hurried = false
 
 // Animations go by this clock, which stops while the game is paused.
 pub var seconds = 0.0
@@ -52,10 +58,27 @@ pub fn toggle_pause() {
   save()
 }
 
+pub fn toggle_hurry() { @is_hurried = not @is_hurried }
+
+pub fn start_again() {
+  @game = Game()
+  @cheers = []
+  @is_paused = false
+  save()
+}
+
 fn save() { @saved.set(Save { game: @game, tab: @this_tab }) }
 
 task keep_time {
   run while not @is_paused
+
+  if @saved.is_unreadable {
+    toasts.show(
+      "The saved sampler couldn't be read, so this is a new cloth.",
+      kind: :error,
+      duration: 0s,
+    )
+  }
 
   // The tab that started last is the one that plays.
   save()
@@ -67,7 +90,7 @@ task keep_time {
     @seconds += elapsed_ms / 1000.0
     expired = @seconds - cheer_seconds
     @cheers.retain(cheer => cheer.began > expired)
-    owed_ms += elapsed_ms
+    owed_ms += if @is_hurried { elapsed_ms * hurried_pace } else { elapsed_ms }
     while owed_ms >= tick_ms {
       owed_ms -= tick_ms
       tick()
@@ -98,4 +121,6 @@ fn celebrate(figure: Figure) {
   is_first =
     @figures.count(other => other.pattern() == figure.pattern() and other.is_finished()) == 1
   if is_first and figure.pattern() == :peacock { sheets.show(:framing) }
+  unlocked = unlocked_by(@figures, figure).map(words.name)
+  if not unlocked.is_empty() { toasts.show("Now on sale: {words.listed(unlocked)}.") }
 }

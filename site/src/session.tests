@@ -1,6 +1,6 @@
 import test_tabs { open_tab, wait }
-import ./page_helpers { open_game, saved_game }
-import ./rules/helpers { planned }
+import ./page_helpers { open_game, saved_game, text_of }
+import ./rules/helpers { finished, planned }
 
 with test_tabs
 
@@ -29,4 +29,23 @@ test "only one of two tabs plays at a time, and the other carries on from its st
   wait(2s)
   expect first.is_visible("Pause") and second.is_visible("Resume")
   expect stitched >= 18 and saved_game(first).sampler.figures[0].stitched >= stitched + 6
+}
+
+test "a saved game that breaks the rules is set aside, and the player is told" {
+  tab = open_game([finished(:sheep, 0, 0), finished(:hen, 40, 0)])
+  overlapping = (tab.stored(:local, "sampler") else "").replace(`"left":40`, `"left":4`)
+  tab.store(:local, "sampler", overlapping, is_heard: false)
+  tab.reload()
+  expect tab.is_visible("The saved sampler couldn't be read, so this is a new cloth.")
+  expect text_of(tab, "#purse") == "60 pennies"
+  expect tab.stored(:local, "sampler.unread") == overlapping
+}
+
+test "finishing a supplier says which patterns it has put on sale" {
+  tab = open_game(
+    [finished(:sheep, 0, 0), Figure { ..planned(:wheel, 20, 0), stitched: 69 }],
+    floss: [(:blue, 1)],
+  )
+  wait(1s)
+  expect tab.is_visible("Now on sale: sheep.")
 }

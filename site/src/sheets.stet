@@ -1,5 +1,5 @@
 // Which dialog is open over the page.
-pub type Sheet = framing
+pub type Sheet = framing | help
 
 pub var open: Sheet? = none
 

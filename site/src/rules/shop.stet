@@ -34,3 +34,14 @@ pub fn missing_for(figures: [Figure], pattern: Pattern) -> List<Pattern> {
 pub fn is_on_sale(figures: [Figure], pattern: Pattern) -> Bool {
   missing_for(figures, pattern).is_empty()
 }
+
+// The patterns that are on sale only because this figure is finished.
+pub fn unlocked_by(figures: [Figure], finished: Figure) -> List<Pattern> {
+  before = figures.map(figure => if figure == finished {
+    Figure { ..figure, stitched: 0 }
+  } else {
+    figure
+  })
+
+  Pattern.all.filter(pattern => is_on_sale(figures, pattern) and not is_on_sale(before, pattern))
+}

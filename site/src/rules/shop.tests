@@ -31,3 +31,9 @@ test "the large figures wait for the smaller ones that supply their colors" {
   expect missing_for(figures, :peacock) == [:oak, :bramble, :moth]
   expect on_sale(all_finished(starters + [:oak, :bramble, :moth])) == Pattern.all
 }
+
+test "the first oak unlocks the patterns with black in them, and a second unlocks nothing" {
+  (first, second) = (finished(:oak, 0, 0), finished(:oak, 20, 0))
+  expect unlocked_by(all_finished(starters) + [first], first) == [:sheepdog, :fox]
+  expect unlocked_by(all_finished(starters) + [first, second], second).is_empty()
+}

@@ -1,0 +1,69 @@
+import test_tabs { open_tab, wait }
+import ./page_helpers { choose, click_square, open_game, placements, saved_game, text_of }
+import ./rules/helpers { finished }
+import ./rules/patterns { Pattern }
+
+with test_tabs
+
+test "a new player stitches the five starters, and then a hen from floss that the cloth has made" {
+  set_time_limit(120s)
+  tab = open_tab("/")
+  tab.set_frame_rate(2)
+  tab.click("Hurry")
+  for at, pattern in [Pattern.sheep, :cornflower, :wheel, :marigold, :poppy] {
+    choose(tab, pattern)
+    click_square(tab, 10 + at * 16, 10)
+  }
+
+  wait(18s)
+  choose(tab, :hen)
+  click_square(tab, 50, 40)
+  wait(10s)
+  expect tab.is_visible("The cloth, with 6 finished figures")
+  expect saved_game(tab).pantry.pennies > 0
+}
+
+test "hurrying runs the game at three times the pace" {
+  tab = open_game([finished(:hen, 0, 0)])
+  tab.press("h")
+  wait(4.3s)
+  expect text_of(tab, "#purse") == "9 pennies"
+}
+
+test "a new cloth is started only if the player is sure" {
+  tab = open_game([finished(:sheep, 0, 0)], pennies: 7)
+  tab.click("New cloth")
+  tab.click("Cancel")
+  expect placements(tab).size == 1
+  tab.click("New cloth")
+  tab.click("Start again")
+  tab.reload()
+  expect placements(tab).is_empty() and text_of(tab, "#purse") == "60 pennies"
+}
+
+test "the shortcuts do what the help says" {
+  tab = open_game([], pennies: 60)
+  choose(tab, :sheep)
+  tab.press("escape")
+  expect not tab.is_visible("Put back")
+  choose(tab, :poppy)
+  expect tab.is_visible("Put back")
+  for key in ["m", "enter", "p"] { tab.press(key) }
+  expect placements(tab)[0].is_mirrored and tab.is_visible("Resume")
+  tab.press("?")
+  tab.click("Back to the cloth")
+}
+
+test "typing a signature sets off no shortcut" {
+  tab = open_game([])
+  tab.click("Save picture")
+  tab.press_in("Sign your work", "p")
+  tab.click("Keep stitching")
+  expect tab.is_visible("Pause")
+}
+
+test "random clicks and keys break nothing" {
+  set_time_limit(120s)
+  tab = open_game([finished(:sheep, 0, 0), finished(:wheel, 20, 0)], pennies: 200)
+  tab.run_random_steps(60)
+}

@@ -1,0 +1,15 @@
+.help {
+  width: min(94vw, 40rem);
+  max-width: none;
+  background: var(--paper);
+  line-height: 1.35;
+}
+
+h2 {
+  outline: none;
+}
+
+p,
+ul {
+  margin-block: 0.6rem;
+}

@@ -1,0 +1,36 @@
+import widgets/dialog
+import widgets/shortcuts
+import ./keys
+import ./rules/neighbors { reach }
+
+pub view Help(on.close) {
+  <dialog.Dialog class="help" aria-label="How to play" on.close={on.close()}>
+    <h2 tabindex="-1" autofocus>"How to play"</h2>
+    <p>"Grow a basket of scraps into a cloth that can supply a peacock."</p>
+    <ul>
+      <li>
+        <b>"Buy a pattern and place it. "</b>
+        "Figures never overlap, and a finished one stays for good. Until then, you can unpick it and get everything back."
+      </li>
+      <li>
+        <b>"Each cross uses one length of its color. "</b>
+        "When that runs out, the needle moves to the earliest queued figure that it can continue."
+      </li>
+      <li>
+        <b>"A figure comes alive at its last stitch. "</b>
+        "Sheep give wool, plants give dye, and wheels spin those into floss. Hens earn pennies, and so do goods that the basket has no room for."
+      </li>
+      <li>
+        <b>"Small figures unlock large ones. "</b>
+        "A pattern goes on sale once your cloth can supply all of its colors."
+      </li>
+      <li>
+        <b>"Neighbors matter, within {reach} squares. "</b>
+        "A green line means that one helps the other. A red one means a frightened hen."
+      </li>
+    </ul>
+    <p>"With a pattern in hand, the arrow keys move it and Enter puts it down."</p>
+    <shortcuts.Sheet commands={keys.commands}/>
+    <footer><button class="primary" on.click={on.close()}>"Back to the cloth"</button></footer>
+  </dialog.Dialog>
+}

@@ -1,0 +1,28 @@
+// The keyboard's shortcuts. The keys that move a pattern belong to the cloth itself.
+import widgets/shortcuts { Command }
+import ./hand
+import ./session
+import ./sheets
+
+pub type Shortcut = mirror | put_back | pause | hurry | help
+
+pub const commands: List<Command<Shortcut>> = [
+  Command { id: :mirror, label: "Mirror the pattern", keys: "m" },
+  Command { id: :put_back, label: "Put the pattern back", keys: "escape" },
+  Command { id: :pause, label: "Pause or resume", keys: "p" },
+  Command { id: :hurry, label: "Hurry, at three times the pace", keys: "h" },
+  Command { id: :help, label: "How to play", keys: "?" },
+]
+
+var listener = shortcuts.Listener()
+
+pub fn press(event: KeyEvent) {
+  shortcut = @listener.press(event, commands) else return
+  match shortcut {
+    :mirror => hand.mirror()
+    :put_back => hand.put_back()
+    :pause => session.toggle_pause()
+    :hurry => session.toggle_hurry()
+    :help => sheets.show(:help)
+  }
+}

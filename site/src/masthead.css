@@ -1,0 +1,35 @@
+header {
+  grid-area: masthead;
+  display: flex;
+  align-items: center;
+  gap: 0.25rem;
+  color: var(--on-felt);
+}
+
+h1 {
+  margin: 0 auto 0 0;
+  font-size: clamp(1.2rem, 5vw, 1.7rem);
+  font-style: italic;
+  font-weight: 500;
+  white-space: nowrap;
+}
+
+button {
+  border-color: transparent;
+  background: none;
+  box-shadow: none;
+  color: inherit;
+}
+
+button:hover {
+  background: #fff2;
+}
+
+button[aria-pressed="true"] {
+  background: var(--on-felt);
+  color: var(--ink);
+}
+
+button:focus-visible {
+  outline-color: var(--on-felt);
+}
