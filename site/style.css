@@ -8,6 +8,8 @@
   --font-size: 16px;
   --radius: 6px;
 
+  --guide-height: 2.7rem;
+
   --felt: #263d38;
   --on-felt: #f4ead3;
   --paper: #faf4e6;
@@ -19,9 +21,10 @@
   --bad: #a52a2f;
 }
 
+html,
 body {
   margin: 0;
-  background: radial-gradient(ellipse at 35% 35%, #31504a, var(--felt) 75%) fixed;
+  background: var(--felt);
 }
 
 .app {
@@ -29,8 +32,9 @@ body {
   grid-template: "masthead masthead" auto "worktable sidebar" minmax(0, 1fr) / minmax(0, 1fr) 21.5rem;
   gap: 0.6rem 1.25rem;
   height: 100dvh;
+  min-height: 37rem;
   padding: 0.6rem 1.25rem 1rem;
-  background: none;
+  background: radial-gradient(ellipse at 35% 40%, #31504a, var(--felt) 75%);
   color: var(--ink);
 }
 
@@ -43,10 +47,14 @@ body {
   display: grid;
   grid-template-columns: minmax(0, 1fr);
   gap: 0.6rem;
-  align-content: center;
-  /* The cloth is as large as the window's height allows, once the rest has its room. */
-  width: min(100%, max(40rem, (100dvh - 16.5rem) * 1.6));
-  margin-inline: auto;
+  align-content: safe center;
+}
+
+.stand {
+  position: relative;
+  display: grid;
+  grid-template-columns: minmax(0, 1fr);
+  gap: 0.4rem;
 }
 
 .sidebar {
@@ -99,4 +107,39 @@ body {
   height: 0.75em;
   border-radius: 50%;
   box-shadow: inset 0 0 0 1px #0005;
+}
+
+/* A laptop's window is wide but not tall, so the pattern book takes three rows in place of four. */
+@media (width >= 78rem) and (height < 48rem) {
+  .app {
+    grid-template-columns: minmax(0, 1fr) 31rem;
+  }
+}
+
+/* Here the guide's buttons go below its words, which may take two lines, or three on a phone. */
+@media (width < 75rem) {
+  :root {
+    --guide-height: 4.6rem;
+  }
+}
+
+@media (width < 40rem) {
+  :root {
+    --guide-height: 5.7rem;
+  }
+}
+
+/* On a narrow screen everything is in one column, with the patterns just under the cloth. */
+@media (width < 62rem) {
+  .app {
+    grid-template: "masthead" / minmax(0, 1fr);
+    gap: 0.5rem;
+    height: auto;
+    padding: 0.4rem 0.5rem 1rem;
+  }
+
+  .worktable,
+  .sidebar {
+    display: contents;
+  }
 }

@@ -18,8 +18,10 @@ view Page() {
   <div class="app light" on.keydown={keys.press(event)}>
     <Masthead/>
     <main class="worktable">
-      <Guide/>
-      <Cloth/>
+      <div class="stand">
+        <Guide/>
+        <Cloth/>
+      </div>
       <Basket/>
     </main>
     <aside class="sidebar">

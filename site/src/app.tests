@@ -1,4 +1,4 @@
-import test_tabs { open_tab, wait }
+import test_tabs { css, open_tab, wait }
 import ./page_helpers { choose, click_square, open_game, placements, saved_game, text_of }
 import ./rules/helpers { finished }
 import ./rules/patterns { Pattern }
@@ -66,4 +66,23 @@ test "random clicks and keys break nothing" {
   set_time_limit(120s)
   tab = open_game([finished(:sheep, 0, 0), finished(:wheel, 20, 0)], pennies: 200)
   tab.run_random_steps(60)
+}
+
+test "the page fits a phone, and the choices for a pattern don't run into the zoom buttons" {
+  tab = open_game([], pennies: 60)
+  tab.resize(360, 740)
+  choose(tab, :sheep)
+  expect not tab.overflows_horizontally(css("html"))
+  expect not tab.bounding_box("Put back").overlaps(tab.bounding_box("Zoom in"))
+  expect tab.bounding_box("Stitch here").y >= 0.0
+}
+
+test "on a laptop's short window, the cloth, the basket and the queue are all in sight" {
+  tab = open_game([])
+  tab.resize(1366, 680)
+  expect not tab.bounding_box(css("#guide")).overlaps(tab.bounding_box(css("h1")))
+  for part in ["#cloth", ".basket", ".queue"] {
+    box = tab.bounding_box(css(part))
+    expect box.y + box.height <= 680.0
+  }
 }

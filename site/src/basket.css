@@ -37,7 +37,7 @@ li {
 }
 
 .spools {
-  flex: 3 1 33rem;
+  flex: 3 1 28rem;
   grid-template-columns: repeat(12, 1fr);
 }
 
@@ -79,9 +79,8 @@ li {
 }
 
 .goods {
-  flex: 1 1 14rem;
-  grid-auto-flow: column;
-  grid-template: repeat(4, auto) / 1fr 1fr;
+  flex: 1 1 13rem;
+  grid-template-columns: repeat(auto-fill, minmax(6rem, 1fr));
   gap: 0.1rem 0.9rem;
   font-size: 0.85rem;
 }
@@ -94,4 +93,18 @@ li {
 
 .goods b {
   margin-left: auto;
+}
+
+@media (width < 62rem) {
+  .basket {
+    order: 1;
+  }
+}
+
+@media (width < 40rem) {
+  .spools {
+    grid-template-columns: repeat(6, 1fr);
+    row-gap: 0.9rem;
+    margin-top: 0.5rem;
+  }
 }

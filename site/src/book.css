@@ -73,3 +73,17 @@
   outline: 2px dashed var(--bad);
   outline-offset: 1px;
 }
+
+@media (width < 62rem) {
+  .cards {
+    grid-template-columns: repeat(16, 5rem);
+    margin: -0.25rem;
+    padding: 0.25rem;
+    overflow-x: auto;
+  }
+
+  /* This keeps the hidden word "Locked" inside the row that scrolls. */
+  .pattern {
+    position: relative;
+  }
+}

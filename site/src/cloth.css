@@ -1,4 +1,7 @@
 .frame {
+  /* The cloth is as large as the window's height allows, once the rest has its room. */
+  width: min(100%, max(34rem, (100dvh - 11.6rem - var(--guide-height)) * 1.6));
+  margin-inline: auto;
   padding: 12px;
   border-radius: 5px;
   background: repeating-linear-gradient(97deg, #8a5a32 0 7px, #80522c 7px 11px, #93623a 11px 19px);
@@ -15,7 +18,22 @@ canvas.placing {
   cursor: crosshair;
 }
 
-/* The zoom buttons would cover a corner of the cloth, so they go above the frame. */
+/* The zoom buttons would cover a corner of the cloth, so they go at the end of the guide's line. */
+.frame :global(.zoomable) {
+  position: static;
+}
+
 .frame :global(.zoomable-buttons) {
-  inset: auto -12px calc(100% + 1.65rem) auto;
+  inset: calc(var(--guide-height) - 2.35rem) 0 auto auto;
+}
+
+@media (width < 40rem) {
+  .frame {
+    padding: 6px;
+  }
+}
+
+/* The frame would clip the canvas's own focus ring. */
+.frame:has(canvas:focus-visible) {
+  outline: 2px solid var(--on-felt);
 }

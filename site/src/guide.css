@@ -4,15 +4,15 @@
   display: flex;
   align-items: center;
   gap: 0.8rem;
-  height: 2.7rem;
-  padding-right: 7.6rem;
+  height: var(--guide-height);
+  padding-right: 7.4rem;
   color: var(--on-felt);
 }
 
 p {
   flex: 1;
-  font-size: 1.02rem;
-  line-height: 1.25;
+  font-size: 1rem;
+  line-height: 1.15;
 }
 
 .bad {
@@ -26,4 +26,27 @@ p {
 .choices {
   display: flex;
   gap: 0.3rem;
+}
+
+@media (width < 75rem) {
+  .guide {
+    flex-direction: column;
+    align-items: start;
+    gap: 0;
+    padding: 0 0 0.35rem;
+  }
+
+  p {
+    font-size: 0.95rem;
+  }
+}
+
+@media (width < 40rem) {
+  button {
+    padding-inline: 0.5rem;
+  }
+
+  .choices :global(svg) {
+    display: none;
+  }
 }

@@ -5,6 +5,10 @@
   line-height: 1.35;
 }
 
+li + li {
+  margin-top: 0.35rem;
+}
+
 h2 {
   outline: none;
 }

@@ -33,3 +33,22 @@ button[aria-pressed="true"] {
 button:focus-visible {
   outline-color: var(--on-felt);
 }
+
+/* A narrow screen has room only for the icons, and the words stay for screen readers. */
+@media (width < 62rem) {
+  header {
+    gap: 0;
+  }
+
+  button {
+    padding-inline: 0.55rem;
+  }
+
+  span {
+    position: absolute;
+    width: 1px;
+    overflow: hidden;
+    clip-path: inset(50%);
+    white-space: nowrap;
+  }
+}

@@ -17,8 +17,20 @@
 }
 
 .idle {
-  margin: 2.8rem 1.5rem 0;
+  margin: 2rem 1.5rem 0;
   text-align: center;
+}
+
+@media (width < 62rem), (height < 48rem) {
+  .note {
+    min-height: 7.4rem;
+  }
+}
+
+#lock {
+  margin-top: 0.3rem;
+  color: var(--bad);
+  font-size: 0.8rem;
 }
 
 ul {

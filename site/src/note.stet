@@ -2,6 +2,7 @@
 import ./hand
 import ./rules/neighbors { mood_of }
 import ./rules/patterns { Pattern }
+import ./rules/shop { is_on_sale }
 import ./session
 import ./words
 
@@ -23,6 +24,9 @@ pub view Note() {
       </header>
       <p id="purpose">{words.purpose(pattern)}</p>
       <Floss pattern={pattern}/>
+      if @figure is none and hand.held is none and not is_on_sale(session.figures, pattern) {
+        <p id="lock">{words.refusal(session.game, pattern, :not_on_sale)}</p>
+      }
     } else {
       <p class="idle">"Point at a pattern or a figure to see what it needs, and what it gives."</p>
     }

@@ -11,6 +11,8 @@ test "pointing at a card tells what the pattern takes and gives" {
   expect text_of(tab, ".note li") == "37 cream | 11 brown | 7 yellow | 5 red"
   expect text_of(tab, "#purpose")
     == "Earns 3 pennies every 4 seconds. Twice as fast near a heart. Stops near a fox."
+  expect text_of(tab, "#lock")
+    == "First finish a sheep, a spinning wheel, a marigold and a poppy, to supply its colors."
   tab.hover(css("#card-fox"))
   expect text_of(tab, "#purpose")
     == "Earns 20 pennies every 4 seconds. Frightens any hen nearby. Twice as fast near a bramble."

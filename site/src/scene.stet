@@ -3,6 +3,7 @@ import browser
 import ./hand
 import ./paint/cheers { paint_alarm }
 import ./paint/figures { paint_held, paint_plan, paint_stitches }
+import ./paint/invitation { paint_invitation }
 import ./paint/life { paint_alive }
 import ./paint/links { paint_links }
 import ./paint/needle { Needle }
@@ -22,6 +23,7 @@ pub fn animate(canvas: HTMLCanvasElement) {
     last_seconds = session.seconds
 
     pen.draw_image(stamps.linen, 0, 0)
+    if session.figures.is_empty() and hand.held is none { paint_invitation(pen, stamps) }
     paint_figures(pen, stamps, is_calm)
     if not is_calm {
       for cheer in session.cheers { cheer.paint(pen, session.seconds) }

@@ -2,13 +2,13 @@
 import browser
 import math { tau }
 import ../rules/figure { Figure, Placement }
-import ../rules/neighbors { Effect, effect_between, reach }
+import ../rules/neighbors { Effect, effect_between, minds_neighbors, reach }
 import ../rules/plot { Plot }
 import ./surface { line, pixels }
 
 pub fn paint_links(pen: CanvasRenderingContext2D, placement: Placement, figures: [Figure]) {
   plot = placement.plot()
-  paint_reach(pen, plot)
+  if minds_neighbors(placement.pattern) { paint_reach(pen, plot) }
   for figure in figures {
     other = figure.placement
     effect = effect_between(placement, other) else effect_between(other, placement) else continue

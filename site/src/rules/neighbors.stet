@@ -19,6 +19,12 @@ pub table effect_of(source: Pattern, target: Pattern) -> Effect? {
   _         | _      => none
 }
 
+pub fn minds_neighbors(pattern: Pattern) -> Bool {
+  Pattern.all.any(
+    other => effect_of(pattern, other) is not none or effect_of(other, pattern) is not none
+  )
+}
+
 pub fn are_near(a: Plot, b: Plot) -> Bool {
   gap_across = max(a.left - b.right(), b.left - a.right())
   gap_down = max(a.top - b.bottom(), b.top - a.bottom())
