@@ -1,5 +1,5 @@
 import test_tabs
-import ./page_helpers { open_game, text_of }
+import ./page_helpers { choose, open_game, text_of }
 import ./rules/helpers { finished, planned }
 
 with test_tabs
@@ -20,4 +20,6 @@ test "a card says when the cloth has no room left for it" {
   tab = open_game(rows)
   expect text_of(tab, "#card-peacock .price") == "No room"
   expect text_of(tab, "#card-fox .price") == "Locked"
+  choose(tab, :peacock)
+  expect text_of(tab, "#guide") == "This cloth has no room left for a peacock."
 }

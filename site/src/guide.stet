@@ -3,6 +3,7 @@ import icons { Icon }
 import ./advice { advice_for, forecasts }
 import ./hand
 import ./rules/figure { Placement }
+import ./rules/room { first_room }
 import ./session
 import ./words
 
@@ -46,7 +47,9 @@ fn mirror() {
 view Outlook(placement: Placement) {
   live foreseen = forecasts(session.figures, placement)
 
-  if hand.refusal is some(reason) {
+  if first_room(session.plots, placement.pattern) is none {
+    <span class="bad">"This cloth has no room left for {words.one(placement.pattern)}."</span>
+  } else if hand.refusal is some(reason) {
     <span class="bad">{words.refusal(session.game, placement.pattern, reason)}</span>
   } else if @foreseen.is_empty() {
     "Choose a place for the {words.name(placement.pattern)}. Once finished, it stays for good."

@@ -3,7 +3,7 @@ import json { Json }
 import page
 import storage
 import widgets/toasts
-import ./paint/cheers { Cheer, cheer_seconds }
+import ./paint/cheers { Cheer, Occasion, cheer_seconds }
 import ./rules/figure { Figure, Placement }
 import ./rules/game { Game, Refusal, ticks_a_second }
 import ./rules/shop { unlocked_by }
@@ -100,14 +100,7 @@ task keep_time {
 
 fn tick() {
   news = @game.tick()
-  for harvest in news.harvests {
-    @cheers.push(Cheer {
-      plot: harvest.figure.plot(),
-      occasion: :made(harvest.product),
-      began: @seconds,
-    })
-  }
-
+  for harvest in news.harvests { cheer_for(harvest.figure, :made(harvest.product)) }
   if news.stitched is some(figure) and figure.is_finished() {
     celebrate(figure)
     save()
@@ -117,10 +110,16 @@ fn tick() {
 }
 
 fn celebrate(figure: Figure) {
-  @cheers.push(Cheer { plot: figure.plot(), occasion: :finished, began: @seconds })
+  cheer_for(figure, :finished)
   is_first =
     @figures.count(other => other.pattern() == figure.pattern() and other.is_finished()) == 1
   if is_first and figure.pattern() == :peacock { sheets.show(:framing) }
   unlocked = unlocked_by(@figures, figure).map(words.name)
   if not unlocked.is_empty() { toasts.show("Now on sale: {words.listed(unlocked)}.") }
+}
+
+// A busy figure's newest label takes the place of its last, so that they don't pile up.
+fn cheer_for(figure: Figure, occasion: Occasion) {
+  @cheers.retain(cheer => cheer.plot != figure.plot() or cheer.occasion == :finished)
+  @cheers.push(Cheer { plot: figure.plot(), occasion, began: @seconds })
 }
