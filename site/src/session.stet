@@ -38,7 +38,7 @@ pub live under_needle = @game.sampler.next_figure().map(at => @figures[at])
 
 // If two tabs both played on, each would save over the other's stitches.
 fn yield_to_other_tab() {
-  @game = @saved.value.game
+  @game = @saved.found?.game else return
   @is_paused = true
 }
 

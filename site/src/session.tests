@@ -49,3 +49,14 @@ test "finishing a supplier says which patterns it has put on sale" {
   wait(1s)
   expect tab.is_visible("Now on sale: sheep.")
 }
+
+test "the cloth in play isn't lost when its save is erased, or there's no room to save it" {
+  tab = open_game([finished(:hen, 0, 0)])
+  tab.store(:local, "sampler", none)
+  tab.set_storage_full(true)
+  wait(4.3s)
+  expect text_of(tab, "#purse") == "3 pennies"
+  tab.set_storage_full(false)
+  wait(2s)
+  expect saved_game(tab).sampler.figures == [finished(:hen, 0, 0)]
+}
