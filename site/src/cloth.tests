@@ -1,5 +1,5 @@
-import test_tabs { BrowserTab, css, wait }
-import ./page_helpers { middle_of, open_game, shows_cross }
+import test_tabs { BrowserTab, TestColor, css, wait }
+import ./page_helpers { is_shade, middle_of, open_game, saved_game, shows_cross }
 import ./rules/figure { Figure, Placement }
 import ./rules/helpers { finished, planned }
 
@@ -46,4 +46,34 @@ test "a finished figure moves, except in a pause or for someone who asks for les
 
 test "a figure that lacks one stitch doesn't move" {
   expect not does_wheel_turn(open_game([Figure { ..planned(:wheel, 40, 20), stitched: 69 }]))
+}
+
+// The color at a point that's measured in squares from the corner of the cloth.
+fn color_near(tab: BrowserTab, across: F64, down: F64) -> TestColor {
+  side = tab.bounding_box(css("#cloth")).width / F64(cloth_width)
+  tab.color_at(css("#cloth"), across * side, down * side)
+}
+
+test "only a frightened hen has an alarm over her head" {
+  tab = open_game([finished(:fox, 30, 20), finished(:hen, 60, 20), finished(:hen, 80, 20)])
+  tab.set_reduced_motion(true)
+  wait(500ms)
+  expect is_shade(color_near(tab, 64.4, 19.3), "#a52a2f", within: 16)
+  expect is_shade(color_near(tab, 84.4, 19.3), "#dccaa6", within: 24)
+}
+
+test "the needle is drawn at the figure that it can continue, and not at one that's stuck" {
+  tab = open_game([planned(:sheep, 10, 30), planned(:poppy, 50, 30)], floss: [
+    (:brown, 4), (:green, 15),
+  ])
+  tab.set_reduced_motion(true)
+  wait(1s)
+  tab.click("Pause")
+  wait(500ms)
+
+  // Its shaft slants up and to the right from the square of the next cross.
+  poppy = saved_game(tab).sampler.figures[1]
+  next = poppy.placement.square_of(poppy.next_cross() else panic("the poppy is finished"))
+  shaft = color_near(tab, F64(next.column) + 4.5, F64(next.row) - 4.85)
+  expect is_shade(shaft, "#e8edf2", within: 24)
 }

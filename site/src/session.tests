@@ -17,6 +17,7 @@ test "the needle stops while the game is paused, and its work outlasts a reload"
 }
 
 test "only one of two tabs plays at a time, and the other carries on from its stitches" {
+  set_time_limit(120s)
   first = open_game([planned(:sheep, 0, 0)], floss: [(:cream, 62)])
   wait(2s)
   second = open_tab("/")

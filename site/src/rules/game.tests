@@ -65,3 +65,9 @@ test "unpicking gives back what was paid, and only once" {
   expect game.unpick(second) is not none and game.unpick(second) is none
   expect game.pantry.pennies == 60 - 20
 }
+
+test "no number of bluebirds takes the needle past twenty crosses a second" {
+  birds = List.filled_by(8, at => finished(:bluebird, at * 12, 20))
+  game = game_of([planned(:sheep, 0, 0)] + birds, floss: [(:cream, 62)])
+  expect game.crosses_a_second() == 20 and after(2, game).sampler.figures[0].stitched == 40
+}

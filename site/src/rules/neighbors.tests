@@ -30,3 +30,22 @@ test "help goes one way, and only between finished figures" {
   expect mood_of(sheep, [planned(:sheepdog, 15, 0)]) == :steady
   expect mood_of(planned(:sheep, 0, 0), [dog]) == :unfinished
 }
+
+test "these are all the patterns that help another" {
+  var pairs = List<Text>()
+  for source in Pattern.all {
+    helped = Pattern.all.filter(target => effect_of(source, target) == :helps)
+    if not helped.is_empty() {
+      pairs.push("{source.name}: {helped.map(target => target.name).join(" ")}")
+    }
+  }
+
+  expect pairs == [
+    "heart: hen",
+    "beehive: cornflower marigold poppy bramble",
+    "oak: moth",
+    "bramble: fox",
+    "sheepdog: sheep",
+    "cottage: wheel",
+  ]
+}
