@@ -36,7 +36,11 @@ pub fn Figure.plot(self) -> Plot { @placement.plot() }
 
 pub fn Figure.size(self) -> Size { @pattern().chart().crosses.size }
 
-pub fn Figure.is_finished(self) -> Bool { @stitched == @size() }
+pub fn Figure.is_finished(self) -> Bool {
+  claim result == (@next_cross() is none)
+
+  @stitched == @size()
+}
 
 pub fn Figure.next_cross(self) -> Cross? { @pattern().chart().crosses.get(@stitched) }
 

@@ -109,6 +109,11 @@ fn wound_back(spools: Map<Color, Size>, figure: Figure) -> Map<Color, Size> {
 
 // Whether the figure at this position is unfinished, and there's floss for its next cross.
 pub fn Sampler.can_continue(self, at: Size) -> Bool {
+  claim result
+    == (at < @figures.size
+      and not @figures[at].is_finished()
+      and @floss(@figures[at].pattern().chart().crosses[@figures[at].stitched].color) >= 1)
+
   cross = @figures.get(at)?.next_cross() else return false
   @floss(cross.color) > 0
 }
