@@ -62,6 +62,13 @@ test "only a frightened hen has an alarm over her head" {
   expect is_shade(color_near(tab, 84.4, 19.3), "#dccaa6", within: 24)
 }
 
+// Whether the needle's shaft slants up and to the right from the square of a figure's next cross.
+fn shows_needle_at(tab: BrowserTab, at: Size) -> Bool {
+  figure = saved_game(tab).sampler.figures[at]
+  next = figure.placement.square_of(figure.next_cross() else panic("the figure is finished"))
+  is_shade(color_near(tab, F64(next.column) + 4.5, F64(next.row) - 4.85), "#e8edf2", within: 24)
+}
+
 test "the needle is drawn at the figure that it can continue, and not at one that's stuck" {
   tab = open_game([planned(:sheep, 10, 30), planned(:poppy, 50, 30)], floss: [
     (:brown, 4), (:green, 15),
@@ -70,10 +77,17 @@ test "the needle is drawn at the figure that it can continue, and not at one tha
   wait(1s)
   tab.click("Pause")
   wait(500ms)
+  expect shows_needle_at(tab, 1)
+}
 
-  // Its shaft slants up and to the right from the square of the next cross.
-  poppy = saved_game(tab).sampler.figures[1]
-  next = poppy.placement.square_of(poppy.next_cross() else panic("the poppy is finished"))
-  shaft = color_near(tab, F64(next.column) + 4.5, F64(next.row) - 4.85)
-  expect is_shade(shaft, "#e8edf2", within: 24)
+test "after a wait, the needle is drawn at the earliest figure that it can continue" {
+  donor = Figure { ..planned(:heart, 10, 30), stitched: 20 }
+  tab = open_game([donor, planned(:heart, 30, 30), planned(:heart, 50, 30)], floss: [(:cream, 2)])
+  tab.set_reduced_motion(true)
+  wait(1s)
+  tab.click(css(".queue li:first-child button"))
+  wait(1s)
+  tab.click("Pause")
+  wait(500ms)
+  expect shows_needle_at(tab, 0) and not shows_needle_at(tab, 1)
 }

@@ -1,5 +1,5 @@
-import test_tabs { wait }
-import ./page_helpers { choose, click_square, open_game, text_of }
+import test_tabs { css, wait }
+import ./page_helpers { choose, click_square, open_game, saved_game, text_of }
 import ./rules/helpers { finished, planned }
 
 with test_tabs
@@ -17,6 +17,39 @@ test "the queue says where the needle is, and what each figure is waiting for" {
   wait(4s)
   expect text_of(tab, ".count") == "3/88 | 0/70 | 19/48 | 5/51"
   expect text_of(tab, ".state") == "needs cream | needs cream | needs red | needs green"
+}
+
+test "a wheel's red finishes the first of two waiting hearts, with or without a reload" {
+  set_time_limit(120s)
+  suppliers = [finished(:sheep, 20, 0), finished(:wheel, 40, 0), finished(:poppy, 0, 0)]
+  hearts = [planned(:heart, 0, 30), planned(:heart, 20, 30)]
+  tab = open_game(suppliers[..] + hearts, floss: [(:cream, 2)])
+  wait(3s)
+  expect text_of(tab, ".state") == "needs red | needs red"
+  if each(false, true) { tab.reload() }
+
+  // The wheel makes six red every six seconds, from the eighth second.
+  wait(8s)
+  for made in [7, 13, 19, 25] {
+    expect text_of(tab, ".count") == "{made}/27 | 1/27"
+    wait(6s)
+  }
+
+  // The second heart has only the four red that the first left over.
+  expect saved_game(tab).sampler.figures[3..].map(heart => heart.stitched) == [27, 5]
+}
+
+test "after a wait and a pause, the queue names the figure that gets the next cross" {
+  hearts = [planned(:heart, 0, 0), planned(:heart, 20, 0), planned(:heart, 40, 0)]
+  tab = open_game(hearts, floss: [(:cream, 3), (:red, 4)])
+  wait(2s)
+  tab.click("Pause")
+  expect text_of(tab, ".count") == "5/27 | 1/27 | 1/27"
+  tab.click(css(".queue li:first-child button"))
+  expect text_of(tab, ".state") == "stitching in red | waiting its turn"
+  tab.click("Resume")
+  wait(2s)
+  expect text_of(tab, ".count") == "5/27 | 1/27"
 }
 
 test "a finished figure leaves the queue, so it can't be unpicked" {

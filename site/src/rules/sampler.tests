@@ -59,6 +59,55 @@ test "the needle stays where it is when an earlier figure gets its color, and go
   expect List.filled_by(7, _ => sampler.stitch()) == [1, 1, 1, 1, 0, 2, 2]
 }
 
+test "placing a pattern doesn't take the needle from its figure" {
+  var sampler = queued([:sheep, :marigold])
+  sampler.add_floss(:brown, 9)
+  expect sampler.stitch() == 1
+  sampler.add_floss(:cream, 1)
+  expect sampler.place(Placement { pattern: :poppy, left: 30, top: 0 }, 0)
+  expect List.filled_by(9, _ => sampler.stitch()) == [1, 1, 1, 1, 0, 2, 2, 2, 2]
+}
+
+// The needle uses what it can of this floss, and then has a turn with nothing to stitch. A heart
+// takes one cream cross, and then 26 red.
+fn resting(patterns: [Pattern], cream: Size, red: Size = 0) -> Sampler {
+  var sampler = queued(patterns)
+  sampler.add_floss(:cream, cream)
+  sampler.add_floss(:red, red)
+  stitch_while_possible(edit sampler)
+  sampler
+}
+
+test "after a wait, new floss goes to the first of two hearts" {
+  var sampler = resting([:heart, :heart], 2)
+  expect progress(sampler) == [1, 1]
+  sampler.add_floss(:red, 6)
+  stitch_while_possible(edit sampler)
+  expect progress(sampler) == [7, 1]
+}
+
+test "after a wait, three hearts are served in the order that they were placed" {
+  var sampler = resting([:heart, :heart, :heart], 3)
+  sampler.add_floss(:red, 30)
+  stitch_while_possible(edit sampler)
+  expect progress(sampler) == [27, 5, 1]
+}
+
+test "after a wait, the needle passes over an earlier figure that still lacks its color" {
+  var sampler = resting([:poppy, :heart, :heart], 2)
+  sampler.add_floss(:red, 6)
+  stitch_while_possible(edit sampler)
+  expect progress(sampler) == [0, 7, 1]
+}
+
+test "after a wait, an unpicked figure's floss goes to the earliest that can use it" {
+  var sampler = resting([:heart, :heart, :heart], 3, red: 4)
+  expect progress(sampler) == [5, 1, 1]
+  expect sampler.unpick(0) is not none
+  stitch_while_possible(edit sampler)
+  expect progress(sampler) == [5, 1]
+}
+
 test "unpicking gives back the floss, and leaves the needle with its own figure" {
   var sampler = queued([:sheep, :sheep, :poppy])
   sampler.add_floss(:cream, 5)
