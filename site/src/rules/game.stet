@@ -3,7 +3,7 @@ import json { Json }
 import ./figure { Figure, Placement }
 import ./neighbors { mood_of }
 import ./pantry { Pantry }
-import ./sampler { Sampler, keeps_finished }
+import ./sampler { Sampler, keeps_finished, keeps_needle }
 import ./shop { is_on_sale, price_of }
 import ./spinning { color_to_spin, skein }
 import ./threads { Color, Good }
@@ -21,6 +21,7 @@ pub type Game {
   pub readonly ticks: Size,
 }
   claim every method { keeps_finished(old @sampler, @sampler) }
+  claim every method except [tick] { keeps_needle(old @sampler, @sampler) }
 
 pub Game is Json
 
@@ -81,6 +82,11 @@ pub fn Game.tick(edit self) -> News {
   claim if result.harvests.is_empty() {
     @pantry == old @pantry
       and every color: Color { @sampler.floss(color) <= old @sampler.floss(color) }
+  }
+
+  // The needle leaves its figure at a turn with nothing to stitch, and never between turns.
+  claim if result.stitched is none {
+    if @is_needle_due() { @sampler.needle is none } else { keeps_needle(old @sampler, @sampler) }
   }
 
   @ticks += 1

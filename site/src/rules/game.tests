@@ -1,4 +1,6 @@
+import json
 import ./helpers { finished, planned, sampler_of }
+import ./room { first_room }
 
 fn game_of(figures: List<Figure>, floss: [(Color, Int)] = []) -> Game {
   Game(sampler: sampler_of(figures, floss: floss), pennies: 0)
@@ -70,4 +72,74 @@ test "no number of bluebirds takes the needle past twenty crosses a second" {
   birds = List.filled_by(8, at => finished(:bluebird, at * 12, 20))
   game = game_of([planned(:sheep, 0, 0)] + birds, floss: [(:cream, 62)])
   expect game.crosses_a_second() == 20 and after(2, game).sampler.figures[0].stitched == 40
+}
+
+// A plain model of the needle's rule, which remembers who got the cross at the last turn.
+type Model { figures: List<Figure>, floss: Map<Color, Int>, last_served: Placement? = none }
+
+fn Model.can_continue(self, figure: Figure) -> Bool {
+  figure.next_cross() is some(cross) and (@floss.get(cross.color) else 0) > 0
+}
+
+fn Model.take_turn(edit self) {
+  able = @figures.filter(figure => @can_continue(figure)).map(figure => figure.placement)
+  @last_served = able.first_where(placement => placement == @last_served) else able.first()
+  for edit figure in @figures {
+    if figure.placement == @last_served and figure.next_cross() is some(cross) {
+      @floss.get_or_insert(cross.color, 0) -= 1
+      figure.stitched += 1
+    }
+  }
+}
+
+// Without a bluebird, the needle's turns are at these ticks of each second.
+const turns = [0, 4, 7, 10, 14, 17]
+
+type Few = Int where 1 <= it <= 4
+type Event = cream(Few) | red(Few) | heart | sheep | unpick(Few) | reload
+
+test "whatever happens between its turns, the needle serves the figures that a model does" (
+  steps: [(Event, u8); 30],
+) {
+  // The wheel gets wool and red dye, so floss also arrives in the middle of a tick.
+  suppliers = [finished(:sheep, 20, 0), finished(:wheel, 41, 0), finished(:poppy, 0, 0)]
+  figures = suppliers[..] + [planned(:heart, 0, 30), planned(:heart, 20, 30)]
+  var game = Game(sampler: sampler_of(figures, floss: [(:cream, 2)]), pennies: 10000)
+  var model = Model { figures, floss: Map.of([Color.cream], color => (color, 2)) }
+  for (event, ticks) in steps {
+    match event {
+      :cream(lengths) | :red(lengths) => {
+        color = if event is :red(_) { Color.red } else { Color.cream }
+        game.sampler.add_floss(color, lengths)
+        model.floss.get_or_insert(color, 0) += lengths
+      }
+      :heart | :sheep => {
+        taken = model.figures.map(figure => figure.plot())
+        if first_room(taken, if event == :heart { :heart } else { :sheep }) is some(placement) {
+          expect game.buy(placement) is none
+          model.figures.push(Figure { placement, paid: 0 })
+        }
+      }
+      :unpick(nth) => {
+        at = suppliers.size + nth - 1
+        if at < model.figures.size and not model.figures[at].is_finished() {
+          figure = model.figures.remove(at)
+          expect game.unpick(figure.placement) is not none
+          for color in Color.all { model.floss.get_or_insert(color, 0) += figure.used(color) }
+          if model.last_served == figure.placement { model.last_served = none }
+        }
+      }
+      :reload => game = json.decode<Game>(json.encode(game))
+    }
+
+    for _ in 0..ticks % 24 {
+      for harvest in game.tick().harvests {
+        if harvest.product is :floss(color) { model.floss.get_or_insert(color, 0) += skein }
+      }
+
+      if turns.has(game.ticks % ticks_a_second) { model.take_turn() }
+      expect game.sampler.figures.map(figure => figure.stitched)
+        == model.figures.map(figure => figure.stitched)
+    }
+  }
 }

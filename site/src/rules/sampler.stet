@@ -29,12 +29,24 @@ pub type Sampler {
   }
   // A finished figure stays for good.
   claim every method { keeps_finished(old self, self) }
+  // Between its turns, nothing gives the needle a figure, or takes it from one that's still there.
+  claim every method except [stitch] { keeps_needle(old self, self) }
 
 pub Sampler is Json
 
 pub spec fn keeps_finished(before: Sampler, after: Sampler) -> Bool {
   every figure in before.figures {
     if figure.is_finished() { after.figures.has(figure) }
+  }
+}
+
+pub spec fn keeps_needle(before: Sampler, after: Sampler) -> Bool {
+  at = before.needle else return after.needle is none
+  figure = before.figures.get(at) else return true
+  if after.needle is some(now) {
+    after.figures.get(now) == figure
+  } else {
+    not after.figures.has(figure)
   }
 }
 
@@ -140,8 +152,13 @@ pub fn Sampler.next_figure(self) -> Size? {
 // Makes one cross, and returns the position of its figure. It's none if no figure can be continued.
 pub fn Sampler.stitch(edit self) -> Size? {
   claim result == old @next_figure()
-  claim if result is none { identical(self, old self) }
+  claim if result is none { identical(self, Sampler { ..old self, needle: none }) }
   claim if result is some(at) { @needle == at and has_one_more_cross(old self, self, at) }
+
+  // A figure is passed over only for the one that got a cross at the needle's last turn.
+  claim every earlier in 0..(result else 0) {
+    if old @can_continue(earlier) { result == old @needle }
+  }
 
   at = try @next_figure()
   cross = @figures[at].next_cross() else panic("the needle chose a finished figure")
