@@ -74,6 +74,20 @@ test "no number of bluebirds takes the needle past twenty crosses a second" {
   expect game.crosses_a_second() == 20 and after(2, game).sampler.figures[0].stitched == 40
 }
 
+test "a game that was saved waiting, with the needle on a later figure, opens and leaves it" {
+  saved = [
+    `{"sampler":{"figures":[`,
+    `{"placement":{"pattern":"heart","left":0,"top":0,"is_mirrored":false},"paid":0,"stitched":1},`,
+    `{"placement":{"pattern":"heart","left":9,"top":0,"is_mirrored":false},"paid":0,"stitched":1}`,
+    `],"needle":1,"spools":[["cream",0],["blue",5]],"supplied":[["cream",2],["blue",5]]},`,
+    `"pantry":{"pennies":7,"shelves":[]},"ticks":40}`,
+  ].join("")
+  var game = after(1, json.decode<Game>(saved))
+  expect game.sampler.floss(:blue) == 5 and game.pantry.pennies == 7
+  game.sampler.add_floss(:red, 6)
+  expect after(2, game).sampler.figures.map(figure => figure.stitched) == [7, 1]
+}
+
 // A plain model of the needle's rule, which remembers who got the cross at the last turn.
 type Model { figures: List<Figure>, floss: Map<Color, Int>, last_served: Placement? = none }
 

@@ -8,7 +8,8 @@ import ./threads { Color }
 pub type Sampler {
   // They're in the order that they were placed, so the unfinished ones are the queue.
   pub readonly figures: List<Figure>,
-  // The position in `figures` of the one that the needle last worked on.
+  // The position in `figures` of the one that got a cross at the needle's last turn. It's none if
+  // the needle had to wait then, or that figure has been unpicked.
   pub readonly needle: Size?,
   spools: Map<Color, Size>,
   // All the floss that has ever been put on the spools.
@@ -130,8 +131,8 @@ pub fn Sampler.can_continue(self, at: Size) -> Bool {
   @floss(cross.color) > 0
 }
 
-// The needle stays with its figure for as long as it can, and then moves to the earliest one that
-// it can continue.
+// The needle stays with its figure for as long as it can. Otherwise, or if it has no figure, it
+// goes to the earliest one that it can continue.
 pub fn Sampler.next_figure(self) -> Size? {
   claim (result is none) == (every at in 0..@figures.size { not @can_continue(at) })
   claim if result is some(at) { @can_continue(at) }
@@ -149,7 +150,8 @@ pub fn Sampler.next_figure(self) -> Size? {
   none
 }
 
-// Makes one cross, and returns the position of its figure. It's none if no figure can be continued.
+// The needle's turn. It makes one cross, and returns the position of its figure. If no figure can
+// be continued, it leaves the one that it had, and returns none.
 pub fn Sampler.stitch(edit self) -> Size? {
   claim result == old @next_figure()
   claim if result is none { identical(self, Sampler { ..old self, needle: none }) }
@@ -160,11 +162,11 @@ pub fn Sampler.stitch(edit self) -> Size? {
     if old @can_continue(earlier) { result == old @needle }
   }
 
-  at = try @next_figure()
+  @needle = @next_figure()
+  at = try @needle
   cross = @figures[at].next_cross() else panic("the needle chose a finished figure")
   @spools[cross.color] = @floss(cross.color) - 1
   @figures[at].stitched += 1
-  @needle = at
   at
 }
 

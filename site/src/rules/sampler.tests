@@ -68,6 +68,15 @@ test "placing a pattern doesn't take the needle from its figure" {
   expect List.filled_by(9, _ => sampler.stitch()) == [1, 1, 1, 1, 0, 2, 2, 2, 2]
 }
 
+test "a spool that's emptied and refilled between two turns is no wait" {
+  var sampler = queued([:sheep, :marigold])
+  sampler.add_floss(:brown, 1)
+  expect sampler.stitch() == 1
+  sampler.add_floss(:cream, 1)
+  sampler.add_floss(:brown, 1)
+  expect sampler.stitch() == 1
+}
+
 // The needle uses what it can of this floss, and then has a turn with nothing to stitch. A heart
 // takes one cream cross, and then 26 red.
 fn resting(patterns: [Pattern], cream: Size, red: Size = 0) -> Sampler {
