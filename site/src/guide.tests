@@ -2,7 +2,8 @@ import test_tabs { css, open_blank_tab, wait }
 import ./page_helpers {
   choose, click_square, middle_of, open_game, placements, point_at_square, text_of,
 }
-import ./rules/helpers { finished }
+import ./rules/figure { Figure }
+import ./rules/helpers { finished, planned }
 
 with test_tabs
 
@@ -14,6 +15,18 @@ test "the guide leads from the sheep to the cornflower, and marks the card that 
   click_square(tab, 50, 30)
   expect text_of(tab, "#guide").contains("Queue a cornflower next")
   expect text_of(tab, ".advised .name") == "Cornflower"
+}
+
+test "the guide says what a queued peacock takes, and then that it's finished" {
+  almost = Figure { ..planned(:peacock, 0, 0), stitched: finished(:peacock, 0, 0).stitched - 3 }
+  tab = open_game([finished(:moth, 40, 0), almost], floss: [(:gold, 3)], pennies: 500)
+  expect text_of(tab, "#guide")
+    == "The peacock is under way. Its teal takes silk and blue dye, and its gold takes silk and yellow dye."
+  expect tab.count(css(".advised")) == 0
+  wait(2s)
+  tab.click("Keep stitching")
+  expect text_of(tab, "#guide")
+    == "The peacock is finished. Fill what's left of the cloth, or save your sampler as it is."
 }
 
 test "a player is warned before putting a hen near the fox" {
