@@ -1,4 +1,5 @@
 import ./rules/helpers { finished, planned }
+import ./rules/threads { recipe }
 
 fn foreseen(figures: [Figure], figure: Figure) -> List<Text> {
   forecasts(figures, figure.placement).map(forecast => forecast.text)
@@ -12,6 +13,24 @@ test "the advice is the first lesson that hasn't been placed" {
   expect advice_for([planned(:sheep, 0, 0), planned(:wheel, 20, 0)]).pattern == :cornflower
   expect advice_for([planned(:peacock, 0, 0)]).text.starts_with("The peacock takes")
   expect advice_for([finished(:peacock, 0, 0)]).text.starts_with("The peacock is finished")
+}
+
+// Which good holds a peacock up depends on the cloth, so no purchase is sure to help.
+test "on any cloth with a peacock under way, the advice sells nothing and agrees with the recipes" (
+  others: List<Figure>,
+  at: u8,
+) {
+  var figures = others.filter(figure => figure.pattern() != :peacock or not figure.is_finished())
+  figures.insert(Int(at) % (figures.size + 1), planned(:peacock, 0, 0))
+  advice = advice_for(figures)
+  named = Pattern.all.filter(
+    pattern => advice.text.lower_ascii().words().list().any(word => word.starts_with(pattern.name))
+  )
+  expect named == [:peacock] and advice.pattern is none
+  for color in Pattern.peacock.chart().colors().filter(color => recipe(color).has(:silk)) {
+    goods = recipe(color).map(good => good.label.lower_ascii())
+    expect advice.text.contains("{color.name} takes {words.listed(goods)}")
+  }
 }
 
 test "nothing is advised that has no room" {
