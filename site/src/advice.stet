@@ -33,7 +33,7 @@ pub fn advice_for(figures: [Figure]) -> Advice {
 
   if copies(figures, :peacock) > 0 {
     return Advice {
-      text: "The peacock takes a great deal of silk. More moths would hurry it along.",
+      text: "The peacock is under way. Its teal takes silk and blue dye, and its gold takes silk and yellow dye.",
     }
   }
 

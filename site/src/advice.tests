@@ -11,7 +11,7 @@ const crowded: List<Figure> = [finished(:cottage, 5, 21), finished(:cottage, 40,
 test "the advice is the first lesson that hasn't been placed" {
   expect advice_for([]).pattern == :sheep
   expect advice_for([planned(:sheep, 0, 0), planned(:wheel, 20, 0)]).pattern == :cornflower
-  expect advice_for([planned(:peacock, 0, 0)]).text.starts_with("The peacock takes")
+  expect advice_for([planned(:peacock, 0, 0)]).text.starts_with("The peacock is under way")
   expect advice_for([finished(:peacock, 0, 0)]).text.starts_with("The peacock is finished")
 }
 
