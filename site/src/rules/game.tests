@@ -1,10 +1,6 @@
 import json
-import ./helpers { finished, planned, sampler_of }
+import ./helpers { finished, game_of, planned, sampler_of }
 import ./room { first_room }
-
-fn game_of(figures: List<Figure>, floss: [(Color, Int)] = []) -> Game {
-  Game(sampler: sampler_of(figures, floss: floss), pennies: 0)
-}
 
 fn after(seconds: Int, take game: Game) -> Game {
   for _ in 0..seconds * ticks_a_second { _ = game.tick() }

@@ -1,8 +1,10 @@
 import json
 import ./figure { Figure, Placement }
+import ./game { Game }
+import ./pantry { Pantry }
 import ./patterns { Pattern }
 import ./sampler { Sampler }
-import ./threads { Color }
+import ./threads { Color, Good }
 
 pub fn planned(pattern: Pattern, left: Int, top: Int) -> Figure {
   Figure { placement: Placement { pattern, left, top }, paid: 0 }
@@ -22,4 +24,15 @@ pub fn sampler_of(figures: List<Figure>, floss: [(Color, Int)] = []) -> Sampler 
   )
   saved = json.fill(`{"figures": ?, "spools": ?, "supplied": ?}`, figures, spools, supplied)
   json.try_decode<Sampler>(saved) else panic("these figures break the sampler's rules")
+}
+
+// A game with an empty purse. `goods` has an item for each good that's in the basket.
+pub fn game_of(figures: List<Figure>, floss: [(Color, Int)] = [], goods: [Good] = []) -> Game {
+  shelves: Map<Good, Size> = Map.of(goods, good => (good, goods.count(other => other == good)))
+  saved = json.fill(
+    `{"sampler": ?, "pantry": ?, "ticks": 0}`,
+    sampler_of(figures, floss: floss),
+    Pantry { pennies: 0, shelves },
+  )
+  json.try_decode<Game>(saved) else panic("this game can't be read")
 }

@@ -9,10 +9,19 @@ fn all_finished(patterns: [Pattern]) -> List<Figure> {
   patterns.map(pattern => finished(pattern, 0, 0))
 }
 
+test "these are the first prices" {
+  expect Pattern.all.map(pattern => (pattern, price_of([], pattern))) == [
+    (:sheep, 10), (:cornflower, 6), (:wheel, 14), (:marigold, 6), (:poppy, 8), (:hen, 16),
+    (:heart, 20), (:beehive, 30), (:bluebird, 40), (:oak, 50), (:bramble, 60), (:sheepdog, 80),
+    (:moth, 150), (:cottage, 200), (:fox, 250), (:peacock, 900),
+  ]
+}
+
 test "each copy costs half the first price more, rounded down" {
   sheep = planned(:sheep, 0, 0)
   expect price_of([], :sheep) == 10 and price_of([sheep], :sheep) == 15
   expect price_of([sheep, sheep, planned(:hen, 0, 0)], :sheep) == 20
+  expect price_of(List.filled(9, planned(:heart, 0, 0)), :heart) == 110
 }
 
 test "a bare cloth offers one of each starter" {
