@@ -39,6 +39,12 @@ pub fn Game.new(take sampler: Sampler = Sampler(), pennies: Size = first_pennies
 pub type Refusal = not_on_sale | too_dear | no_room
 
 pub fn Game.refusal(self, placement: Placement) -> Refusal? {
+  claim (result is none)
+    == (is_on_sale(@sampler.figures, placement.pattern)
+      and price_of(@sampler.figures, placement.pattern) <= @pantry.pennies
+      and placement.plot().is_on_cloth()
+      and every figure in @sampler.figures { not figure.plot().overlaps(placement.plot()) })
+
   if not is_on_sale(@sampler.figures, placement.pattern) { return :not_on_sale }
   if @pantry.pennies < price_of(@sampler.figures, placement.pattern) { return :too_dear }
   if not @sampler.has_room(placement) { return :no_room }
@@ -56,6 +62,9 @@ pub fn Game.buy(edit self, placement: Placement) -> Refusal? {
     identical(self, old self)
   }
 
+  claim @pantry.shelves == old @pantry.shelves and @ticks == old @ticks
+  claim every color: Color { @sampler.floss(color) == old @sampler.floss(color) }
+
   if @refusal(placement) is some(refusal) { return refusal }
   paid = price_of(@sampler.figures, placement.pattern)
   if @sampler.place(placement, paid) { @pantry.pennies -= paid }
@@ -64,17 +73,33 @@ pub fn Game.buy(edit self, placement: Placement) -> Refusal? {
 
 // Takes an unfinished figure off the cloth, and gives back its floss and what was paid for it.
 pub fn Game.unpick(edit self, placement: Placement) -> Figure? {
-  claim @pantry.pennies == old @pantry.pennies + (result?.paid else 0)
+  spec figures = old @sampler.figures
+  claim (result is not none)
+    == (any figure in figures { figure.placement == placement and not figure.is_finished() })
   claim if result is some(figure) {
-    figure.placement == placement
+    figure.placement == placement and is_removed(figure, figures, @sampler.figures)
   } else {
     identical(self, old self)
   }
+
+  claim @pantry.pennies == old @pantry.pennies + (result?.paid else 0)
+  claim every color: Color {
+    @sampler.floss(color) == old @sampler.floss(color) + (result?.used(color) else 0)
+  }
+
+  claim @pantry.shelves == old @pantry.shelves and @ticks == old @ticks
 
   at = try @sampler.figures.find_where(figure => figure.placement == placement)
   figure = try @sampler.unpick(at)
   @pantry.pennies += figure.paid
   figure
+}
+
+// One figure has gone, and the rest are as they were, in the same order.
+spec fn is_removed(figure: Figure, before: [Figure], after: [Figure]) -> Bool {
+  any at in 0..before.size {
+    before[at] == figure and after == before[..at] + before[at + 1..]
+  }
 }
 
 pub fn Game.tick(edit self) -> News {

@@ -64,6 +64,16 @@ test "unpicking gives back what was paid, and only once" {
   expect game.pantry.pennies == 60 - 20
 }
 
+test "unpicking gives back each color that was used, and leaves the goods and the other figures" {
+  (first, last) = (finished(:heart, 0, 0), Figure { ..planned(:sheep, 40, 0), stitched: 3 })
+  poppy = Figure { ..planned(:poppy, 20, 0), paid: 8, stitched: 21 }
+  var game = game_of([first, poppy, last], floss: [(:red, 1)], goods: [:wool, :wool, :silk])
+  expect game.unpick(poppy.placement) == poppy
+  expect game.sampler.figures == [first, last] and game.pantry.pennies == 8
+  expect Color.all.map(color => game.sampler.floss(color)) == [0, 4, 0, 15, 0, 3, 0, 0, 0, 0, 0, 0]
+  expect Good.all.map(good => game.pantry.count(good)) == [2, 1, 0, 0, 0, 0, 0]
+}
+
 test "no number of bluebirds takes the needle past twenty crosses a second" {
   birds = List.filled_by(8, at => finished(:bluebird, at * 12, 20))
   game = game_of([planned(:sheep, 0, 0)] + birds, floss: [(:cream, 62)])

@@ -28,6 +28,8 @@ pub type Sampler {
     (@spools.get(color) else 0) + @figures.sum(figure => figure.used(color))
       == (@supplied.get(color) else 0)
   }
+  // No other change can make floss out of nothing, or lose any.
+  claim every method except [add_floss] { @supplied == old @supplied }
   // A finished figure stays for good.
   claim every method { keeps_finished(old self, self) }
   // Between its turns, nothing gives the needle a figure, or takes it from one that's still there.
