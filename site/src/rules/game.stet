@@ -1,8 +1,9 @@
 // The whole game, which moves on a tick at a time.
 import json { Json }
 import ./figure { Figure, Placement }
-import ./neighbors { mood_of }
-import ./pantry { Pantry }
+import ./ledger
+import ./neighbors { are_near, mood_of }
+import ./pantry { Pantry, shelf_size }
 import ./sampler { Sampler, keeps_finished, keeps_needle }
 import ./shop { is_on_sale, price_of }
 import ./spinning { color_to_spin, skein }
@@ -22,6 +23,8 @@ pub type Game {
 }
   claim every method { keeps_finished(old @sampler, @sampler) }
   claim every method except [tick] { keeps_needle(old @sampler, @sampler) }
+  // Only a tick makes anything. Otherwise pennies and floss just move into figures, or back.
+  claim every pub method except [tick] { ledger.has_same_wealth(old self, self) }
 
 pub Game is Json
 
@@ -103,16 +106,57 @@ spec fn is_removed(figure: Figure, before: [Figure], after: [Figure]) -> Bool {
 }
 
 pub fn Game.tick(edit self) -> News {
-  claim every harvest in result.harvests { harvest.figure.is_finished() }
+  spec figures = old @sampler.figures
+
+  // A figure produces only if it was finished before this tick, and then just what its job is.
+  claim every harvest in result.harvests {
+    figures.has(harvest.figure) and harvest.figure.is_finished() and ledger.fits_job(harvest)
+  }
+
+  // A hen near a finished fox produces nothing.
+  claim every harvest in result.harvests {
+    every fox in figures {
+      if harvest.figure.pattern() == :hen and fox.pattern() == :fox and fox.is_finished() {
+        not are_near(fox.plot(), harvest.figure.plot())
+      }
+    }
+  }
+
+  claim ledger.follow_turns(result.harvests, figures, @ticks)
+
+  // Every penny, good and length that comes or goes is in the news.
+  claim ledger.pantry_follows(old @pantry, @pantry, result.harvests)
+  claim every color: Color {
+    @sampler.floss(color) + ledger.lengths_stitched(result.stitched, color)
+      == ledger.floss_with(old @sampler, result.harvests, color)
+  }
+
   claim if result.harvests.is_empty() {
     @pantry == old @pantry
       and every color: Color { @sampler.floss(color) <= old @sampler.floss(color) }
+  }
+
+  // The cloth gains one cross at most, on the figure that the needle's rule gives.
+  claim if result.stitched is some(figure) {
+    @sampler.needle is some(at)
+      and ledger.is_next(old @sampler, result.harvests, at)
+      and figure == Figure { ..figures[at], stitched: figures[at].stitched + 1 }
+      and @sampler.figures == figures[..at] + [figure] + figures[at + 1..]
+  } else {
+    @sampler.figures == figures
   }
 
   // The needle leaves its figure at a turn with nothing to stitch, and never between turns.
   claim if result.stitched is none {
     if @is_needle_due() { @sampler.needle is none } else { keeps_needle(old @sampler, @sampler) }
   }
+
+  // It never lets a turn go by while there's a figure that it can continue.
+  claim if result.stitched is none and @is_needle_due() {
+    every at in 0..figures.size { not @sampler.can_continue(at) }
+  }
+
+  claim @ticks == old @ticks + 1
 
   @ticks += 1
   harvests = @gather()
@@ -133,12 +177,34 @@ fn Game.is_needle_due(self) -> Bool {
 
 // Has each figure whose turn has come do its job.
 fn Game.gather(edit self) -> List<Harvest> {
-  claim @sampler.figures == old @sampler.figures
-  claim every harvest in result { harvest.figure.is_finished() }
+  spec figures = old @sampler.figures
+  claim @sampler.figures == figures and @sampler.needle == old @sampler.needle
+  claim @ticks == old @ticks
+  claim every harvest in result {
+    figures.has(harvest.figure) and harvest.figure.is_finished() and ledger.fits_job(harvest)
+  }
+
+  claim ledger.follow_turns(result, figures, @ticks)
+  claim ledger.pantry_follows(old @pantry, @pantry, result)
+  claim every color: Color {
+    @sampler.floss(color) == ledger.floss_with(old @sampler, result, color)
+  }
+
   claim if result.is_empty() { identical(self, old self) }
 
   var harvests = List<Harvest>()
-  for figure in copy @sampler.figures {
+  for at, figure in copy @sampler.figures {
+    invariant ledger.has_no_figure_twice(harvests)
+    invariant every harvest in harvests {
+      every later in at..figures.size { harvest.figure != figures[later] }
+    }
+
+    invariant every earlier in 0..at {
+      if ledger.must_produce(figures[earlier], figures, @ticks) {
+        any harvest in harvests { harvest.figure == figures[earlier] }
+      }
+    }
+
     if @work(figure) is some(product) { harvests.push(Harvest { figure, product }) }
   }
 
@@ -146,11 +212,30 @@ fn Game.gather(edit self) -> List<Harvest> {
 }
 
 fn Game.work(edit self, figure: Figure) -> Product? {
-  claim @sampler.figures == old @sampler.figures
+  claim @sampler.figures == old @sampler.figures and @sampler.needle == old @sampler.needle
+  claim @ticks == old @ticks
   claim if mood_of(figure, @sampler.figures) is :unfinished | :frightened { result is none }
-  claim if result is none { identical(self, old self) }
+  claim if result is some(product) {
+    is_due(figure, @sampler.figures, @ticks) and ledger.fits_job(Harvest { figure, product })
+  } else {
+    identical(self, old self) and not ledger.must_produce(figure, @sampler.figures, @ticks)
+  }
 
-  if not @is_due(figure) { return none }
+  // A good is sold only if there's no room for it.
+  claim if figure.pattern().job is :grow(good) and result is not none {
+    (result == :good(good)) == (old @pantry.count(good) < shelf_size)
+  }
+
+  claim @pantry.pennies == old @pantry.pennies + ledger.pennies_in(result)
+  claim every good: Good {
+    @pantry.count(good) == old @pantry.count(good) + ledger.goods_in(result, good)
+  }
+
+  claim every color: Color {
+    @sampler.floss(color) == old @sampler.floss(color) + ledger.lengths_in(result, color)
+  }
+
+  if not is_due(figure, @sampler.figures, @ticks) { return none }
   match figure.pattern().job {
     :grow(good) => if @pantry.shelve(good) { :good(good) } else { @earn(1) }
     :earn(pennies) => @earn(pennies)
@@ -159,13 +244,16 @@ fn Game.work(edit self, figure: Figure) -> Product? {
   }
 }
 
-fn Game.is_due(self, figure: Figure) -> Bool {
+// Whether it's this figure's turn to work.
+pub fn is_due(figure: Figure, figures: [Figure], ticks: Size) -> Bool {
+  claim if result { mood_of(figure, figures) is :steady | :lively }
+
   ticks_a_job = figure.pattern().seconds * ticks_a_second
 
   // Each figure keeps its own time, so that a flock doesn't all give wool at once.
-  clock = @ticks + figure.placement.left * 7 + figure.placement.top * 13
+  clock = ticks + figure.placement.left * 7 + figure.placement.top * 13
   if clock % (ticks_a_job / 2) != 0 { return false }
-  match mood_of(figure, @sampler.figures) {
+  match mood_of(figure, figures) {
     :unfinished | :frightened => false
     :steady => clock % ticks_a_job == 0
     :lively => true

@@ -45,6 +45,18 @@ test "a hen earns twice as much beside a heart, and nothing beside a fox" {
   expect after(8, game_of([hen, finished(:fox, 15, 0)])).pantry.pennies == 46
 }
 
+test "when many figures produce in one tick, the unfinished and the frightened add nothing" {
+  // All of these have their turns at the same tick.
+  workers = [finished(:hen, 0, 0), finished(:sheep, 80, 0), finished(:fox, 20, 20)]
+  idlers = [finished(:hen, 40, 40), planned(:hen, 2, 42), planned(:sheep, 70, 30)]
+  var game = game_of(workers[..] + idlers)
+  busy = List.filled_by(80, _ => game.tick().harvests).filter(harvests => not harvests.is_empty())
+  expect busy.map(harvests => harvests.map(harvest => harvest.figure)) == [workers[..]]
+  expect game.pantry.pennies == 23
+  expect Good.all.map(good => game.pantry.count(good)) == [1, 0, 0, 0, 0, 0, 0]
+  expect Color.all.all(color => game.sampler.floss(color) == 0)
+}
+
 test "a pattern is refused if it isn't on sale, costs too much or has no room" {
   var game = Game(pennies: 16)
   expect game.buy(Placement { pattern: :fox, left: 0, top: 0 }) == :not_on_sale
