@@ -1,7 +1,7 @@
 // What figures do to those near them.
 import ./figure { Figure, Placement }
 import ./patterns { Pattern }
-import ./plot { Plot }
+import ./plot { Plot, Square }
 
 // Two figures are near if no more than this many squares lie between them, both across and down.
 pub const reach = 4
@@ -31,6 +31,33 @@ pub fn are_near(a: Plot, b: Plot) -> Bool {
   gap_across <= reach and gap_down <= reach
 }
 
+// This is nearness without gaps or edges: two plots are near just if one has a square within five
+// steps of a square of the other, both across and down, which leaves four between them.
+pub proof fn near_is_within_five_squares(a: Plot, b: Plot) {
+  require a.is_on_cloth() and b.is_on_cloth()
+  require a.width > 0 and a.height > 0 and b.width > 0 and b.height > 0
+  claim are_near(a, b) == any here: Square {
+    any there: Square {
+      a.has(here) and b.has(there) and are_within_five(here, there)
+    }
+  }
+
+  spec closest = closest_square(a, Square { column: b.left, row: b.top })
+  spec facing = closest_square(b, closest)
+  prove a.has(closest) and b.has(facing) and are_near(a, b) == are_within_five(closest, facing)
+}
+
+spec fn are_within_five(a: Square, b: Square) -> Bool {
+  -5 <= a.column - b.column <= 5 and -5 <= a.row - b.row <= 5
+}
+
+spec fn closest_square(plot: Plot, to: Square) -> Square {
+  Square {
+    column: max(plot.left, min(to.column, plot.right() - 1)),
+    row: max(plot.top, min(to.row, plot.bottom() - 1)),
+  }
+}
+
 // What one figure does to another from where it is, once both are finished.
 pub fn effect_between(source: Placement, target: Placement) -> Effect? {
   effect = try effect_of(source.pattern, target.pattern)
@@ -49,9 +76,12 @@ pub fn mood_of(figure: Figure, figures: [Figure]) -> Mood {
       fox.pattern() == :fox and fox.is_finished() and are_near(fox.plot(), figure.plot())
     })
 
-  claim if result == :lively {
-    any helper in figures {
-      helper.is_finished() and are_near(helper.plot(), figure.plot())
+  // Any other finished figure is lively just if one of its helpers is finished and near.
+  claim if result is :steady | :lively {
+    (result == :lively) == any helper in figures {
+      effect_of(helper.pattern(), figure.pattern()) == :helps
+        and helper.is_finished()
+        and are_near(helper.plot(), figure.plot())
     }
   }
 

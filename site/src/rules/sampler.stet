@@ -197,3 +197,13 @@ pub proof fn figures_share_no_square(sampler: Sampler, earlier: Size, later: Siz
     every b in second.pattern.chart().crosses { first.square_of(a) != second.square_of(b) }
   }
 }
+
+// And this is the harm of a figure that hangs over the edge: a cross with no cloth under it.
+pub proof fn crosses_are_on_cloth(sampler: Sampler, at: Size) {
+  require at < sampler.figures.size
+
+  spec placement = sampler.figures[at].placement
+  claim every cross in placement.pattern.chart().crosses {
+    0 <= placement.square_of(cross).column < 96 and 0 <= placement.square_of(cross).row < 60
+  }
+}
