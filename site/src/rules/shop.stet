@@ -1,7 +1,7 @@
 // Which patterns are on sale, and for how much.
 import ./figure { Figure }
 import ./patterns { Job, Pattern, starters }
-import ./threads { Color, recipe }
+import ./threads { Color, Good, recipe }
 
 pub fn copies(figures: [Figure], pattern: Pattern) -> Size {
   figures.count(figure => figure.pattern() == pattern)
@@ -14,7 +14,22 @@ pub fn price_of(figures: [Figure], pattern: Pattern) -> Size {
 
 // The figures that have yet to be finished before this color can be spun.
 pub fn missing_for_color(figures: [Figure], color: Color) -> List<Pattern> {
+  claim if result.is_empty() { can_spin(figures, color) }
+
   jobs: List<Job> = recipe(color).map(good => Job.grow(good)) + [Job.spin]
+  prove jobs.has(Pattern.wheel.job)
+  prove every good in recipe(color) {
+    jobs.has(grower_of(good).job) and grower_of(good).job == :grow(good)
+  }
+
+  spec missing =
+    Pattern.all.filter(pattern => jobs.has(pattern.job) and not has_finished(figures, pattern))
+  prove if missing.is_empty() {
+    every pattern: Pattern {
+      if jobs.has(pattern.job) { has_finished(figures, pattern) }
+    }
+  }
+
   Pattern.all.filter(pattern => jobs.has(pattern.job) and not has_finished(figures, pattern))
 }
 
@@ -26,13 +41,50 @@ pub fn has_finished(figures: [Figure], pattern: Pattern) -> Bool {
 // always on sale, since its floss comes in the basket. Anything else waits until the cloth can
 // supply all its colors, so that floss which can't be replaced is never spent on the wrong thing.
 pub fn missing_for(figures: [Figure], pattern: Pattern) -> List<Pattern> {
+  claim if result.is_empty() and not (starters.has(pattern) and copies(figures, pattern) == 0) {
+    every color in pattern.chart().colors() { missing_for_color(figures, color).is_empty() }
+  }
+
   if starters.has(pattern) and copies(figures, pattern) == 0 { return [] }
   missing = pattern.chart().colors().flat_map(color => missing_for_color(figures, color))
+  prove every color in pattern.chart().colors() {
+    if missing_for_color(figures, color).first() is some(first) { missing.has(first) }
+  }
+
+  prove if missing.first() is some(first) {
+    Pattern.all.filter(supplier => missing.has(supplier)).has(first)
+  }
+
   Pattern.all.filter(supplier => missing.has(supplier))
 }
 
 pub fn is_on_sale(figures: [Figure], pattern: Pattern) -> Bool {
+  // Apart from the first of each starter, nothing is sold that takes a color which can't be spun.
+  claim if result and not (starters.has(pattern) and copies(figures, pattern) == 0) {
+    every color in pattern.chart().colors() { can_spin(figures, color) }
+  }
+
   missing_for(figures, pattern).is_empty()
+}
+
+spec fn can_spin(figures: [Figure], color: Color) -> Bool {
+  has_worker(figures, :spin) and every good in recipe(color) { has_worker(figures, :grow(good)) }
+}
+
+spec fn has_worker(figures: [Figure], job: Job) -> Bool {
+  any figure in figures { figure.is_finished() and figure.pattern().job == job }
+}
+
+spec fn grower_of(good: Good) -> Pattern {
+  match good {
+    :wool => :sheep
+    :silk => :moth
+    :blue_dye => :cornflower
+    :yellow_dye => :marigold
+    :red_dye => :poppy
+    :oak_dye => :oak
+    :berry_dye => :bramble
+  }
 }
 
 // The patterns that are on sale only because this figure is finished.

@@ -46,3 +46,17 @@ test "the first oak unlocks the patterns with black in them, and a second unlock
   expect unlocked_by(all_finished(starters) + [first], first) == [:sheepdog, :fox]
   expect unlocked_by(all_finished(starters) + [first, second], second).is_empty()
 }
+
+test "a pattern is on sale once all its suppliers are finished, and not a stitch sooner" {
+  // With these queued, no starter is on sale just for being the first.
+  queued = starters.map(pattern => planned(pattern, 0, 0))
+  for pattern in Pattern.all {
+    suppliers = all_finished(missing_for(queued, pattern))
+    expect is_on_sale(queued + suppliers, pattern)
+    for at in 0..suppliers.size {
+      var almost = copy suppliers
+      almost[at].stitched -= 1
+      expect missing_for(queued + almost, pattern) == [suppliers[at].pattern()]
+    }
+  }
+}
