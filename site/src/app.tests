@@ -36,6 +36,9 @@ test "a new cloth is started only if the player is sure" {
   tab.click("Cancel")
   expect placements(tab).size == 1
   tab.click("New cloth")
+  tab.press("escape")
+  expect placements(tab).size == 1
+  tab.click("New cloth")
   tab.click("Start again")
   tab.reload()
   expect placements(tab).is_empty() and text_of(tab, "#purse") == "60 pennies"

@@ -6,6 +6,7 @@ import widgets/toasts
 import ./paint/cheers { Cheer, Occasion, cheer_seconds }
 import ./rules/figure { Figure, Placement }
 import ./rules/game { Game, Refusal, ticks_a_second }
+import ./rules/hoop { Hoop }
 import ./rules/shop { unlocked_by }
 import ./sheets
 import ./words
@@ -24,7 +25,8 @@ Save is Json
 var this_tab = page.uuid()
 live saved = storage.slot("sampler", Save { game: Game() }, on.outside_change: yield_to_other_tab())
 
-pub var game = @saved.value.game
+var hoop = Hoop(@saved.value.game)
+pub live game = @hoop.game
 pub var is_paused = false
 pub var is_hurried = false
 
@@ -38,18 +40,19 @@ pub live under_needle = @game.sampler.next_figure().map(at => @figures[at])
 
 // If two tabs both played on, each would save over the other's stitches.
 fn yield_to_other_tab() {
-  @game = @saved.found?.game else return
+  other = @saved.found?.game else return
+  @hoop.follow(other)
   @is_paused = true
 }
 
 pub fn buy(placement: Placement) -> Refusal? {
-  refusal = @game.buy(placement)
+  refusal = @hoop.buy(placement)
   save()
   refusal
 }
 
 pub fn unpick(placement: Placement) {
-  _ = @game.unpick(placement)
+  _ = @hoop.unpick(placement)
   save()
 }
 
@@ -61,7 +64,7 @@ pub fn toggle_pause() {
 pub fn toggle_hurry() { @is_hurried = not @is_hurried }
 
 pub fn start_again() {
-  @game = Game()
+  @hoop.start_again()
   @cheers = []
   @is_paused = false
   save()
@@ -99,7 +102,7 @@ task keep_time {
 }
 
 fn tick() {
-  news = @game.tick()
+  news = @hoop.tick()
   for harvest in news.harvests { cheer_for(harvest.figure, :made(harvest.product)) }
   if news.stitched is some(figure) and figure.is_finished() {
     celebrate(figure)
