@@ -14,6 +14,8 @@ pub view Guide() {
     <p id="guide" role="status">
       if hand.held is some(placement) {
         <Outlook placement={placement}/>
+      } else if session.is_apart {
+        "Another tab has saved a sampler that lacks some of these figures. Resume to keep this one."
       } else if session.is_paused {
         "The needle and every figure are paused."
       } else {

@@ -6,7 +6,7 @@ import ./rules/helpers { sampler_of }
 import ./rules/patterns { Pattern }
 import ./rules/plot { cloth_width }
 import ./rules/threads { Color }
-import ./session { Save }
+import ./rules/hoop { Save }
 
 // Opens the page on a game that was saved with these figures, this floss and this much money.
 pub fn open_game(

@@ -1,12 +1,11 @@
 // The game that's being played: its clock, and keeping it in the browser.
-import json { Json }
 import page
 import storage
 import widgets/toasts
 import ./paint/cheers { Cheer, Occasion, cheer_seconds }
 import ./rules/figure { Figure, Placement }
 import ./rules/game { Game, Refusal, ticks_a_second }
-import ./rules/hoop { Hoop }
+import ./rules/hoop { Hoop, Save }
 import ./rules/shop { unlocked_by }
 import ./sheets
 import ./words
@@ -18,17 +17,21 @@ const hurried_pace = 3.0
 // A hidden tab gets no frames, and the game doesn't try to catch up afterward.
 const longest_frame_ms = 500.0
 
-// A save names its tab, so that other tabs hear of it even if the game hasn't changed.
-pub data Save { game: Game, tab: Text = "" }
-Save is Json
-
 var this_tab = page.uuid()
-live saved = storage.slot("sampler", Save { game: Game() }, on.outside_change: yield_to_other_tab())
 
-var hoop = Hoop(@saved.value.game)
+live saved = storage.slot(
+  "sampler",
+  Save { game: Game(), cloth: @this_tab },
+  on.outside_change: yield_to_other_tab(),
+)
+
+var hoop = Hoop(@saved.value)
 pub live game = @hoop.game
 pub var is_paused = false
 pub var is_hurried = false
+
+// Whether another tab's save lacks a figure that's finished here, so that this tab kept its own.
+pub var is_apart = false
 
 // Animations go by this clock, which stops while the game is paused.
 pub var seconds = 0.0
@@ -40,8 +43,8 @@ pub live under_needle = @game.sampler.next_figure().map(at => @figures[at])
 
 // If two tabs both played on, each would save over the other's stitches.
 fn yield_to_other_tab() {
-  other = @saved.found?.game else return
-  @hoop.follow(other)
+  other = @saved.found else return
+  @is_apart = not @hoop.follow(other)
   @is_paused = true
 }
 
@@ -64,13 +67,16 @@ pub fn toggle_pause() {
 pub fn toggle_hurry() { @is_hurried = not @is_hurried }
 
 pub fn start_again() {
-  @hoop.start_again()
+  @hoop.start_again(page.uuid())
   @cheers = []
   @is_paused = false
   save()
 }
 
-fn save() { @saved.set(Save { game: @game, tab: @this_tab }) }
+fn save() {
+  @saved.set(@hoop.to_save(@this_tab))
+  @is_apart = false
+}
 
 task keep_time {
   run while not @is_paused

@@ -1,4 +1,4 @@
-import test_tabs { open_tab, wait }
+import test_tabs { BrowserTab, open_tab, wait }
 import ./page_helpers { open_game, saved_game, text_of }
 import ./rules/helpers { finished, planned }
 
@@ -60,4 +60,60 @@ test "the cloth in play isn't lost when its save is erased, or there's no room t
   tab.set_storage_full(false)
   wait(2s)
   expect saved_game(tab).sampler.figures == [finished(:hen, 0, 0)]
+}
+
+fn open_another_tab() -> BrowserTab {
+  tab = open_tab("/")
+  tab.set_frame_rate(4)
+  wait(500ms)
+  tab
+}
+
+test "a tab that opens on an erased or unreadable save doesn't take away the cloth in play" {
+  set_time_limit(120s)
+  first = open_game([finished(:hen, 0, 0)])
+  first.click("Pause")
+  first.store(:local, "sampler", each(none, some("not a game")))
+  second = open_another_tab()
+  expect first.is_visible("The cloth, with 1 finished figure")
+  expect second.is_visible("The cloth, with 0 finished figures")
+  expect text_of(first, "#guide")
+    == "Another tab has saved a sampler that lacks some of these figures. Resume to keep this one."
+
+  // A yes in the second tab is about that tab's own cloth.
+  second.click("New cloth")
+  second.click("Start again")
+  wait(500ms)
+  expect first.is_visible("The cloth, with 1 finished figure")
+
+  first.click("Resume")
+  wait(500ms)
+  expect second.is_visible("The cloth, with 1 finished figure")
+  expect saved_game(second).sampler.figures == [finished(:hen, 0, 0)]
+  first.click("Pause")
+  expect text_of(first, "#guide") == "The needle and every figure are paused."
+}
+
+test "a figure that couldn't be saved isn't undone by a tab that opens on the older save" {
+  set_time_limit(120s)
+  first = open_game([planned(:heart, 0, 0)], floss: [(:cream, 1), (:red, 26)])
+  first.set_storage_full(true)
+  wait(5s)
+  first.click("Pause")
+  first.set_storage_full(false)
+  second = open_another_tab()
+  expect second.is_visible("The cloth, with 0 finished figures")
+  expect first.is_visible("The cloth, with 1 finished figure")
+}
+
+test "a new cloth that's agreed to in one tab replaces the old one in the other" {
+  set_time_limit(120s)
+  first = open_game([finished(:hen, 0, 0)])
+  second = open_another_tab()
+  second.click("New cloth")
+  second.click("Start again")
+  wait(500ms)
+  expect first.is_visible("The cloth, with 0 finished figures")
+  first.click("Resume")
+  expect saved_game(first).sampler.figures.is_empty()
 }

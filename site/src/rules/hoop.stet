@@ -1,15 +1,36 @@
 // The hoop holds the game that's being played. The page never has a game of its own to replace, so
 // every way of changing cloths is a method here.
+import json { Json }
 import ./figure { Figure, Placement }
 import ./game { Game, News, Refusal }
 import ./sampler { keeps_finished }
 
-pub type Hoop { pub readonly game: Game }
+// A save names its tab, so that other tabs hear of it even if the game hasn't changed. It also
+// names its cloth, and those that the player gave up for it. That's how another tab tells a new
+// cloth that was asked for from one that was started because the save had gone missing.
+pub data Save { game: Game, tab: Text = "", cloth: Text = "", given_up: List<Text> = [] }
+Save is Json
+
+pub type Hoop { pub readonly game: Game, cloth: Text, given_up: List<Text> }
   claim every method except [start_again, follow] {
     keeps_finished(old @game.sampler, @game.sampler)
+      and @cloth == old @cloth
+      and @given_up == old @given_up
+  }
+  // Whatever happens, a finished figure is lost only with a cloth that the player has given up.
+  claim every method {
+    keeps_finished(old @game.sampler, @game.sampler) or @given_up.has(old @cloth)
   }
 
-pub fn Hoop.new(take game: Game) -> Hoop { Hoop { game } }
+pub fn Hoop.new(take save: Save) -> Hoop {
+  claim identical(result.to_save(save.tab), save)
+
+  Hoop { game: save.game, cloth: save.cloth, given_up: save.given_up }
+}
+
+pub fn Hoop.to_save(self, tab: Str) -> Save {
+  Save { game: @game, tab, cloth: @cloth, given_up: @given_up }
+}
 
 pub fn Hoop.buy(edit self, placement: Placement) -> Refusal? { @game.buy(placement) }
 
@@ -17,7 +38,25 @@ pub fn Hoop.unpick(edit self, placement: Placement) -> Figure? { @game.unpick(pl
 
 pub fn Hoop.tick(edit self) -> News { @game.tick() }
 
-pub fn Hoop.start_again(edit self) { @game = Game() }
+// Gives up this cloth for a bare one, whose name no other cloth may have.
+pub fn Hoop.start_again(edit self, cloth: Str) {
+  claim @cloth == cloth and @given_up == old @given_up + [old @cloth]
 
-// Takes up the game that another tab has saved.
-pub fn Hoop.follow(edit self, take game: Game) { @game = game }
+  @given_up.push(@cloth)
+  @cloth = cloth
+  @game = Game()
+}
+
+// Takes up the game that another tab has saved. It returns false if that would lose a finished
+// figure from a cloth that wasn't given up.
+pub fn Hoop.follow(edit self, save: Save) -> Bool {
+  claim result
+    == (keeps_finished(old @game.sampler, save.game.sampler) or save.given_up.has(old @cloth))
+  claim if result { identical(@to_save(save.tab), save) } else { identical(self, old self) }
+
+  theirs = save.game.sampler.figures
+  would_lose = @game.sampler.figures.any(figure => figure.is_finished() and not theirs.has(figure))
+  if would_lose and not save.given_up.has(@cloth) { return false }
+  self = Hoop { game: save.game, cloth: save.cloth, given_up: save.given_up }
+  true
+}
