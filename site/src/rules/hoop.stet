@@ -32,11 +32,40 @@ pub fn Hoop.to_save(self, tab: Str) -> Save {
   Save { game: @game, tab, cloth: @cloth, given_up: @given_up }
 }
 
-pub fn Hoop.buy(edit self, placement: Placement) -> Refusal? { @game.buy(placement) }
+// These three do just what the game's own methods do, so its claims hold of them too.
+pub fn Hoop.buy(edit self, placement: Placement) -> Refusal? {
+  claim identical((@game, result), after_buying(old @game, placement))
 
-pub fn Hoop.unpick(edit self, placement: Placement) -> Figure? { @game.unpick(placement) }
+  @game.buy(placement)
+}
 
-pub fn Hoop.tick(edit self) -> News { @game.tick() }
+pub fn Hoop.unpick(edit self, placement: Placement) -> Figure? {
+  claim identical((@game, result), after_unpicking(old @game, placement))
+
+  @game.unpick(placement)
+}
+
+pub fn Hoop.tick(edit self) -> News {
+  claim identical((@game, result), after_tick(old @game))
+
+  @game.tick()
+}
+
+// A claim can't call a method that edits, so these make each call on a copy.
+fn after_buying(take game: Game, placement: Placement) -> (Game, Refusal?) {
+  refusal = game.buy(placement)
+  (game, refusal)
+}
+
+fn after_unpicking(take game: Game, placement: Placement) -> (Game, Figure?) {
+  figure = game.unpick(placement)
+  (game, figure)
+}
+
+fn after_tick(take game: Game) -> (Game, News) {
+  news = game.tick()
+  (game, news)
+}
 
 // Gives up this cloth for a bare one, whose name no other cloth may have.
 pub fn Hoop.start_again(edit self, cloth: Str) {
