@@ -165,6 +165,14 @@ pub fn Game.tick(edit self) -> News {
 }
 
 pub fn Game.crosses_a_second(self) -> Int {
+  claim result == min(
+    20,
+    6
+      + 2 * @sampler.figures.count(
+        figure => figure.pattern() == :bluebird and figure.is_finished()
+      ),
+  )
+
   birds = @sampler.figures.count(figure => figure.pattern() == :bluebird and figure.is_finished())
   min(needle_speed + birds * bluebird_speed, ticks_a_second)
 }
@@ -258,6 +266,22 @@ pub fn is_due(figure: Figure, figures: [Figure], ticks: Size) -> Bool {
     :steady => clock % ticks_a_job == 0
     :lively => true
   }
+}
+
+// While its mood lasts, a working figure has one turn in any stretch as long as its job, and no
+// more.
+pub proof fn turns_are_regular(figure: Figure, figures: [Figure], from: Size) {
+  require mood_of(figure, figures) is :steady | :lively
+  require from < 1 << 50
+
+  spec job = figure.pattern().seconds * (if mood_of(figure, figures) == :lively { 10 } else { 20 })
+  claim any tick in from..from + job { is_due(figure, figures, tick) }
+  claim if is_due(figure, figures, from) {
+    every tick in from + 1..from + job { not is_due(figure, figures, tick) }
+  }
+
+  spec clock = from + figure.placement.left * 7 + figure.placement.top * 13
+  prove is_due(figure, figures, from + (job - clock % job) % job) by { cases figure.pattern() }
 }
 
 fn Game.earn(edit self, pennies: Int) -> Product {

@@ -16,6 +16,17 @@ test "the needle makes six crosses a second, and two more for each finished blue
   expect after(3, game_of([sheep] + birds, floss: [(:cream, 62)])).sampler.figures[0].stitched == 30
 }
 
+test "every number of bluebirds gives its speed in every second" {
+  for count, speed in [6, 8, 10, 12, 14, 16, 18, 20, 20] {
+    birds = List.filled_by(count, at => finished(:bluebird, at * 12, 20))
+    var game = game_of([planned(:sheep, 0, 0)] + birds, floss: [(:cream, 62)])
+    for second in 1..=3 {
+      game = after(1, game)
+      expect game.sampler.figures[0].stitched == second * speed
+    }
+  }
+}
+
 test "a sheep that lacks one stitch gives nothing, and gives wool once it has it" {
   almost = Figure { ..planned(:sheep, 0, 0), stitched: 87 }
   expect after(60, game_of([almost])).pantry == Pantry { pennies: 0 }
