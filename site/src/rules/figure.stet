@@ -25,6 +25,9 @@ pub fn Placement.plot(self) -> Plot {
 // Where one of the pattern's crosses goes on the cloth.
 pub fn Placement.square_of(self, cross: Cross) -> Square {
   claim if @pattern.chart().crosses.has(cross) { @plot().has(result) }
+  claim result.row == @top + cross.row
+  claim cross.column
+    == if @is_mirrored { @plot().right() - 1 - result.column } else { result.column - @left }
 
   across = if @is_mirrored { @pattern.chart().width - 1 - cross.column } else { cross.column }
   Square { column: @left + across, row: @top + cross.row }

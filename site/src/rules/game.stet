@@ -234,6 +234,14 @@ fn Game.work(edit self, figure: Figure) -> Product? {
     (result == :good(good)) == (old @pantry.count(good) < shelf_size)
   }
 
+  // A wheel lets its turn go by only if there's nothing for it to spin.
+  claim if figure.pattern().job == :spin and is_due(figure, @sampler.figures, @ticks) {
+    match color_to_spin(old @sampler, old @pantry) {
+      some(color) => result == :floss(color)
+      none => result is none
+    }
+  }
+
   claim @pantry.pennies == old @pantry.pennies + ledger.pennies_in(result)
   claim every good: Good {
     @pantry.count(good) == old @pantry.count(good) + ledger.goods_in(result, good)

@@ -9,6 +9,9 @@ pub fn copies(figures: [Figure], pattern: Pattern) -> Size {
 
 // Each copy that's on the cloth adds half of the first price.
 pub fn price_of(figures: [Figure], pattern: Pattern) -> Size {
+  claim result
+    == pattern.price + pattern.price * figures.count(figure => figure.pattern() == pattern) / 2
+
   pattern.price * (2 + copies(figures, pattern)) / 2
 }
 
