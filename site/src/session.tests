@@ -1,5 +1,5 @@
 import test_tabs { BrowserTab, open_tab, wait }
-import ./page_helpers { open_game, saved_game, text_of }
+import ./page_helpers { choose, open_game, placements, saved_game, text_of }
 import ./rules/helpers { finished, planned }
 
 with test_tabs
@@ -116,4 +116,33 @@ test "a new cloth that's agreed to in one tab replaces the old one in the other"
   expect first.is_visible("The cloth, with 0 finished figures")
   first.click("Resume")
   expect saved_game(first).sampler.figures.is_empty()
+}
+
+test "a figure is saved at its last stitch, without waiting for the next second" {
+  tab = open_game([Figure { ..planned(:heart, 0, 0), stitched: 26 }], floss: [(:red, 1)])
+  wait(750ms)
+  kept = saved_game(tab)
+  expect kept.ticks == 4 and kept.sampler.figures == [finished(:heart, 0, 0)]
+}
+
+test "what's unpicked or bought during a pause is saved" {
+  tab = open_game([planned(:poppy, 0, 0)], pennies: 10)
+  tab.click("Pause")
+  tab.click("Unpick the poppy")
+  expect placements(tab).is_empty()
+  choose(tab, :sheep)
+  tab.click("Stitch here")
+  expect placements(tab).size == 1 and saved_game(tab).pantry.pennies == 0
+}
+
+test "the time that a page spends hidden isn't made up afterward" {
+  tab = open_game([finished(:hen, 0, 0)])
+  wait(1s)
+  tab.hide()
+  wait(60s)
+  tab.show()
+  wait(1s)
+  expect text_of(tab, "#purse") == "0 pennies"
+  wait(3s)
+  expect text_of(tab, "#purse") == "3 pennies"
 }
