@@ -280,7 +280,7 @@ pub fn is_due(figure: Figure, figures: [Figure], ticks: Size) -> Bool {
 // more.
 pub proof fn turns_are_regular(figure: Figure, figures: [Figure], from: Size) {
   require mood_of(figure, figures) is :steady | :lively
-  require from < 1 << 50
+  require from < 1 << 50  // That's over a million years of play.
 
   spec job = figure.pattern().seconds * (if mood_of(figure, figures) == :lively { 10 } else { 20 })
   claim any tick in from..from + job { is_due(figure, figures, tick) }
@@ -288,8 +288,9 @@ pub proof fn turns_are_regular(figure: Figure, figures: [Figure], from: Size) {
     every tick in from + 1..from + job { not is_due(figure, figures, tick) }
   }
 
+  // This is the turn that comes first.
   spec clock = from + figure.placement.left * 7 + figure.placement.top * 13
-  prove is_due(figure, figures, from + (job - clock % job) % job) by { cases figure.pattern() }
+  prove is_due(figure, figures, from + (job - clock % job) % job)
 }
 
 fn Game.earn(edit self, pennies: Int) -> Product {

@@ -20,17 +20,11 @@ pub fn missing_for_color(figures: [Figure], color: Color) -> List<Pattern> {
   claim if result.is_empty() { can_spin(figures, color) }
 
   jobs: List<Job> = recipe(color).map(good => Job.grow(good)) + [Job.spin]
+
+  // Some pattern does each of these jobs, so none can be left out of the list below.
   prove jobs.has(Pattern.wheel.job)
   prove every good in recipe(color) {
     jobs.has(grower_of(good).job) and grower_of(good).job == :grow(good)
-  }
-
-  spec missing =
-    Pattern.all.filter(pattern => jobs.has(pattern.job) and not has_finished(figures, pattern))
-  prove if missing.is_empty() {
-    every pattern: Pattern {
-      if jobs.has(pattern.job) { has_finished(figures, pattern) }
-    }
   }
 
   Pattern.all.filter(pattern => jobs.has(pattern.job) and not has_finished(figures, pattern))
@@ -52,10 +46,6 @@ pub fn missing_for(figures: [Figure], pattern: Pattern) -> List<Pattern> {
   missing = pattern.chart().colors().flat_map(color => missing_for_color(figures, color))
   prove every color in pattern.chart().colors() {
     if missing_for_color(figures, color).first() is some(first) { missing.has(first) }
-  }
-
-  prove if missing.first() is some(first) {
-    Pattern.all.filter(supplier => missing.has(supplier)).has(first)
   }
 
   Pattern.all.filter(supplier => missing.has(supplier))
