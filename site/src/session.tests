@@ -1,6 +1,7 @@
+import json
 import test_tabs { BrowserTab, open_tab, wait }
 import ./page_helpers { choose, open_game, placements, saved_game, text_of }
-import ./rules/helpers { finished, planned }
+import ./rules/helpers { finished, game_of, planned }
 
 with test_tabs
 
@@ -104,6 +105,51 @@ test "a figure that couldn't be saved isn't undone by a tab that opens on the ol
   second = open_another_tab()
   expect second.is_visible("The cloth, with 0 finished figures")
   expect first.is_visible("The cloth, with 1 finished figure")
+}
+
+test "a cloth outlasts its tab, although another tab opened on an erased save" {
+  set_time_limit(120s)
+  first = open_game([finished(:hen, 0, 0)])
+  first.click("Pause")
+  first.store(:local, "sampler", none)
+  second = open_another_tab()
+  first.close()
+  second.reload()
+  expect saved_game(second).sampler.figures == [finished(:hen, 0, 0)]
+}
+
+// Saves a cloth as another tab would, without this one hearing of it.
+fn save_elsewhere(tab: BrowserTab, cloth: Str, figures: List<Figure>) {
+  elsewhere = Save { game: game_of(figures), tab: "elsewhere", cloth }
+  tab.store(:local, "sampler", json.encode(elsewhere), is_heard: false)
+}
+
+test "a tab that has missed another's save takes up its figures, and doesn't save over them" {
+  tab = open_game([finished(:hen, 0, 0)])
+  save_elsewhere(tab, "", [finished(:hen, 0, 0), finished(:heart, 20, 0)])
+  wait(2s)
+  expect placements(tab).size == 2 and tab.is_visible("The cloth, with 2 finished figures")
+}
+
+test "of two cloths with finished figures, Resume gives up the saved one only after a yes" {
+  set_time_limit(120s)
+  first = open_game([finished(:hen, 0, 0)])
+  first.click("Pause")
+
+  // It's another cloth, or else this one gone another way.
+  save_elsewhere(first, each("another", ""), [finished(:heart, 20, 0), finished(:poppy, 40, 0)])
+  second = open_another_tab()
+  first.click("Resume")
+  expect placements(first).size == 2
+  first.click("Cancel")
+  wait(2s)
+  expect placements(first).size == 2 and first.is_visible("Resume") and second.is_visible("Pause")
+
+  first.press("p")
+  first.click("Keep this one")
+  wait(2s)
+  expect saved_game(first).sampler.figures == [finished(:hen, 0, 0)]
+  expect first.is_visible("Pause") and second.is_visible("The cloth, with 1 finished figure")
 }
 
 test "a new cloth that's agreed to in one tab replaces the old one in the other" {
