@@ -74,7 +74,8 @@ pub fn start_again() {
 }
 
 fn save() {
-  @saved.set(@hoop.to_save(@this_tab))
+  (ours, tab) = (@hoop, @this_tab)
+  @saved.change(it => ours.write_over(edit it, tab))
   @is_apart = false
 }
 

@@ -32,6 +32,16 @@ pub fn Hoop.to_save(self, tab: Str) -> Save {
   Save { game: @game, tab, cloth: @cloth, given_up: @given_up }
 }
 
+// Writes this game over what's saved, unless that would lose a finished figure from a cloth that
+// wasn't given up.
+pub fn Hoop.write_over(self, edit save: Save, tab: Str) {
+  claim succeeds
+    == (keeps_finished(old save.game.sampler, @game.sampler) or @given_up.has(old save.cloth))
+  claim if succeeds { identical(save, @to_save(tab)) } else { identical(save, old save) }
+
+  save = @to_save(tab)
+}
+
 // These three do just what the game's own methods do, so its claims hold of them too.
 pub fn Hoop.buy(edit self, placement: Placement) -> Refusal? {
   claim identical((@game, result), after_buying(old @game, placement))
