@@ -20,6 +20,7 @@ import ./sheets
 // has said yes, or by another tab's, and nothing else writes over its save.
 claim never uses Hoop.new except [session.hoop]
 claim before Hoop.start_again(_, _) { dialog.confirm returned true }
+claim before Hoop.keep_instead_of(_, _, _) { dialog.confirm returned true }
 claim never uses Hoop.follow except [session.yield_to_other_tab]
 claim never uses Storage.set except [session.save, Framing]
 

@@ -15,7 +15,7 @@ pub view Guide() {
       if hand.held is some(placement) {
         <Outlook placement={placement}/>
       } else if session.is_apart {
-        "Another tab has saved a sampler that lacks some of these figures. Resume to keep this one."
+        "This sampler isn't saved, since another tab has saved a different one. Resume to keep this one."
       } else if session.is_paused {
         "The needle and every figure are paused."
       } else {

@@ -8,7 +8,7 @@ import ./sheets
 pub view Masthead() {
   <header>
     <h1>"The Living Sampler"</h1>
-    <button on.click={session.toggle_pause()}>
+    <button on.click={if session.is_apart { await offer_to_keep() } else { session.toggle_pause() }}>
       <Icon name={if session.is_paused { icons.play } else { icons.pause }}/>
       <span>
         if session.is_paused { "Resume" } else { "Pause" }
@@ -43,5 +43,19 @@ fn offer_new_cloth() {
   ) {
     hand.put_back()
     session.start_again()
+  }
+}
+
+fn offer_to_keep() {
+  other = session.newest_save() else return session.toggle_pause()
+  count = other.game.sampler.figures.count(figure => figure.is_finished())
+  finished = count.with_noun("finished figure", "finished figures")
+  if await dialog.confirm(
+    "Keep this sampler?",
+    detail: "The other tab's, with {finished}, will be gone for good.",
+    accept: "Keep this one",
+    is_destructive: true,
+  ) {
+    session.keep_instead_of(other)
   }
 }

@@ -1,11 +1,13 @@
 // The game that's being played: its clock, and keeping it in the browser.
+import json
 import page
+import router
 import storage
 import widgets/toasts
 import ./paint/cheers { Cheer, Occasion, cheer_seconds }
 import ./rules/figure { Figure, Placement }
 import ./rules/game { Game, Refusal, ticks_a_second }
-import ./rules/hoop { Hoop, Save }
+import ./rules/hoop { Hoop, Save, WouldLoseFigures }
 import ./rules/shop { unlocked_by }
 import ./sheets
 import ./words
@@ -17,12 +19,14 @@ const hurried_pace = 3.0
 // A hidden tab gets no frames, and the game doesn't try to catch up afterward.
 const longest_frame_ms = 500.0
 
+const save_key = "sampler"
+
 var this_tab = page.uuid()
 
 live saved = storage.slot(
-  "sampler",
+  save_key,
   Save { game: Game(), cloth: @this_tab },
-  on.outside_change: yield_to_other_tab(),
+  on.outside_change: hear_other_tab(),
 )
 
 var hoop = Hoop(@saved.value)
@@ -30,7 +34,8 @@ pub live game = @hoop.game
 pub var is_paused = false
 pub var is_hurried = false
 
-// Whether another tab's save lacks a figure that's finished here, so that this tab kept its own.
+// Whether this cloth and the saved one each have a finished figure that the other lacks, so that
+// this one isn't saved.
 pub var is_apart = false
 
 // Animations go by this clock, which stops while the game is paused.
@@ -41,9 +46,18 @@ pub live figures = @game.sampler.figures
 pub live plots = @figures.map(figure => figure.plot())
 pub live under_needle = @game.sampler.next_figure().map(at => @figures[at])
 
+// The slot's own value may be behind, since it stops hearing other tabs once a save has failed.
+pub fn newest_save() -> Save? { json.try_decode<Save>(try Storage.get(:local, save_key)) }
+
+// A tab that has finished more than the other saves its own game back, and the other follows that.
+fn hear_other_tab() {
+  yield_to_other_tab()
+  if @is_apart { save() }
+}
+
 // If two tabs both played on, each would save over the other's stitches.
 fn yield_to_other_tab() {
-  other = @saved.found else return
+  other = newest_save() else return
   @is_apart = not @hoop.follow(other)
   @is_paused = true
 }
@@ -73,15 +87,21 @@ pub fn start_again() {
   save()
 }
 
+pub fn keep_instead_of(other: Save) {
+  @hoop.keep_instead_of(other, page.uuid())
+  @is_paused = false
+  save()
+}
+
 fn save() {
-  (ours, tab) = (@hoop, @this_tab)
-  @saved.change(it => ours.write_over(edit it, tab))
+  var newest = newest_save() else Save { game: Game() }
+  @hoop.write_over(edit newest, @this_tab) catch WouldLoseFigures(_) { return yield_to_other_tab() }
+
+  @saved.set(newest)
   @is_apart = false
 }
 
-task keep_time {
-  run while not @is_paused
-
+task open_cloth {
   if @saved.is_unreadable {
     toasts.show(
       "The saved sampler couldn't be read, so this is a new cloth.",
@@ -92,6 +112,17 @@ task keep_time {
 
   // The tab that started last is the one that plays.
   save()
+}
+
+task guard_unsaved_cloth {
+  run while @is_apart
+
+  await router.ask_before_leaving("This sampler isn't saved. Leave it?")
+}
+
+task keep_time {
+  run while not @is_paused
+
   var last_frame = await Window.next_frame(), owed_ms = 0.0
   loop {
     now = await Window.next_frame()

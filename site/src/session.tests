@@ -77,15 +77,7 @@ test "a tab that opens on an erased or unreadable save doesn't take away the clo
   first.store(:local, "sampler", each(none, some("not a game")))
   second = open_another_tab()
   expect first.is_visible("The cloth, with 1 finished figure")
-  expect second.is_visible("The cloth, with 0 finished figures")
-  expect text_of(first, "#guide")
-    == "Another tab has saved a sampler that lacks some of these figures. Resume to keep this one."
-
-  // A yes in the second tab is about that tab's own cloth.
-  second.click("New cloth")
-  second.click("Start again")
-  wait(500ms)
-  expect first.is_visible("The cloth, with 1 finished figure")
+  expect second.is_visible("The cloth, with 1 finished figure")
 
   first.click("Resume")
   wait(500ms)
@@ -105,6 +97,9 @@ test "a figure that couldn't be saved isn't undone by a tab that opens on the ol
   second = open_another_tab()
   expect second.is_visible("The cloth, with 0 finished figures")
   expect first.is_visible("The cloth, with 1 finished figure")
+  first.click("Resume")
+  wait(500ms)
+  expect second.is_visible("The cloth, with 1 finished figure")
 }
 
 test "a cloth outlasts its tab, although another tab opened on an erased save" {
@@ -145,11 +140,41 @@ test "of two cloths with finished figures, Resume gives up the saved one only af
   wait(2s)
   expect placements(first).size == 2 and first.is_visible("Resume") and second.is_visible("Pause")
 
-  first.press("p")
+  first.click("Resume")
   first.click("Keep this one")
   wait(2s)
   expect saved_game(first).sampler.figures == [finished(:hen, 0, 0)]
   expect first.is_visible("Pause") and second.is_visible("The cloth, with 1 finished figure")
+}
+
+test "a tab whose cloth isn't saved says so, and saves it once the other cloth is given up" {
+  set_time_limit(120s)
+  first = open_game([finished(:hen, 0, 0), planned(:sheep, 40, 20)])
+  first.click("Pause")
+  save_elsewhere(first, "another", [finished(:heart, 20, 0)])
+  second = open_another_tab()
+  expect text_of(first, "#guide")
+    == "This sampler isn't saved, since another tab has saved a different one. Resume to keep this one."
+  first.click("Unpick the sheep")
+  expect saved_game(first).sampler.figures == [finished(:heart, 20, 0)]
+
+  // A yes in the second tab is about that tab's own cloth.
+  second.click("New cloth")
+  second.click("Start again")
+  wait(500ms)
+  expect first.is_visible("The cloth, with 1 finished figure")
+  expect saved_game(first).sampler.figures == [finished(:hen, 0, 0)]
+}
+
+test "the browser asks before leaving only if the cloth isn't saved" {
+  tab = open_game([finished(:hen, 0, 0)])
+  tab.click("Hurry")
+  tab.reload()
+  expect tab.browser_messages().is_empty()
+  save_elsewhere(tab, "another", [finished(:heart, 20, 0)])
+  tab.click("Pause")
+  tab.reload()
+  expect tab.browser_messages() == ["Leave site?"]
 }
 
 test "a new cloth that's agreed to in one tab replaces the old one in the other" {

@@ -11,8 +11,19 @@ import ./sampler { keeps_finished }
 pub data Save { game: Game, tab: Text = "", cloth: Text = "", given_up: List<Text> = [] }
 Save is Json
 
+// Whether this save has all of another's finished figures, or the player gave up that one's cloth.
+pub fn Save.may_replace(self, other: Save) -> Bool {
+  claim result == (keeps_finished(other.game.sampler, @game.sampler) or @given_up.has(other.cloth))
+
+  ours = @game.sampler.figures
+  other.game.sampler.figures.all(figure => not figure.is_finished() or ours.has(figure))
+    or @given_up.has(other.cloth)
+}
+
+pub data WouldLoseFigures {}
+
 pub type Hoop { pub readonly game: Game, cloth: Text, given_up: List<Text> }
-  claim every method except [start_again, follow] {
+  claim every method except [start_again, keep_instead_of, follow] {
     keeps_finished(old @game.sampler, @game.sampler)
       and @cloth == old @cloth
       and @given_up == old @given_up
@@ -39,7 +50,9 @@ pub fn Hoop.write_over(self, edit save: Save, tab: Str) {
     == (keeps_finished(old save.game.sampler, @game.sampler) or @given_up.has(old save.cloth))
   claim if succeeds { identical(save, @to_save(tab)) } else { identical(save, old save) }
 
-  save = @to_save(tab)
+  ours = @to_save(tab)
+  if not ours.may_replace(save) { fail WouldLoseFigures {} }
+  save = ours
 }
 
 // These three do just what the game's own methods do, so its claims hold of them too.
@@ -86,6 +99,16 @@ pub fn Hoop.start_again(edit self, cloth: Str) {
   @game = Game()
 }
 
+// Gives up a saved cloth for this one. That may be this same cloth gone another way, so this one
+// takes a new name.
+pub fn Hoop.keep_instead_of(edit self, save: Save, cloth: Str) {
+  claim identical(@game, old @game)
+  claim @cloth == cloth and @given_up == old @given_up + [save.cloth]
+
+  @given_up.push(save.cloth)
+  @cloth = cloth
+}
+
 // Takes up the game that another tab has saved. It returns false if that would lose a finished
 // figure from a cloth that wasn't given up.
 pub fn Hoop.follow(edit self, save: Save) -> Bool {
@@ -93,9 +116,7 @@ pub fn Hoop.follow(edit self, save: Save) -> Bool {
     == (keeps_finished(old @game.sampler, save.game.sampler) or save.given_up.has(old @cloth))
   claim if result { identical(@to_save(save.tab), save) } else { identical(self, old self) }
 
-  theirs = save.game.sampler.figures
-  would_lose = @game.sampler.figures.any(figure => figure.is_finished() and not theirs.has(figure))
-  if would_lose and not save.given_up.has(@cloth) { return false }
+  if not save.may_replace(@to_save(save.tab)) { return false }
   self = Hoop { game: save.game, cloth: save.cloth, given_up: save.given_up }
   true
 }
