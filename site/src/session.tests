@@ -196,6 +196,15 @@ test "a figure is saved at its last stitch, without waiting for the next second"
   expect kept.ticks == 4 and kept.sampler.figures == [finished(:heart, 0, 0)]
 }
 
+test "a finished figure outlasts a crash that undoes the latest saves" {
+  tab = open_game([planned(:heart, 0, 0)], floss: [(:cream, 1), (:red, 26)])
+  on_disk = tab.stored(:local, "sampler")
+  wait(5s)
+  tab.store(:local, "sampler", on_disk, is_heard: false)
+  tab.reload()
+  expect saved_game(tab).sampler.figures == [finished(:heart, 0, 0)] and tab.is_visible("Pause")
+}
+
 test "what's unpicked or bought during a pause is saved" {
   tab = open_game([planned(:poppy, 0, 0)], pennies: 10)
   tab.click("Pause")
