@@ -17,12 +17,12 @@ import ./session
 import ./sheets
 
 // The hoop is made once, as the page opens. After that its game is replaced only when the player
-// has said yes, or by another tab's, and nothing else writes over its save.
+// has said yes, or by another tab's or the spare copy, and nothing else writes over its save.
 claim never uses Hoop.new except [session.hoop]
 claim before Hoop.start_again(_, _) { dialog.confirm returned true }
 claim before Hoop.keep_instead_of(_, _, _) { dialog.confirm returned true }
-claim never uses Hoop.follow except [session.yield_to_other_tab]
-claim never uses Storage.set except [session.save, Framing]
+claim never uses Hoop.follow except [session.yield_to_other_tab, session.recover_figures]
+claim never uses Storage.set except [session.save, session.save_for_good, Framing]
 
 view Page() {
   <div class="app light" on.keydown={keys.press(event)}>

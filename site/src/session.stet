@@ -29,6 +29,11 @@ live saved = storage.slot(
   on.outside_change: hear_other_tab(),
 )
 
+// A browser that's killed can lose a minute of saves, but not in this area. What the crash took
+// from it comes back a moment after the page opens, so it mustn't be written as the page opens.
+live spare =
+  storage.slot("spare", Save { game: Game() }, area: :unsent, on.outside_change: recover_figures())
+
 var hoop = Hoop(@saved.value)
 pub live game = @hoop.game
 pub var is_paused = false
@@ -62,6 +67,12 @@ fn yield_to_other_tab() {
   @is_paused = true
 }
 
+// Takes up the spare copy, if it has a finished figure that the save has lost.
+fn recover_figures() {
+  newest = newest_save() else Save { game: Game() }
+  if not newest.may_replace(@spare.value) and @hoop.follow(@spare.value) { save() }
+}
+
 pub fn buy(placement: Placement) -> Refusal? {
   refusal = @hoop.buy(placement)
   save()
@@ -84,13 +95,13 @@ pub fn start_again() {
   @hoop.start_again(page.uuid())
   @cheers = []
   @is_paused = false
-  save()
+  save_for_good()
 }
 
 pub fn keep_instead_of(other: Save) {
   @hoop.keep_instead_of(other, page.uuid())
   @is_paused = false
-  save()
+  save_for_good()
 }
 
 fn save() {
@@ -101,13 +112,22 @@ fn save() {
   @is_apart = false
 }
 
+fn save_for_good() {
+  save()
+  if not @is_apart { @spare.set(@hoop.to_save(@this_tab)) }
+}
+
 task open_cloth {
-  if @saved.is_unreadable {
-    toasts.show(
-      "The saved sampler couldn't be read, so this is a new cloth.",
-      kind: :error,
-      duration: 0s,
-    )
+  was_unreadable = @saved.is_unreadable
+  recover_figures()
+  if was_unreadable {
+    outcome = if @figures.is_empty() {
+      "this is a new cloth"
+    } else {
+      "it's gone back to its last finished figure"
+    }
+
+    toasts.show("The saved sampler couldn't be read, so {outcome}.", kind: :error, duration: 0s)
   }
 
   // The tab that started last is the one that plays.
@@ -144,7 +164,7 @@ fn tick() {
   for harvest in news.harvests { cheer_for(harvest.figure, :made(harvest.product)) }
   if news.stitched is some(figure) and figure.is_finished() {
     celebrate(figure)
-    save()
+    save_for_good()
   } else if @game.ticks % ticks_a_second == 0 {
     save()
   }

@@ -205,6 +205,54 @@ test "a finished figure outlasts a crash that undoes the latest saves" {
   expect saved_game(tab).sampler.figures == [finished(:heart, 0, 0)] and tab.is_visible("Pause")
 }
 
+fn finish_a_heart() -> BrowserTab {
+  tab = open_game(
+    [Figure { ..planned(:heart, 0, 0), stitched: 26 }],
+    floss: [(:red, 1)],
+    pennies: 10,
+  )
+  wait(750ms)
+  tab
+}
+
+test "the spare copy is taken up even if it comes back after the page has opened" {
+  tab = open_game([planned(:heart, 0, 0)])
+  tab.store(:unsent, "spare", json.encode(Save { game: game_of([finished(:heart, 0, 0)]) }))
+  expect saved_game(tab).sampler.figures == [finished(:heart, 0, 0)] and tab.is_visible("Pause")
+}
+
+test "the spare copy stands in for a save that can't be read, and the player is told" {
+  tab = finish_a_heart()
+  tab.store(:local, "sampler", "not a game", is_heard: false)
+  tab.reload()
+  expect tab.is_visible(
+    "The saved sampler couldn't be read, so it's gone back to its last finished figure."
+  )
+  expect placements(tab).size == 1 and tab.stored(:local, "sampler.unread") == "not a game"
+}
+
+test "the spare copy undoes neither a later purchase nor a new cloth" {
+  set_time_limit(120s)
+  tab = finish_a_heart()
+  choose(tab, :sheep)
+  tab.click("Stitch here")
+  tab.reload()
+  expect placements(tab).size == 2
+  tab.click("New cloth")
+  tab.click("Start again")
+  tab.store(:local, "sampler", none, is_heard: false)
+  tab.reload()
+  expect placements(tab).is_empty()
+}
+
+test "a tab goes on playing after it finishes a figure that another tab is following" {
+  set_time_limit(120s)
+  first = open_game([planned(:heart, 0, 0)], floss: [(:cream, 1), (:red, 26)])
+  second = open_another_tab()
+  wait(6s)
+  expect first.is_visible("The cloth, with 1 finished figure") and second.is_visible("Pause")
+}
+
 test "what's unpicked or bought during a pause is saved" {
   tab = open_game([planned(:poppy, 0, 0)], pennies: 10)
   tab.click("Pause")
