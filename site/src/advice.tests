@@ -57,3 +57,12 @@ test "only the placement that takes the peacock's last room is warned of" {
   expect foreseen(crowded, planned(:peacock, 65, 20)).is_empty()
   expect foreseen(crowded + [planned(:cottage, 70, 21)], planned(:heart, 0, 0)).is_empty()
 }
+
+test "no help is promised to a hen that has a heart already, or is frightened" {
+  hen = finished(:hen, 30, 0)
+  for other in [finished(:heart, 22, 0), finished(:fox, 0, 0)] {
+    expect foreseen([hen, other], planned(:heart, 42, 0)) == ["No neighbor would work any faster."]
+  }
+
+  expect foreseen([finished(:fox, 0, 0), finished(:heart, 42, 0)], hen) == ["Frightened by a fox."]
+}
