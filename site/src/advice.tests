@@ -1,4 +1,5 @@
 import ./rules/helpers { finished, planned }
+import ./rules/neighbors { mood_of }
 import ./rules/threads { recipe }
 
 fn foreseen(figures: [Figure], figure: Figure) -> List<Text> {
@@ -65,4 +66,21 @@ test "no help is promised to a hen that has a heart already, or is frightened" {
   }
 
   expect foreseen([finished(:fox, 0, 0), finished(:heart, 42, 0)], hen) == ["Frightened by a fox."]
+}
+
+const sociable: List<Pattern> = [:hen, :heart, :fox, :bramble, :beehive]
+
+test "on any cloth, a forecast promises just the help that the finished figures get" (
+  drawn: [(u8, u8, u8); 7],
+) {
+  after: List<Figure> =
+    drawn.map(((kind, left, top)) => finished(sociable[kind % 5], left % 60, top % 30))
+  (added, before) = (after[0], after[1..])
+  said = foreseen(before.map(figure => Figure { ..figure, stitched: 0 }), added)
+  quickened =
+    before.count(figure => mood_of(figure, before) == :steady and mood_of(figure, after) == :lively)
+  expect said.filter_map(text => text.strip_prefix("Helps ")?.cut(' ').0.to_int()).sum()
+    == quickened
+  expect said.any(text => text.starts_with("Helped by")) == (mood_of(added, after) == :lively)
+  expect said.has("Frightened by a fox.") == (mood_of(added, after) == :frightened)
 }
