@@ -1,6 +1,6 @@
 // What the page suggests doing next, and what it foresees for a pattern that's about to be placed.
 import ./rules/figure { Figure, Placement }
-import ./rules/neighbors { Effect, effect_between }
+import ./rules/neighbors { Effect, effect_between, mood_of }
 import ./rules/patterns { Pattern }
 import ./rules/plot { Plot }
 import ./rules/room { first_room }
@@ -58,26 +58,38 @@ pub fn forecasts(figures: [Figure], placement: Placement) -> List<Forecast> {
     found.push(Forecast { text: "This leaves no room for the peacock.", is_bad: true })
   }
 
-  for (effect, active, passive) in [
-    (Effect.frightens, "Frightens", "Frightened by"),
-    (:helps, "Helps", "Helped by"),
-  ] {
-    is_bad = effect == :frightens
-    targets = figures.filter(other => effect_between(placement, other.placement) == effect)
-    if not targets.is_empty() {
-      found.push(Forecast {
-        text: "{active} {targets.size.with_noun("neighbor", "neighbors")}.",
-        is_bad,
-      })
-    }
+  hens = figures.count(other => effect_between(placement, other.placement) == :frightens)
+  if hens > 0 {
+    found.push(Forecast { text: "Frightens {neighbor_count(hens)}.", is_bad: true })
+  }
 
-    if figures.first_where(other => effect_between(other.placement, placement) == effect)
-        is some(source) {
-      found.push(Forecast { text: "{passive} {words.one(source.pattern())}.", is_bad })
-    }
+  before: List<Figure> = figures.map(figure => once_finished(figure.placement))
+  after = before + [once_finished(placement)]
+  reached = before.filter(other => effect_between(placement, other.placement) == :helps)
+  quickened = reached.count(other => mood_of(other, after) != mood_of(other, before))
+  if quickened > 0 {
+    found.push(Forecast { text: "Helps {neighbor_count(quickened)}.", is_bad: false })
+  } else if not reached.is_empty() {
+    found.push(Forecast { text: "No neighbor would work any faster.", is_bad: true })
+  }
+
+  if source_of(figures, placement, :frightens) is some(source) {
+    found.push(Forecast { text: "Frightened by {words.one(source)}.", is_bad: true })
+  } else if source_of(figures, placement, :helps) is some(source) {
+    found.push(Forecast { text: "Helped by {words.one(source)}.", is_bad: false })
   }
 
   found
+}
+
+fn neighbor_count(count: Int) -> Text { count.with_noun("neighbor", "neighbors") }
+
+fn once_finished(placement: Placement) -> Figure {
+  Figure { placement, paid: 0, stitched: placement.pattern.chart().crosses.size }
+}
+
+fn source_of(figures: [Figure], placement: Placement, effect: Effect) -> Pattern? {
+  figures.first_where(other => effect_between(other.placement, placement) == effect)?.pattern()
 }
 
 fn crowds_out_peacock(figures: [Figure], placement: Placement) -> Bool {
