@@ -1,5 +1,6 @@
 import test_tabs { css }
-import ./page_helpers { open_game }
+import ./page_helpers { choose, open_game }
+import ./rules/helpers { planned }
 
 with test_tabs
 
@@ -7,4 +8,14 @@ test "the keyboard alone can find out what a color is spun from" {
   tab = open_game([])
   tab.press("?")
   expect tab.is_visible("A wheel spins russet from wool, red dye and yellow dye.")
+}
+
+test "every tip that the focus can't reach is also in the help" {
+  tab = open_game([planned(:sheep, 0, 0)])
+  choose(tab, :poppy)
+  tab.press("?")
+  var unexplained = "[data-tip]:not(button, [tabindex='0'])"
+  expect tab.count(css(unexplained)) > 0
+  for text in tab.texts(css(".help li, .help p")) { unexplained.add(":not([data-tip=\"{text}\"])") }
+  expect tab.count(css(unexplained)) == 0
 }
