@@ -1,8 +1,7 @@
 // The work basket: a spool for each color, and the goods that are waiting for a wheel.
-import ./rules/pantry { shelf_size }
 import ./rules/shop { missing_for_color }
 import ./rules/spinning { shortfall }
-import ./rules/threads { Color, Good, recipe }
+import ./rules/threads { Color, Good }
 import ./session
 import ./words
 
@@ -21,7 +20,6 @@ view Spool(color: Color) {
   live lengths = session.game.sampler.floss(color)
   live short = shortfall(session.game.sampler, color)
   live is_out_of_reach = @lengths == 0 and not missing_for_color(session.figures, color).is_empty()
-  live goods = words.listed(recipe(color).map(good => good.label.lower_ascii()))
 
   // The thread stands further out from the spool's core the more of it there is.
   live radius = if @lengths == 0 { 0.0 } else { 4.5 + min(F64(@lengths).sqrt(), 8.5) }
@@ -29,7 +27,7 @@ view Spool(color: Color) {
   <li
     id="spool-{color.name}"
     class.faint={@is_out_of_reach}
-    data-tip="A wheel spins {color.name} from {@goods}."
+    data-tip={words.how_to_spin(color)}
   >
     <svg viewBox="-15 0 30 30" aria-hidden="true">
       <rect x="-3" y="2" width="6" height="26" fill="#c9a26b"/>
@@ -62,7 +60,7 @@ view Shelf(good: Good) {
   <li
     id="shelf-{good.name}"
     class.faint={@count == 0}
-    data-tip="The basket holds {shelf_size}. Any more is sold for a penny each."
+    data-tip={words.shelf_rule}
   >
     <span class="swatch" style.background-color={good.shade}></span>
     <span class="label">{good.label}</span>

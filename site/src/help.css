@@ -9,6 +9,14 @@ li + li {
   margin-top: 0.35rem;
 }
 
+.recipes li {
+  margin: 0;
+}
+
+h3 {
+  margin-top: 1rem;
+}
+
 h2 {
   outline: none;
 }

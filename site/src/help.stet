@@ -2,6 +2,8 @@ import widgets/dialog
 import widgets/shortcuts
 import ./keys
 import ./rules/neighbors { reach }
+import ./rules/threads { Color }
+import ./words
 
 pub view Help(on.close) {
   <dialog.Dialog class="help" aria-label="How to play" on.close={on.close()}>
@@ -29,8 +31,15 @@ pub view Help(on.close) {
         "A green line means that one helps the other. A red one means a frightened hen."
       </li>
     </ul>
-    <p>"With a pattern in hand, the arrow keys move it and Enter puts it down."</p>
+    <p>
+      "With a pattern in hand, the arrow keys move it and Enter puts it down. Put it back while it's over a figure to read about that figure."
+    </p>
     <shortcuts.Sheet commands={keys.commands}/>
+    <h3>"Floss and goods"</h3>
+    <ul class="recipes">
+      for color in Color.all { <li>{words.how_to_spin(color)}</li> }
+    </ul>
+    <p>{words.shelf_rule}</p>
     <footer><button class="primary" on.click={on.close()}>"Back to the cloth"</button></footer>
   </dialog.Dialog>
 }

@@ -47,3 +47,10 @@ test "a held hen is joined to a fox by a red line only while she's within its re
   wait(300ms)
   expect not shows_cross(tab, 67, 29, :red)
 }
+
+test "the keys point at a figure by putting a pattern back over it" {
+  tab = open_game([finished(:hen, 0, 0), finished(:heart, 10, 0)])
+  tab.press_in(css("#card-heart"), "enter")
+  for key in ["shift+left", "shift+left", "shift+left", "escape"] { tab.press(key) }
+  expect text_of(tab, "#standing") == "working twice as fast"
+}

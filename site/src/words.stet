@@ -1,9 +1,13 @@
 // The sentences that the page uses about patterns.
 import ./rules/game { Game, Refusal, bluebird_speed, ticks_a_second }
 import ./rules/neighbors { Mood, effect_of }
+import ./rules/pantry { shelf_size }
 import ./rules/patterns { Pattern }
 import ./rules/shop { missing_for, price_of }
 import ./rules/spinning { skein }
+import ./rules/threads { Color, recipe }
+
+pub const shelf_rule = "The basket holds {shelf_size} of each good. Any more is sold for a penny each."
 
 // Joins words as a sentence would, as in "a, b and c".
 pub fn listed(words: [Text], last_word: Str = "and") -> Text {
@@ -18,6 +22,10 @@ pub fn one(pattern: Pattern) -> Text {
 }
 
 pub fn pennies(count: Int) -> Text { count.with_noun("penny", "pennies") }
+
+pub fn how_to_spin(color: Color) -> Text {
+  "A wheel spins {color.name} from {listed(recipe(color).map(good => good.label.lower_ascii()))}."
+}
 
 // What a pattern does once it's finished, and how it gets on with its neighbors.
 pub fn purpose(pattern: Pattern) -> Text {
