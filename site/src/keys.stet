@@ -18,6 +18,7 @@ var listener = shortcuts.Listener()
 
 pub fn press(event: KeyEvent) {
   shortcut = @listener.press(event, commands) else return
+  if event.repeat { return }
   match shortcut {
     :mirror => hand.mirror()
     :put_back => hand.put_back()
