@@ -91,3 +91,13 @@ test "after a wait, the needle is drawn at the earliest figure that it can conti
   wait(500ms)
   expect shows_needle_at(tab, 0) and not shows_needle_at(tab, 1)
 }
+
+test "the needle leaves a figure that's unpicked during a pause" {
+  tab = open_game([planned(:sheep, 10, 30), planned(:wheel, 50, 30)], floss: [(:cream, 62)])
+  tab.set_reduced_motion(true)
+  wait(1s)
+  tab.click("Pause")
+  tab.click("Unpick the sheep")
+  wait(500ms)
+  expect shows_needle_at(tab, 0)
+}
