@@ -1,7 +1,9 @@
+import json
 import test_tabs { BrowserTab, TestColor, css, wait }
 import ./page_helpers { is_shade, middle_of, open_game, saved_game, shows_cross }
 import ./rules/figure { Figure, Placement }
-import ./rules/helpers { finished, planned }
+import ./rules/helpers { finished, game_of, planned }
+import ./rules/hoop { Save }
 
 with test_tabs
 
@@ -100,4 +102,27 @@ test "the needle leaves a figure that's unpicked during a pause" {
   tab.click("Unpick the sheep")
   wait(500ms)
   expect shows_needle_at(tab, 0)
+}
+
+// The colors where the test below has had a hen, her label, a sheep and the needle.
+fn traces(tab: BrowserTab) -> List<TestColor> {
+  wait(500ms)
+  var places: List<(F64, F64)> = [(44.5, 26.5), (20.5, 30.5), (2.6, 57.2)]
+  for row in 17..=20 { places.push((44.0, F64(row))) }
+  places.map(((across, down)) => color_near(tab, across, down))
+}
+
+test "a paused tab that follows another's new cloth draws nothing of the old one" {
+  set_time_limit(120s)
+  tab = open_game([finished(:hen, 40, 20), planned(:sheep, 10, 30)], floss: [(:cream, 62)])
+  wait(1500ms)
+  tab.store(:local, "sampler", json.encode(Save {
+    game: game_of([]),
+    cloth: "new",
+    given_up: [""],
+  }))
+
+  followed = traces(tab)
+  tab.reload()
+  expect followed == traces(tab)
 }
