@@ -19,7 +19,10 @@ pub fn animate(canvas: HTMLCanvasElement) {
   var needle = Needle(), last_seconds = session.seconds
   loop {
     is_calm = Window.matches_media("(prefers-reduced-motion: reduce)")
-    needle.follow(session.under_needle, session.seconds - last_seconds)
+
+    // The queue can change during a pause, and then the needle goes straight to its place.
+    elapsed = if session.is_paused { 1.0 } else { session.seconds - last_seconds }
+    needle.follow(session.under_needle, elapsed)
     last_seconds = session.seconds
 
     pen.draw_image(stamps.linen, 0, 0)

@@ -65,6 +65,7 @@ fn yield_to_other_tab() {
   other = newest_save() else return
   @is_apart = not @hoop.follow(other)
   @is_paused = true
+  @cheers = []
 }
 
 // Takes up the spare copy, if it has a finished figure that the save has lost.
