@@ -73,7 +73,7 @@ test "random clicks and keys break nothing" {
 
 test "the page fits a phone, and the choices for a pattern don't run into the zoom buttons" {
   tab = open_game([], pennies: 60)
-  tab.resize(360, 740)
+  tab.resize(each(320, 360), 740)
   choose(tab, :sheep)
   expect not tab.overflows_horizontally(css("html"))
   expect not tab.bounding_box("Put back").overlaps(tab.bounding_box("Zoom in"))
