@@ -89,3 +89,13 @@ test "on a laptop's short window, the cloth, the basket and the queue are all in
     expect box.y + box.height <= 680.0
   }
 }
+
+test "no buttons above the cloth overlap, on either side of each width where the layout changes" {
+  tab = open_game([], pennies: 60)
+  choose(tab, :sheep)
+  for width in [320, 351, 352, 639, 640, 991, 992, 1199, 1200, 1247, 1248] {
+    tab.resize(width, 740)
+    boxes = tab.bounding_boxes(css("header button, .stand button"))
+    for at, box in boxes { expect not boxes[..at].any(other => other.overlaps(box)) }
+  }
+}
