@@ -50,3 +50,10 @@ p {
     display: none;
   }
 }
+
+@media (width < 22rem) {
+  button {
+    padding-inline: 0.3rem;
+    font-size: 0.85rem;
+  }
+}
