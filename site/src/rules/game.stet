@@ -179,6 +179,11 @@ pub fn Game.crosses_a_second(self) -> Int {
 
 // This spreads a second's crosses as evenly as it can over that second's ticks.
 fn Game.is_needle_due(self) -> Bool {
+  // It's due just when the time that has passed, at this speed, comes to one more whole cross.
+  claim if @ticks > 0 {
+    result == (@ticks * @crosses_a_second() / 20 > (@ticks - 1) * @crosses_a_second() / 20)
+  }
+
   speed = @crosses_a_second()
   @ticks % ticks_a_second * speed % ticks_a_second < speed
 }
