@@ -1,4 +1,6 @@
 import ./helpers { finished, game_of, planned }
+import ./patterns { Pattern }
+import ./shop { has_finished }
 
 const hen = finished(:hen, 0, 0)
 const heart = finished(:heart, 20, 0)
@@ -31,4 +33,13 @@ test "a save from before cloths had names is read, and can be given up" {
   expect not one.follow(hoop_of("fresh", []).to_save(""))
   other.start_again("second")
   expect one.follow(other.to_save(""))
+}
+
+const sample: [u8] = embed "sample_save.json"
+
+// A save is checked against the drawings as it's read, so recoloring one cross would make every
+// player's sampler with that figure unreadable.
+test "a saved game with every pattern in it can still be read" {
+  figures = json.decode<Save>(sample).game.sampler.figures
+  expect Pattern.all.all(pattern => has_finished(figures, pattern))
 }
