@@ -24,11 +24,7 @@ view Spool(color: Color) {
   // The thread stands further out from the spool's core the more of it there is.
   live radius = if @lengths == 0 { 0.0 } else { 4.5 + min(F64(@lengths).sqrt(), 8.5) }
 
-  <li
-    id="spool-{color.name}"
-    class.faint={@is_out_of_reach}
-    data-tip={words.how_to_spin(color)}
-  >
+  <li id="spool-{color.name}" class.faint={@is_out_of_reach} data-tip={words.how_to_spin(color)}>
     <svg viewBox="-15 0 30 30" aria-hidden="true">
       <rect x="-3" y="2" width="6" height="26" fill="#c9a26b"/>
       <rect
@@ -57,11 +53,7 @@ fn turns(radius: F64) -> Text {
 view Shelf(good: Good) {
   live count = session.game.pantry.count(good)
 
-  <li
-    id="shelf-{good.name}"
-    class.faint={@count == 0}
-    data-tip={words.shelf_rule}
-  >
+  <li id="shelf-{good.name}" class.faint={@count == 0} data-tip={words.shelf_rule}>
     <span class="swatch" style.background-color={good.shade}></span>
     <span class="label">{good.label}</span>
     <b>"{@count}"</b>

@@ -8,7 +8,9 @@ import ./sheets
 pub view Masthead() {
   <header>
     <h1>"The Living Sampler"</h1>
-    <button on.click={if session.is_apart { await offer_to_keep() } else { session.toggle_pause() }}>
+    <button
+      on.click={if session.is_apart { await offer_to_keep() } else { session.toggle_pause() }}
+    >
       <Icon name={if session.is_paused { icons.play } else { icons.pause }}/>
       <span>
         if session.is_paused { "Resume" } else { "Pause" }

@@ -108,7 +108,6 @@ pub fn keep_instead_of(other: Save) {
 fn save() {
   var newest = newest_save() else Save { game: Game() }
   @hoop.write_over(edit newest, @this_tab) catch WouldLoseFigures(_) { return yield_to_other_tab() }
-
   @saved.set(newest)
   @is_apart = false
 }

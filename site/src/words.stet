@@ -7,7 +7,8 @@ import ./rules/shop { missing_for, price_of }
 import ./rules/spinning { skein }
 import ./rules/threads { Color, recipe }
 
-pub const shelf_rule = "The basket holds {shelf_size} of each good. Any more is sold for a penny each."
+pub const shelf_rule =
+  "The basket holds {shelf_size} of each good. Any more is sold for a penny each."
 
 // Joins words as a sentence would, as in "a, b and c".
 pub fn listed(words: [Text], last_word: Str = "and") -> Text {
