@@ -1,6 +1,6 @@
 // The cloth in its frame.
 import browser
-import extra/zoomable { Zoomable }
+import ./frame { Frame }
 import ./hand
 import ./paint/surface { full_height, full_width }
 import ./rules/plot { Square, cloth_height, cloth_width }
@@ -11,7 +11,7 @@ pub view Cloth() {
   live finished = session.figures.count(figure => figure.is_finished())
 
   <div class="frame">
-    <Zoomable label="Embroidery frame" most={4.0}>
+    <Frame>
       // allow(a11y): The arrows and Enter do all that a click does.
       <canvas
         id="cloth"
@@ -27,7 +27,7 @@ pub view Cloth() {
         on.click={click(event)}
         on.keydown={press(event)}
       ></canvas>
-    </Zoomable>
+    </Frame>
   </div>
 }
 

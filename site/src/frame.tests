@@ -1,6 +1,7 @@
 import test_tabs { BrowserTab, css, wait }
 import ./page_helpers { choose, open_game, placements, text_of }
 import ./rules/figure { Placement }
+import ./rules/patterns { starters }
 import ./rules/plot { Square }
 
 with test_tabs
@@ -79,4 +80,52 @@ test "Enter brings back a pattern that's been dragged out of view, and only then
   tab.press("enter")
   expect text_of(tab, "#purse") == "50 pennies"
   expect brought_back.shows(placements(tab)[0]) and not dragged.shows(placements(tab)[0])
+}
+
+type Arrow = left | right | up | down
+type Tenths = Int where -9 <= it <= 9
+type Move = zoom_in | zoom_out | drag(across: Tenths, down: Tenths) | arrow(Arrow)
+
+fn make(tab: BrowserTab, move: Move) {
+  match move {
+    :zoom_in => if tab.is_enabled("Zoom in") { tab.click("Zoom in") }
+    :zoom_out => if tab.is_enabled("Zoom out") { tab.click("Zoom out") }
+    // A drag of no length would be a tap, which moves the pattern.
+    :drag(across, down) => drag_cloth(tab, F64(across) / 10.0 + 0.05, F64(down) / 10.0)
+    :arrow(arrow) => tab.press_in(css("#cloth"), "shift+{arrow.name}")
+  }
+}
+
+// A pattern is bought after some moves with an empty hand, and some more with the pattern in it.
+data Purchase { before: [Move; 2], held: List<Move>, is_by_key: Bool } where held.size <= 3
+
+test "however the cloth is zoomed and panned, a press buys a pattern just if it's in view" (
+  purchases: [Purchase; 3],
+) {
+  set_time_limit(120s)
+  tab = open_game([], pennies: 60)
+  tab.resize(390, 800)
+  zoom_in(tab, 2)
+  for at, purchase in purchases {
+    for move in purchase.before { make(tab, move) }
+    side = tab.bounding_box(css("#cloth")).width
+    choose(tab, starters[at])
+    expect (tab.bounding_box(css("#cloth")).width - side).abs() < 0.1
+    for move in purchase.held { make(tab, move) }
+
+    var sights = List<Sight>()
+    while placements(tab).is_empty() and sights.size < 2 {
+      sights.push(sight_of(tab))
+      if purchase.is_by_key {
+        tab.press_in(css("#cloth"), "enter")
+      } else {
+        tab.click("Stitch here")
+      }
+    }
+
+    bought = placements(tab).first() else panic("two presses bought nothing")
+    expect sights.find_where(sight => sight.shows(bought)) == sights.size - 1
+    if purchase.held.last() is none | some(:arrow(_)) { expect sights.size == 1 }
+    tab.click(css(".queue button"))
+  }
 }

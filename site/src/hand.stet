@@ -1,6 +1,8 @@
 // The pattern that the player is holding, and where on the cloth they're pointing.
 import widgets/toasts
+import ./frame
 import ./rules/figure { Placement }
+import ./rules/hoop { Hoop }
 import ./rules/patterns { Pattern }
 import ./rules/plot { Square }
 import ./rules/room { centered, first_room }
@@ -51,6 +53,9 @@ pub fn mirror() {
 }
 
 pub fn put_down() {
+  // No pattern is bought while it's out of view.
+  claim before Hoop.buy(_, bought) { last frame.shows(bought) returned true }
+
   placement = @held else return
   if session.buy(placement) is some(reason) {
     toasts.show(
