@@ -29,7 +29,7 @@ claim never uses Storage.set except [session.save, session.save_for_good, Framin
 claim never uses Hoop.buy except [hand.put_down]
 
 view Page() {
-  <div class="app light" on.keydown={keys.press(event)}>
+  <div class="app light" on.keydown={keys.press(event)} on.keyup={keys.release(event)}>
     <Masthead/>
     <main class="worktable">
       <div class="stand">

@@ -1,6 +1,8 @@
+import random { Rng }
 import test_tabs { BrowserTab, css, wait }
 import ./page_helpers { choose, open_game, placements, text_of }
 import ./rules/figure { Placement }
+import ./rules/helpers { planned }
 import ./rules/patterns { starters }
 import ./rules/plot { Square }
 
@@ -82,50 +84,88 @@ test "Enter brings back a pattern that's been dragged out of view, and only then
   expect brought_back.shows(placements(tab)[0]) and not dragged.shows(placements(tab)[0])
 }
 
-type Arrow = left | right | up | down
-type Tenths = Int where -9 <= it <= 9
-type Move = zoom_in | zoom_out | drag(across: Tenths, down: Tenths) | arrow(Arrow)
+test "an arrow key shows the held pattern, wherever the focus is" {
+  tab = open_game([], pennies: 60)
+  choose(tab, :sheep)
+  zoom_in(tab, 1)
+  sheep = Placement { pattern: :sheep, left: 0, top: 0 }
+  expect not sight_of(tab).shows(sheep)
+  target = each("Zoom in", css(".zoomable-frame"))
+  for _ in 0..10 {
+    tab.press_in(target, "right")
+    expect sight_of(tab).shows(sheep)
+  }
+}
 
-fn make(tab: BrowserTab, move: Move) {
+test "a pattern starts on a free place, even if there's none in view" {
+  tab = open_game([planned(:peacock, 34, 18)], pennies: 60)
+  zoom_in(tab, 2)
+  choose(tab, :sheep)
+  sight = sight_of(tab)
+  tab.press("enter")
+  expect placements(tab).size == 2 and sight.shows(placements(tab)[1])
+}
+
+test "Stitch here brings back even a pattern that can't be bought" {
+  tab = open_game([])
+  choose(tab, :sheep)
+  zoom_in(tab, 1)
+  tab.click("Stitch here")
+  expect sight_of(tab).shows(Placement { pattern: :sheep, left: 0, top: 0 })
+  expect tab.is_disabled("Stitch here")
+}
+
+test "a click buys a pattern on a square that only partly shows" {
+  tab = open_game([], pennies: 60)
+  choose(tab, :sheep)
+  zoom_in(tab, 2)
+  expect 37.4 < sight_of(tab).bottom < 37.6
+  frame = css(".zoomable-frame")
+  tab.point_at(frame, 400.0, tab.bounding_box(frame).height - 3.0)
+  tab.pointer_down()
+  tab.pointer_up()
+  expect placements(tab)[0].plot().middle().row == 37
+}
+
+type Move = zoom_in | zoom_out | drag | arrow
+
+fn make_a_move(tab: BrowserTab, edit rng: Rng) -> Move {
+  move = Move.all[rng.below(4)]
   match move {
     :zoom_in => if tab.is_enabled("Zoom in") { tab.click("Zoom in") }
     :zoom_out => if tab.is_enabled("Zoom out") { tab.click("Zoom out") }
     // A drag of no length would be a tap, which moves the pattern.
-    :drag(across, down) => drag_cloth(tab, F64(across) / 10.0 + 0.05, F64(down) / 10.0)
-    :arrow(arrow) => tab.press_in(css("#cloth"), "shift+{arrow.name}")
+    :drag => drag_cloth(tab, F64(rng.below(18)) / 10.0 - 0.85, rng.float() * 1.8 - 0.9)
+    :arrow => tab.press_in(css("#cloth"), "shift+{["left", "right", "up", "down"][rng.below(4)]}")
   }
+
+  move
 }
 
-// A pattern is bought after some moves with an empty hand, and some more with the pattern in it.
-data Purchase { before: [Move; 2], held: List<Move>, is_by_key: Bool } where held.size <= 3
-
-test "however the cloth is zoomed and panned, a press buys a pattern just if it's in view" (
-  purchases: [Purchase; 3],
-) {
+// Each run takes seconds in a browser, so these are drawn from a few seeds.
+test "however the cloth is zoomed and panned, a press buys a pattern just if it's in view" {
   set_time_limit(120s)
+  var rng = random.new(each(1..=4))
   tab = open_game([], pennies: 60)
   tab.resize(390, 800)
   zoom_in(tab, 2)
-  for at, purchase in purchases {
-    for move in purchase.before { make(tab, move) }
+  for pattern in starters {
+    for _ in 0..2 { _ = make_a_move(tab, edit rng) }
     side = tab.bounding_box(css("#cloth")).width
-    choose(tab, starters[at])
+    choose(tab, pattern)
     expect (tab.bounding_box(css("#cloth")).width - side).abs() < 0.1
-    for move in purchase.held { make(tab, move) }
+    var must_show = true
+    for _ in 0..rng.below(4) { must_show = make_a_move(tab, edit rng) == :arrow }
 
+    is_by_key = rng.below(2) == 0
     var sights = List<Sight>()
-    while placements(tab).is_empty() and sights.size < 2 {
+    while placements(tab).is_empty() and sights.size < (if must_show { 1 } else { 2 }) {
       sights.push(sight_of(tab))
-      if purchase.is_by_key {
-        tab.press_in(css("#cloth"), "enter")
-      } else {
-        tab.click("Stitch here")
-      }
+      if is_by_key { tab.press_in(css("#cloth"), "enter") } else { tab.click("Stitch here") }
     }
 
-    bought = placements(tab).first() else panic("two presses bought nothing")
-    expect sights.find_where(sight => sight.shows(bought)) == sights.size - 1
-    if purchase.held.last() is none | some(:arrow(_)) { expect sights.size == 1 }
+    expect placements(tab).size == 1
+    expect sights.find_where(sight => sight.shows(placements(tab)[0])) == sights.size - 1
     tab.click(css(".queue button"))
   }
 }

@@ -26,7 +26,7 @@ pub view Guide() {
       <div class="choices">
         <button
           class="primary small"
-          disabled={hand.refusal is not none}
+          disabled={hand.refusal is not none and not hand.is_out_of_view}
           on.click={hand.put_down()}
         >
           "Stitch here"

@@ -25,8 +25,18 @@ pub live pointed_figure = if @pointer is some(square) {
 
 pub live refusal = if @held is some(placement) { session.game.refusal(placement) } else { none }
 
+pub live is_out_of_view = @held is some(placement) and not frame.shows(placement)
+
+// The view moves only if it has no free place for the pattern.
 pub fn pick_up(pattern: Pattern) {
-  @held = first_room(session.plots, pattern) else Placement { pattern, left: 0, top: 0 }
+  @held = first_room(session.plots, pattern, within: frame.in_view)
+    else first_room(session.plots, pattern)
+    else Placement { pattern, left: 0, top: 0 }
+  bring_into_view()
+}
+
+pub fn bring_into_view() {
+  if @held is some(placement) { frame.pan_to(placement) }
 }
 
 pub fn put_back() { @held = none }
@@ -46,6 +56,7 @@ pub fn point_at(square: Square) {
 pub fn nudge(across: Int, down: Int) {
   middle = @held?.plot().middle() else return
   point_at(Square { column: middle.column + across, row: middle.row + down })
+  bring_into_view()
 }
 
 pub fn mirror() {
@@ -57,6 +68,7 @@ pub fn put_down() {
   claim before Hoop.buy(_, bought) { last frame.shows(bought) returned true }
 
   placement = @held else return
+  if not frame.shows(placement) { return bring_into_view() }
   if session.buy(placement) is some(reason) {
     toasts.show(
       words.refusal(session.game, placement.pattern, reason),

@@ -27,3 +27,9 @@ pub fn press(event: KeyEvent) {
     :help => sheets.show(:help)
   }
 }
+
+// An arrow leaves the held pattern in view even if the focus is off the cloth, as it is after a
+// zoom. This waits for the release, since the frame keeps to itself the presses that pan it.
+pub fn release(event: KeyEvent) {
+  if event.key.starts_with("Arrow") { hand.bring_into_view() }
+}

@@ -7,6 +7,8 @@ pub data Square { column: Int, row: Int }
 // The rectangle of squares that a figure keeps to itself.
 pub data Plot { left: Int, top: Int, width: Int, height: Int }
 
+pub const whole_cloth = Plot { left: 0, top: 0, width: cloth_width, height: cloth_height }
+
 pub fn Plot.right(self) -> Int { @left + @width }
 
 pub fn Plot.bottom(self) -> Int { @top + @height }

@@ -1,7 +1,7 @@
 // Looks for bare cloth.
 import ./figure { Placement }
 import ./patterns { Pattern }
-import ./plot { Plot, Square, cloth_height, cloth_width }
+import ./plot { Plot, Square, cloth_height, cloth_width, whole_cloth }
 
 // Centers a pattern on a square, as nearly as the edges of the cloth allow.
 pub fn centered(pattern: Pattern, middle: Square, is_mirrored: Bool = false) -> Placement {
@@ -12,11 +12,11 @@ pub fn centered(pattern: Pattern, middle: Square, is_mirrored: Bool = false) -> 
 }
 
 // The first place, in reading order, where a pattern overlaps none of these plots.
-pub fn first_room(taken: [Plot], pattern: Pattern) -> Placement? {
+pub fn first_room(taken: [Plot], pattern: Pattern, within: Plot = whole_cloth) -> Placement? {
   chart = pattern.chart()
-  for top in 0..=cloth_height - chart.height {
-    var left = 0
-    while left <= cloth_width - chart.width {
+  for top in within.top..=within.bottom() - chart.height {
+    var left = within.left
+    while left <= within.right() - chart.width {
       plot = Plot { left, top, width: chart.width, height: chart.height }
       in_the_way = taken.first_where(other => other.overlaps(plot))
         else return Placement { pattern, left, top }
@@ -39,4 +39,12 @@ test "room is found in the last corner, and not if that's a square too small" {
   beside = Plot { left: 0, top: 54, width: 89, height: 6 }
   expect first_room([above, beside], :heart) == Placement { pattern: :heart, left: 89, top: 54 }
   expect first_room([above, Plot { ..beside, width: 90 }], :heart) is none
+}
+
+test "room can be looked for in just a part of the cloth" {
+  within = Plot { left: 20, top: 10, width: 12, height: 6 }
+  taken = Plot { left: 0, top: 0, width: 25, height: 60 }
+  expect first_room([taken], :heart, within: within)
+    == Placement { pattern: :heart, left: 25, top: 10 }
+  expect first_room([Plot { ..taken, width: 26 }], :heart, within: within) is none
 }

@@ -1,6 +1,8 @@
 // The part of a zoomed cloth that's in its frame.
 import extra/zoomable/zoom { Extent, Zoom, point_at }
-import ./plot { Plot, cloth_height, cloth_width }
+import ./patterns { Pattern }
+import ./plot { Plot, Square, cloth_height, cloth_width }
+import ./room { centered }
 
 // Rounding can leave this much of a square in the frame, which is far less than a pixel.
 const sliver = 0.001
@@ -21,9 +23,36 @@ fn span_in_view(middle: F64, scale: F64, squares: Int) -> (Int, Int) {
   (start.floor().to_int_clamped(0, squares), end.ceil().to_int_clamped(0, squares))
 }
 
+// Pans no further than it takes to show all of a plot, or to fill the frame with one that's larger.
+pub fn panned_to(zoom: Zoom, plot: Plot) -> Zoom {
+  x = slid(zoom.x, zoom.scale, plot.left, plot.right(), cloth_width)
+  y = slid(zoom.y, zoom.scale, plot.top, plot.bottom(), cloth_height)
+  Zoom(scale: zoom.scale, x: x, y: y)
+}
+
+fn slid(middle: F64, scale: F64, start: Int, end: Int, squares: Int) -> F64 {
+  at_start = F64(start) / F64(squares) + 0.5 / scale
+  at_end = F64(end) / F64(squares) - 0.5 / scale
+  middle.clamp(min(at_start, at_end), max(at_start, at_end))
+}
+
 test squares_in_view {
   Zoom()                               => Plot { left: 0, top: 0, width: 96, height: 60 }
   Zoom(scale: 2.0)                     => Plot { left: 24, top: 15, width: 48, height: 30 }
   Zoom(scale: 4.0)                     => Plot { left: 36, top: 22, width: 24, height: 16 }
   Zoom(scale: 4.0, x: 0.125, y: 0.875) => Plot { left: 0, top: 45, width: 24, height: 15 }
+}
+
+test "panning brings any pattern's middle into view at the same zoom, and keeps the frame full" (
+  visits: List<(Pattern, u8, u8)>,
+  eighths: u8,
+) {
+  scale = 1.0 + F64(eighths % 25) / 8.0
+  var zoom = Zoom(scale: scale)
+  for (pattern, column, row) in visits {
+    plot = centered(pattern, Square { column: column % 96, row: row % 60 }).plot()
+    zoom = panned_to(zoom, plot)
+    expect squares_in_view(zoom).has(plot.middle()) and zoom.scale == scale
+    for middle in [zoom.x, zoom.y] { expect (middle - 0.5).abs() + 0.5 / scale < 0.500001 }
+  }
 }
