@@ -1,9 +1,10 @@
-import test_tabs { css, open_blank_tab, wait }
+import test_tabs { BrowserTab, css, open_blank_tab, wait }
 import ./page_helpers {
   choose, click_square, middle_of, open_game, placements, point_at_square, text_of,
 }
 import ./rules/figure { Figure }
-import ./rules/helpers { finished, planned }
+import ./rules/patterns { Pattern }
+import ./rules/helpers { cloth_a, finished, planned }
 
 with test_tabs
 
@@ -41,6 +42,43 @@ test "a player is warned before putting a hen near the fox" {
   point_at_square(tab, 50, 29)
   expect text_of(tab, "#guide") == "It would overlap another figure there."
   expect tab.is_disabled("Stitch here")
+}
+
+const no_room_for_both = "This leaves no room for both the peacock and the figures that it needs."
+
+// What the guide says of a pattern that's held with its top left square here.
+fn outlook_at(tab: BrowserTab, pattern: Pattern, left: Int, top: Int) -> Text {
+  middle = planned(pattern, left, top).plot().middle()
+  point_at_square(tab, middle.column, middle.row)
+  text_of(tab, "#guide")
+}
+
+test "a player is warned once before the peacock and its moth are crowded out, and may go on" {
+  tab = open_game(cloth_a, pennies: 500)
+  choose(tab, :hen)
+  expect outlook_at(tab, :hen, 0, 0).starts_with("Choose a place for the hen.")
+  expect outlook_at(tab, :hen, 75, 42) == "This leaves no room for the peacock."
+  expect outlook_at(tab, :hen, 25, 43) == no_room_for_both
+  tab.press("enter")
+  expect placements(tab).last() == planned(:hen, 25, 43).placement
+
+  choose(tab, :hen)
+  expect outlook_at(tab, :hen, 0, 0).starts_with("Choose a place for the hen.")
+}
+
+test "the last missing supplier isn't warned of where the peacock still fits" {
+  tab = open_game(cloth_a, pennies: 500)
+  choose(tab, :moth)
+  expect outlook_at(tab, :moth, 20, 42).starts_with("Choose a place for the silk moth.")
+}
+
+test "a player is warned if the peacock and the moth would still fit, but not with the oak" {
+  hens = [(12, 8), (26, 47), (24, 5), (84, 5), (0, 10), (0, 23), (64, 15), (53, 42)]
+  figures = cloth_a.filter(figure => figure.pattern() != :oak)
+    + hens.map(((left, top)) => finished(:hen, left, top))
+  tab = open_game(figures, pennies: 500)
+  choose(tab, :hen)
+  expect outlook_at(tab, :hen, 85, 16) == no_room_for_both
 }
 
 test "a pattern that's put back costs nothing" {

@@ -36,3 +36,10 @@ pub fn game_of(figures: List<Figure>, floss: [(Color, Int)] = [], goods: [Good] 
   )
   json.try_decode<Game>(saved) else panic("this game can't be read")
 }
+
+// The peacock and the moth that it needs still fit on this cloth, but only just.
+pub const cloth_a: List<Figure> = [
+  finished(:sheep, 31, 25), finished(:sheep, 68, 3), finished(:cornflower, 75, 14),
+  finished(:wheel, 5, 40), finished(:marigold, 46, 43), finished(:poppy, 55, 27),
+  finished(:hen, 35, 6), finished(:hen, 54, 7), finished(:oak, 12, 8), finished(:bramble, 11, 26),
+]
