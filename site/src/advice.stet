@@ -2,7 +2,7 @@
 import ./rules/figure { Figure, Placement }
 import ./rules/neighbors { Effect, effect_between, mood_of }
 import ./rules/patterns { Pattern }
-import ./rules/plot { Plot }
+import ./rules/peacock { RoomLost, room_lost }
 import ./rules/room { first_room }
 import ./rules/shop { copies, has_finished }
 import ./words
@@ -54,8 +54,8 @@ pub data Forecast { text: Text, is_bad: Bool }
 // What would come of a figure here, once it and its neighbors were finished. The worst is first.
 pub fn forecasts(figures: [Figure], placement: Placement) -> List<Forecast> {
   var found = List<Forecast>()
-  if crowds_out_peacock(figures, placement) {
-    found.push(Forecast { text: "This leaves no room for the peacock.", is_bad: true })
+  if room_lost(figures, placement) is some(lost) {
+    found.push(Forecast { text: warning(lost), is_bad: true })
   }
 
   hens = figures.count(other => effect_between(placement, other.placement) == :frightens)
@@ -82,6 +82,11 @@ pub fn forecasts(figures: [Figure], placement: Placement) -> List<Forecast> {
   found
 }
 
+table warning(lost: RoomLost) -> Str {
+  :for_peacock   => "This leaves no room for the peacock."
+  :for_suppliers => "This leaves no room for both the peacock and the figures that it needs."
+}
+
 fn neighbor_count(count: Int) -> Text { count.with_noun("neighbor", "neighbors") }
 
 fn once_finished(placement: Placement) -> Figure {
@@ -90,11 +95,4 @@ fn once_finished(placement: Placement) -> Figure {
 
 fn source_of(figures: [Figure], placement: Placement, effect: Effect) -> Pattern? {
   figures.first_where(other => effect_between(other.placement, placement) == effect)?.pattern()
-}
-
-fn crowds_out_peacock(figures: [Figure], placement: Placement) -> Bool {
-  if placement.pattern == :peacock or copies(figures, :peacock) > 0 { return false }
-  plots: List<Plot> = figures.map(figure => figure.plot())
-  first_room(plots, :peacock) is not none
-    and first_room(plots + [placement.plot()], :peacock) is none
 }
