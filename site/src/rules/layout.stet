@@ -1,12 +1,24 @@
-// Whether several patterns can all be placed on what's left of the cloth.
+// Whether several patterns can all be placed on what's left of the cloth. It's asked at each move
+// of the pointer, so it works with rooms, which are rectangles of bare cloth that may overlap.
 import ./figure { Placement }
 import ./patterns { Pattern }
-import ./plot { Plot }
+import ./plot { Plot, whole_cloth }
 
 // Each of the patterns can have a place on the cloth, clear of what's taken and of the others.
 pub spec fn has_layout(taken: [Plot], patterns: [Pattern]) -> Bool {
   any layout: List<Placement> {
     is_layout(patterns, layout) and every placement in layout { is_bare(taken, placement.plot()) }
+  }
+}
+
+pub proof fn one_fits_alone(taken: [Plot], patterns: [Pattern], pattern: Pattern) {
+  require patterns.has(pattern)
+  claim if has_layout(taken, patterns) { has_layout(taken, [pattern]) }
+
+  prove every layout: List<Placement> {
+    if is_layout(patterns, layout) {
+      is_layout([pattern], layout.filter(placement => placement.pattern == pattern))
+    }
   }
 }
 
@@ -26,4 +38,192 @@ spec fn are_apart(layout: [Placement]) -> Bool {
 
 spec fn is_bare(taken: [Plot], plot: Plot) -> Bool {
   plot.is_on_cloth() and every other in taken { not other.overlaps(plot) }
+}
+
+spec fn is_in_a_room(rooms: [Plot], plot: Plot) -> Bool {
+  any room in rooms { room.covers(plot) }
+}
+
+spec fn fits_rooms(rooms: [Plot], patterns: [Pattern], layout: [Placement]) -> Bool {
+  is_layout(patterns, layout)
+    and every placement in layout { is_in_a_room(rooms, placement.plot()) }
+}
+
+pub fn fit_together(taken: [Plot], patterns: [Pattern]) -> Bool {
+  claim result == has_layout(taken, patterns)
+
+  var rooms: List<Plot> = [whole_cloth]
+  for at, plot in taken {
+    invariant every placement: Placement {
+      if patterns.has(placement.pattern) {
+        is_in_a_room(rooms, placement.plot()) == is_bare(taken[..at], placement.plot())
+      }
+    }
+
+    rooms = rooms_around(rooms, plot, patterns)
+  }
+
+  lay_out(rooms, patterns) is not none
+}
+
+// In any layout, some pattern has all the others to its right or below it. That one can be slid up
+// and left, into the corner of a room. So this tries each pattern in each corner, and gives up the
+// cloth that's above and to the left of it.
+fn lay_out(rooms: [Plot], patterns: [Pattern]) -> List<Placement>? {
+  claim if result is some(layout) { fits_rooms(rooms, patterns, layout) }
+  claim if result is none {
+    every layout: List<Placement> { not fits_rooms(rooms, patterns, layout) }
+  }
+
+  if patterns.is_empty() { return some([]) }
+  if not patterns.all(pattern => rooms.any(room => holds(room, pattern))) { return none }
+  tries = patterns.flat_map(pattern => corners(rooms, pattern))
+  for at, first in tries {
+    invariant every layout: List<Placement> {
+      if fits_rooms(rooms, patterns, layout) {
+        every tried in tries[..at] { not can_start(tried, layout) }
+      }
+    }
+
+    others = patterns.filter(pattern => pattern != first.pattern)
+    given_up = Plot { left: 0, top: 0, width: first.plot().right(), height: first.plot().bottom() }
+    left_over = rooms_around(rooms, given_up, others)
+    if lay_out(left_over, others) is some(rest) { return rest + [first] }
+
+    prove every layout: List<Placement> {
+      if fits_rooms(rooms, patterns, layout) { not can_start(first, layout) }
+    } by {
+      spec rest = layout.filter(placement => placement.pattern != first.pattern)
+      prove if can_start(first, layout) {
+        every placement in rest { not given_up.overlaps(placement.plot()) }
+      }
+
+      prove if can_start(first, layout) { fits_rooms(left_over, others, rest) }
+    }
+  }
+
+  prove every layout: List<Placement> {
+    if fits_rooms(rooms, patterns, layout) {
+      any tried in tries { can_start(tried, layout) }
+    }
+  } by {
+    one_comes_first(layout)
+    if layout.first_where(placement => comes_first(placement, layout)) is some(first) {
+      prove any corner in corners(rooms, first.pattern) {
+        corner.left <= first.left and corner.top <= first.top
+      }
+    }
+  }
+
+  none
+}
+
+// Whether the layout's first pattern could be slid up and left to this place.
+spec fn can_start(corner: Placement, layout: [Placement]) -> Bool {
+  any first in layout {
+    comes_first(first, layout)
+      and corner.pattern == first.pattern
+      and corner.left <= first.left
+      and corner.top <= first.top
+  }
+}
+
+spec fn comes_first(first: Placement, layout: [Placement]) -> Bool {
+  every other in layout { not is_before(other, first) }
+}
+
+// Whether some of one placement is neither right of another nor below it.
+spec fn is_before(a: Placement, b: Placement) -> Bool {
+  a != b and a.left < b.plot().right() and a.top < b.plot().bottom()
+}
+
+spec fn has_nothing_above(placement: Placement, layout: [Placement]) -> Bool {
+  every other in layout {
+    not (is_before(other, placement) and placement.left < other.plot().right())
+  }
+}
+
+// It's the leftmost of those with nothing above them.
+proof fn one_comes_first(layout: [Placement]) {
+  require not layout.is_empty() and are_apart(layout)
+  claim any first in layout { comes_first(first, layout) }
+
+  highest = layout.min_by(placement => placement.top) else return
+  prove has_nothing_above(highest, layout)
+  open = layout.filter(placement => has_nothing_above(placement, layout))
+  prove open.has(highest)
+  first = open.min_by(placement => placement.left) else return
+  before = layout.filter(other => is_before(other, first))
+  if before.min_by(other => other.top) is some(other) {
+    prove other.plot().right() <= first.left
+    prove has_nothing_above(other, layout)
+    prove open.has(other)
+  }
+
+  prove comes_first(first, layout)
+}
+
+fn holds(room: Plot, pattern: Pattern) -> Bool {
+  pattern.chart().width <= room.width and pattern.chart().height <= room.height
+}
+
+// The places in these rooms from which a pattern can't be moved up or left, or both.
+fn corners(rooms: [Plot], pattern: Pattern) -> List<Placement> {
+  claim every corner in result {
+    corner.pattern == pattern and is_in_a_room(rooms, corner.plot())
+  }
+
+  claim every room in rooms {
+    if holds(room, pattern) {
+      any corner in result { corner.left <= room.left and corner.top <= room.top }
+    }
+  }
+
+  var found = List<Placement>()
+  for room in rooms {
+    if not holds(room, pattern) { continue }
+    if found.any(other => other.left <= room.left and other.top <= room.top) { continue }
+    found.retain(other => other.left < room.left or other.top < room.top)
+    found.push(Placement { pattern, left: room.left, top: room.top })
+  }
+
+  found
+}
+
+// What's left of these rooms once a plot is taken, without those too small for any of the patterns.
+fn rooms_around(rooms: [Plot], taken: Plot, patterns: [Pattern]) -> List<Plot> {
+  claim every placement: Placement {
+    if patterns.has(placement.pattern) {
+      is_in_a_room(result, placement.plot())
+        == (is_in_a_room(rooms, placement.plot()) and not taken.overlaps(placement.plot()))
+    }
+  }
+
+  parts = rooms.flat_map(room => parts_around(room, taken))
+  largest(parts.filter(part => patterns.any(pattern => holds(part, pattern))))
+}
+
+fn parts_around(room: Plot, taken: Plot) -> List<Plot> {
+  if not room.overlaps(taken) { return [room] }
+  [
+    Plot { ..room, width: taken.left - room.left },
+    Plot { ..room, height: taken.top - room.top },
+    Plot { ..room, left: taken.right(), width: room.right() - taken.right() },
+    Plot { ..room, top: taken.bottom(), height: room.bottom() - taken.bottom() },
+  ]
+}
+
+// Leaves out each room that's inside another.
+fn largest(rooms: [Plot]) -> List<Plot> {
+  claim every room in result { rooms.has(room) }
+  claim every room in rooms { is_in_a_room(result, room) }
+
+  var kept = List<Plot>()
+  for room in rooms {
+    if kept.any(other => other.covers(room)) { continue }
+    kept.retain(other => not room.covers(other))
+    kept.push(room)
+  }
+
+  kept
 }

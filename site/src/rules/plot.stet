@@ -25,6 +25,13 @@ pub fn Plot.is_on_cloth(self) -> Bool {
   0 <= @left and @right() <= cloth_width and 0 <= @top and @bottom() <= cloth_height
 }
 
+pub fn Plot.covers(self, other: Plot) -> Bool {
+  @left <= other.left
+    and other.right() <= @right()
+    and @top <= other.top
+    and other.bottom() <= @bottom()
+}
+
 pub fn Plot.overlaps(self, other: Plot) -> Bool {
   @left < other.right()
     and other.left < @right()
