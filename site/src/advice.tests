@@ -1,4 +1,4 @@
-import ./rules/helpers { finished, planned }
+import ./rules/helpers { cloth_a, finished, planned }
 import ./rules/neighbors { mood_of }
 import ./rules/threads { recipe }
 
@@ -57,6 +57,13 @@ test "only the placement that takes the peacock's last room is warned of" {
   expect foreseen(crowded, planned(:cottage, 70, 0)).is_empty()
   expect foreseen(crowded, planned(:peacock, 65, 20)).is_empty()
   expect foreseen(crowded + [planned(:cottage, 70, 21)], planned(:heart, 0, 0)).is_empty()
+}
+
+test "a warning about room comes before any other forecast" {
+  expect foreseen(cloth_a + [finished(:heart, 36, 36)], planned(:hen, 25, 43)) == [
+    "This leaves no room for both the peacock and the figures that it needs.",
+    "Helped by a heart.",
+  ]
 }
 
 test "no help is promised to a hen that has a heart already, or is frightened" {

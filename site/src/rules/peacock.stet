@@ -1,9 +1,11 @@
 // Keeping room on the cloth for the peacock, and for the figures that it needs.
 import ./figure { Figure, Placement }
-import ./layout { has_layout }
+import ./layout { fit_together, has_layout, one_fits_alone }
 import ./patterns { Pattern }
-import ./room { first_room }
 import ./shop { copies }
+
+// Beyond the starters, these supply the peacock's colors.
+const suppliers: List<Pattern> = [:moth, :bramble, :oak]
 
 pub type RoomLost = for_peacock | for_suppliers
 
@@ -20,11 +22,26 @@ pub fn room_lost(figures: [Figure], placement: Placement) -> RoomLost? {
   claim if is_at_stake and all_fit(figures) and not all_fit(placed) { result is not none }
   claim if all_fit(placed) { result is none }
 
-  if placement.pattern == :peacock or copies(figures, :peacock) > 0 { return none }
-  plots = figures.map(figure => figure.plot())
-  is_crowded_out = first_room(plots, :peacock) is not none
-    and first_room(plots + [placement.plot()], :peacock) is none
-  if is_crowded_out { :for_peacock } else { none }
+  after = figures + [Figure { placement, paid: 0 }]
+  if copies(after, :peacock) > 0 { return none }
+  match (room_on(figures), room_on(after)) {
+    (:for_all | :for_peacock_alone, :no_room) => :for_peacock
+    (:for_all, :for_peacock_alone) => :for_suppliers
+    else => none
+  }
+}
+
+type Room = for_all | for_peacock_alone | no_room
+
+fn room_on(figures: [Figure]) -> Room {
+  claim (result == :for_all) == all_fit(figures)
+  claim (result == :no_room) == not peacock_fits(figures)
+
+  taken = figures.map(figure => figure.plot())
+  missing = suppliers.filter(supplier => copies(figures, supplier) == 0)
+  proof one_fits_alone(taken, [Pattern.peacock] + missing, :peacock)
+  if not fit_together(taken, [:peacock]) { return :no_room }
+  if fit_together(taken, [Pattern.peacock] + missing) { :for_all } else { :for_peacock_alone }
 }
 
 spec fn is_on(figures: [Figure], pattern: Pattern) -> Bool {
