@@ -1,4 +1,4 @@
-import test_tabs { becomes_true, css, wait }
+import test_tabs { BrowserTab, becomes_true, css, wait }
 import ./page_helpers { is_shade, open_game }
 import ./paint/keepsake { border }
 import ./rules/helpers { finished, planned }
@@ -55,4 +55,40 @@ test "the first peacock's last stitch shows the finished sampler, once" {
   wait(3s)
   expect tab.is_visible("Nothing is queued. The needle is resting.")
   expect not tab.is_visible("Your sampler is complete")
+}
+
+// Whether the picture has this figure's last cross, which is what finishes it.
+fn pictures_last_cross(tab: BrowserTab, figure: Figure) -> Bool {
+  cross = figure.pattern().chart().crosses[figure.size() - 1]
+  square = figure.placement.square_of(cross)
+  scale = tab.bounding_box(css("#keepsake")).width / picture_width
+  x = (border + (F64(square.column) + 0.5) * 20.0) * scale
+  y = (border + (F64(square.row) + 0.5) * 20.0) * scale
+  is_shade(tab.color_at(css("#keepsake"), x, y), cross.color.shade, within: 40)
+}
+
+fn download_picture(tab: BrowserTab) -> List<u8> {
+  count = tab.downloads().size
+  tab.click("Download")
+  expect becomes_true(10s, () => tab.downloads().size > count)
+  tab.downloads()[count].body
+}
+
+test "an open picture takes in the peacock that's finished behind it, and keeps its signature" {
+  set_time_limit(120s)
+  peacock = Figure { ..planned(:peacock, 0, 0), stitched: 359 }
+  tab = open_game([peacock], floss: [(:gold, 30)])
+  tab.click("Save picture")
+  tab.type("Sign your work", "Ada")
+  expect tab.is_visible("Your sampler so far") and not pictures_last_cross(tab, peacock)
+  wait(10s)
+  expect tab.is_visible("Your sampler is complete") and pictures_last_cross(tab, peacock)
+  expect tab.attribute(css("#keepsake"), "aria-label") == "Worked by Ada: 1 figure · 389 crosses"
+  expect tab.value("Sign your work") == "Ada" and tab.is_focused("Sign your work")
+
+  downloaded = download_picture(tab)
+  tab.click("Keep stitching")
+  tab.click("Save picture")
+  wait(1s)
+  expect downloaded == download_picture(tab)
 }
