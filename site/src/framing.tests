@@ -1,7 +1,9 @@
+import json
 import test_tabs { BrowserTab, becomes_true, css, wait }
 import ./page_helpers { is_shade, open_game }
 import ./paint/keepsake { border }
-import ./rules/helpers { finished, planned }
+import ./rules/helpers { finished, game_of, planned }
+import ./rules/hoop { Save }
 
 with test_tabs
 
@@ -91,4 +93,38 @@ test "an open picture takes in the peacock that's finished behind it, and keeps 
   tab.click("Save picture")
   wait(1s)
   expect downloaded == download_picture(tab)
+}
+
+type Finishing = by_the_needle | in_another_tab | in_the_spare_copy | on_another_cloth
+
+test "however figures come to be finished, an open picture is what a newly opened one would be" {
+  set_time_limit(120s)
+  finishing = each(Finishing.all)
+  heart = finished(:heart, 0, 0)
+  queue = [
+    Figure { ..planned(:heart, 20, 0), stitched: 15 },
+    Figure { ..planned(:heart, 40, 0), stitched: 15 },
+  ]
+  tab = open_game([heart] + queue, floss: [
+    (:red, if finishing == :by_the_needle { 24 } else { 0 }),
+  ])
+  tab.click("Save picture")
+  opened = download_picture(tab)
+  further = json.encode(Save { game: game_of([heart, finished(:heart, 20, 0)]) })
+
+  // This one has as many figures and crosses as before, so its label is the same.
+  another = Save { game: game_of([finished(:heart, 60, 30)] + queue), cloth: "new", given_up: [""] }
+  match finishing {
+    :by_the_needle => {}
+    :in_another_tab => tab.store(:local, "sampler", further)
+    :in_the_spare_copy => tab.store(:unsent, "spare", further)
+    :on_another_cloth => tab.store(:local, "sampler", json.encode(another))
+  }
+
+  wait(6s)
+  left_open = download_picture(tab)
+  tab.click("Keep stitching")
+  tab.click("Save picture")
+  wait(1s)
+  expect left_open != opened and left_open == download_picture(tab)
 }
