@@ -23,13 +23,20 @@ fn label_for(figures: [Figure], name: Str) -> Label {
 }
 
 pub view Framing(on.close) {
-  // The game goes on behind the dialog, and the picture is of the moment that it opened.
+  // The game goes on behind the dialog. The picture follows it at last stitches, not at each cross.
   var figures = session.figures
   var stamps = Stamps()
   live label = label_for(@figures, @signature.value)
+  live finished = session.figures.filter(figure => figure.is_finished())
+
+  task catch_up {
+    restart on @finished
+
+    @figures = session.figures
+  }
 
   task repaint {
-    restart on @label
+    restart on @figures, @label
 
     await next_draw()
     pen = document.element("canvas#keepsake").get_context("2d") else return

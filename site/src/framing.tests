@@ -59,14 +59,13 @@ test "the first peacock's last stitch shows the finished sampler, once" {
   expect not tab.is_visible("Your sampler is complete")
 }
 
-// Whether the picture has this figure's last cross, which is what finishes it.
-fn pictures_last_cross(tab: BrowserTab, figure: Figure) -> Bool {
-  cross = figure.pattern().chart().crosses[figure.size() - 1]
-  square = figure.placement.square_of(cross)
+// Whether the picture has a peacock's last cross, whose shade is between gold and its bright glint.
+fn pictures_last_cross(tab: BrowserTab, peacock: Figure) -> Bool {
+  square = peacock.placement.square_of(peacock.pattern().chart().crosses[peacock.size() - 1])
   scale = tab.bounding_box(css("#keepsake")).width / picture_width
   x = (border + (F64(square.column) + 0.5) * 20.0) * scale
   y = (border + (F64(square.row) + 0.5) * 20.0) * scale
-  is_shade(tab.color_at(css("#keepsake"), x, y), cross.color.shade, within: 40)
+  is_shade(tab.color_at(css("#keepsake"), x, y), "#dbaf45", within: 40)
 }
 
 fn download_picture(tab: BrowserTab) -> List<u8> {
@@ -127,4 +126,12 @@ test "however figures come to be finished, an open picture is what a newly opene
   tab.click("Save picture")
   wait(1s)
   expect left_open != opened and left_open == download_picture(tab)
+}
+
+test "an open picture holds still between last stitches" {
+  tab = open_game([planned(:sheep, 0, 0)], floss: [(:cream, 62)])
+  tab.click("Save picture")
+  opened = tab.attribute(css("#keepsake"), "aria-label")
+  wait(2s)
+  expect tab.attribute(css("#keepsake"), "aria-label") == opened
 }
