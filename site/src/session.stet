@@ -92,7 +92,10 @@ pub fn toggle_pause() {
 
 pub fn toggle_hurry() { @is_hurried = not @is_hurried }
 
+// A cloth that's given up has to leave the spare copy too, or it could come back.
 pub fn start_again() {
+  claim after Hoop.start_again(_, _) returned _ { save_for_good called }
+
   @hoop.start_again(page.uuid())
   @cheers = []
   @is_paused = false
@@ -100,6 +103,8 @@ pub fn start_again() {
 }
 
 pub fn keep_instead_of(other: Save) {
+  claim after Hoop.keep_instead_of(_, _, _) returned _ { save_for_good called }
+
   @hoop.keep_instead_of(other, page.uuid())
   @is_paused = false
   save_for_good()
@@ -160,6 +165,11 @@ task keep_time {
 }
 
 fn tick() {
+  // Every last stitch is saved for good, however many came before it.
+  claim after Hoop.tick(_) returned news {
+    if news.stitched is some(figure) and figure.is_finished() { save_for_good called }
+  }
+
   news = @hoop.tick()
   for harvest in news.harvests { cheer_for(harvest.figure, :made(harvest.product)) }
   if news.stitched is some(figure) and figure.is_finished() {

@@ -1,5 +1,5 @@
 import json
-import test_tabs { BrowserTab, open_tab, wait }
+import test_tabs { BrowserTab, becomes_true, open_tab, wait }
 import ./page_helpers { choose, open_game, placements, saved_game, text_of }
 import ./rules/helpers { finished, game_of, planned }
 
@@ -205,6 +205,17 @@ test "a finished figure outlasts a crash that undoes the latest saves" {
   expect saved_game(tab).sampler.figures == [finished(:heart, 0, 0)] and tab.is_visible("Pause")
 }
 
+test "a later figure outlasts a crash as the first does" {
+  set_time_limit(120s)
+  tab = open_game([planned(:heart, 0, 0), planned(:heart, 20, 0)], floss: [(:cream, 2), (:red, 52)])
+  expect becomes_true(6s, () => tab.is_visible("The cloth, with 1 finished figure"))
+  on_disk = tab.stored(:local, "sampler")
+  expect becomes_true(6s, () => tab.is_visible("The cloth, with 2 finished figures"))
+  tab.store(:local, "sampler", on_disk, is_heard: false)
+  tab.reload()
+  expect saved_game(tab).sampler.figures == [finished(:heart, 0, 0), finished(:heart, 20, 0)]
+}
+
 fn finish_a_heart() -> BrowserTab {
   tab = open_game(
     [Figure { ..planned(:heart, 0, 0), stitched: 26 }],
@@ -229,6 +240,39 @@ test "the spare copy stands in for a save that can't be read, and the player is 
     "The saved sampler couldn't be read, so it's gone back to its last finished figure."
   )
   expect placements(tab).size == 1 and tab.stored(:local, "sampler.unread") == "not a game"
+}
+
+test "a cloth that's kept in place of another outlasts an erased save, and the other stays gone" {
+  set_time_limit(120s)
+  tab = finish_a_heart()
+  other =
+    json.encode(Save { game: game_of([finished(:hen, 40, 0)]), tab: "elsewhere", cloth: "another" })
+  tab.store(:local, "sampler", other)
+  tab.store(:unsent, "spare", other)
+  tab.click("Resume")
+  tab.click("Keep this one")
+  tab.store(:local, "sampler", none, is_heard: false)
+  tab.reload()
+  expect saved_game(tab).sampler.figures == [finished(:heart, 0, 0)]
+}
+
+test "after a crash back to any earlier save, or an erasure, every finished figure comes back" {
+  set_time_limit(120s)
+  hearts = [0, 20, 40].map(left => Figure { ..planned(:heart, left, 0), stitched: 21 })
+  tab = open_game([finished(:hen, 0, 30)] + hearts, floss: [(:red, 18)])
+  var saves: List<Text?> = [none]
+  for _ in 0..8 {
+    saves.push(tab.stored(:local, "sampler"))
+    wait(500ms)
+  }
+
+  stitched = saved_game(tab).sampler.figures
+  expect stitched.all(figure => figure.is_finished())
+  for save in saves {
+    tab.store(:local, "sampler", save, is_heard: false)
+    tab.reload()
+    expect saved_game(tab).sampler.figures == stitched
+  }
 }
 
 test "the spare copy undoes neither a later purchase nor a new cloth" {
