@@ -74,7 +74,17 @@ test "Enter brings back a pattern that's been dragged out of view, and only then
   tab = open_game([], pennies: 60)
   zoom_in(tab, 2)
   choose(tab, :sheep)
-  drag_cloth(tab, -0.9, 0.0)
+  if each("finger", "mouse") == "finger" {
+    drag_cloth(tab, -0.9, 0.0)
+  } else {
+    // The pattern goes to the mouse as the drag starts, and leaves the frame with it.
+    frame = css(".zoomable-frame")
+    tab.point_at(frame, 700.0, 200.0)
+    tab.pointer_down()
+    for x in [720.0, 900.0, 1100.0] { tab.point_at(frame, x, 200.0) }
+    tab.pointer_up()
+  }
+
   dragged = sight_of(tab)
   tab.press("enter")
   expect text_of(tab, "#purse") == "60 pennies" and placements(tab).is_empty()

@@ -90,6 +90,7 @@ fn lay_out(rooms: [Plot], patterns: [Pattern]) -> List<Placement>? {
     left_over = rooms_around(rooms, given_up, others)
     if lay_out(left_over, others) is some(rest) { return rest + [first] }
 
+    // The rest of a layout that started here would have fitted in what was left over.
     prove every layout: List<Placement> {
       if fits_rooms(rooms, patterns, layout) { not can_start(first, layout) }
     } by {
@@ -102,6 +103,7 @@ fn lay_out(rooms: [Plot], patterns: [Pattern]) -> List<Placement>? {
     }
   }
 
+  // Every layout starts at one of the corners that were tried.
   prove every layout: List<Placement> {
     if fits_rooms(rooms, patterns, layout) {
       any tried in tries { can_start(tried, layout) }
@@ -143,7 +145,7 @@ spec fn has_nothing_above(placement: Placement, layout: [Placement]) -> Bool {
   }
 }
 
-// It's the leftmost of those with nothing above them.
+// Any layout has a pattern that comes first: the leftmost of those with nothing above them.
 proof fn one_comes_first(layout: [Placement]) {
   require not layout.is_empty() and are_apart(layout)
   claim any first in layout { comes_first(first, layout) }
@@ -167,7 +169,7 @@ fn holds(room: Plot, pattern: Pattern) -> Bool {
   pattern.chart().width <= room.width and pattern.chart().height <= room.height
 }
 
-// The places in these rooms from which a pattern can't be moved up or left, or both.
+// The pattern in each room's top left corner, unless another corner is as far up and as far left.
 fn corners(rooms: [Plot], pattern: Pattern) -> List<Placement> {
   claim every corner in result {
     corner.pattern == pattern and is_in_a_room(rooms, corner.plot())
