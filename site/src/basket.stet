@@ -42,7 +42,7 @@ view Spool(color: Color) {
     </svg>
     <span class="label">{color.label}</span>
     <b>"{@lengths}"</b>
-    if @short > 0 { <span class="short">"need {@short}"</span> }
+    if @short > 0 { <span class="short">"{@short} short"</span> }
   </li>
 }
 

@@ -16,7 +16,7 @@ test "spools go down as the needle works, and say what the queue still lacks" {
   tab = open_game([planned(:heart, 0, 0), planned(:heart, 10, 0)], floss: [(:cream, 5), (:red, 4)])
   wait(2s)
   expect text_of(tab, "#spool-cream b") == "3" and text_of(tab, "#spool-red b") == "0"
-  expect text_of(tab, ".short") == "need 48" and text_of(tab, "#spool-red .short") == "need 48"
+  expect text_of(tab, ".short") == "48 short" and text_of(tab, "#spool-red .short") == "48 short"
 }
 
 test "what the figures give shows in the basket and the purse" {
