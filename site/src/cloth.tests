@@ -104,6 +104,19 @@ test "the needle leaves a figure that's unpicked during a pause" {
   expect shows_needle_at(tab, 0)
 }
 
+test "along the top and the right of the cloth, the needle leans away from the edge" {
+  // A heart's first cross is one square across and one down. Another tab's save pauses the game.
+  (left, top, across, down) = each((0, 0, 5.5, 6.85), (89, 0, 86.5, 6.85), (89, 54, 86.5, 50.15))
+  tab = open_game([planned(:heart, left, top)])
+  tab.set_reduced_motion(true)
+  tab.store(:local, "sampler", json.encode(Save {
+    game: game_of([planned(:heart, left, top)], floss: [(:cream, 1)]),
+  }))
+
+  wait(500ms)
+  expect is_shade(color_near(tab, across, down), "#e8edf2", within: 24)
+}
+
 // The colors where the test below has had a hen, her label, a sheep and the needle.
 fn traces(tab: BrowserTab) -> List<TestColor> {
   wait(500ms)
