@@ -11,6 +11,13 @@ pub type Chart {
   claim @width > 0 and @height > 0 and @crosses.size > 0
   claim every cross in @crosses { 0 <= cross.column < @width and 0 <= cross.row < @height }
 
+pub fn Chart.new(width: Int, height: Int, take crosses: List<Cross>) -> Chart {
+  require crosses.all(cross => 0 <= cross.column < width and 0 <= cross.row < height)
+
+  if crosses.is_empty() { panic("a chart has no crosses") }
+  Chart { width, height, crosses }
+}
+
 // Reads one of drawings.stet's pictures. Like a person, the needle finishes one color before it
 // starts the next, and works back and forth along the rows.
 pub fn Chart.parse(drawing: Str) -> Chart {

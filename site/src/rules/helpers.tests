@@ -1,6 +1,10 @@
 import json
+import ./alphabet { LetterSize }
+import ./border { Border, Design, Direction }
 import ./figure { Figure, Placement }
 import ./game { Game }
+import ./lettering { Lettering }
+import ./ornament { Ornament }
 import ./pantry { Pantry }
 import ./patterns { Pattern }
 import ./sampler { Sampler }
@@ -12,6 +16,14 @@ pub fn planned(pattern: Pattern, left: Int, top: Int) -> Figure {
 
 pub fn finished(pattern: Pattern, left: Int, top: Int) -> Figure {
   Figure { ..planned(pattern, left, top), stitched: pattern.chart().crosses.size }
+}
+
+pub fn lettered(line: Str, size: LetterSize, color: Color) -> Ornament {
+  Ornament(:lettering(Lettering { line, size }), color)
+}
+
+pub fn bordered(design: Design, length: Int, direction: Direction, color: Color) -> Ornament {
+  Ornament(:border(Border { design, length, direction }), color)
 }
 
 // A sampler with these figures, stitched as far as they say, and with just this floss left over.
