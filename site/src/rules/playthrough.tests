@@ -1,4 +1,7 @@
 // These play the game from a bare cloth, to see that it can be won and that it can't get stuck.
+import codec
+import json
+import sha256
 import ./figure { Placement }
 import ./game { Game, ticks_a_second }
 import ./patterns { Pattern, starters }
@@ -44,6 +47,22 @@ test "every pattern can be stitched on one cloth, in ten to twenty-five minutes"
   expect play(edit game, modest_plan)
   expect Pattern.all.all(pattern => has_finished(game.sampler.figures, pattern))
   expect 10 <= game.ticks / ticks_a_second / 60 <= 25
+}
+
+// The answer was recorded before there were ornaments. A digest takes in the save at every tick.
+test "a game with no ornament plays out cross for cross as it always has, and is saved the same" {
+  set_time_limit(120s)
+  var game = Game(), bought = 0, digest = ""
+  while not has_finished(game.sampler.figures, :peacock) {
+    if bought < modest_plan.size and try_to_buy(edit game, modest_plan[bought]) { bought += 1 }
+    for _ in 0..ticks_a_second {
+      _ = game.tick()
+      digest = codec.hex(sha256.sha256(digest + json.encode(game)))
+    }
+  }
+
+  expect (game.ticks, digest)
+    == (15140, "5866bd2f08745f4c3376e93e6c7efc55c22763d409aa4fabb64d734420f76e12")
 }
 
 type Move = buy(Pattern) | unpick(u8) | wait(u8)
