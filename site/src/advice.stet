@@ -39,7 +39,8 @@ pub fn advice_for(figures: [Figure]) -> Advice {
 
   plots = figures.map(figure => figure.plot())
   for lesson in Lesson.all {
-    if copies(figures, lesson.pattern) == 0 and first_room(plots, lesson.pattern) is not none {
+    if copies(figures, lesson.pattern) == 0
+        and first_room(plots, :pattern(lesson.pattern)) is not none {
       return Advice { text: lesson.text, pattern: lesson.pattern }
     }
   }
@@ -90,7 +91,7 @@ table warning(lost: RoomLost) -> Str {
 fn neighbor_count(count: Int) -> Text { count.with_noun("neighbor", "neighbors") }
 
 fn once_finished(placement: Placement) -> Figure {
-  Figure { placement, paid: 0, stitched: placement.pattern.chart().crosses.size }
+  Figure { placement, paid: 0, stitched: placement.chart().crosses.size }
 }
 
 fn source_of(figures: [Figure], placement: Placement, effect: Effect) -> Pattern? {

@@ -2,6 +2,7 @@
 import icons { Icon }
 import ./guide
 import ./hand
+import ./rules/motif { Motif }
 import ./rules/patterns { Pattern }
 import ./rules/room { first_room }
 import ./rules/shop { is_on_sale, price_of }
@@ -23,14 +24,15 @@ pub view Book() {
 
 // A card can be picked up even if it can't be bought yet, to see where it would fit.
 view Card(pattern: Pattern) {
-  live price = price_of(session.figures, pattern)
-  live is_locked = not is_on_sale(session.figures, pattern)
-  live has_room = first_room(session.plots, pattern) is not none
-  live is_held = hand.held?.pattern == pattern
+  live motif = Motif.pattern(pattern)
+  live price = price_of(session.figures, @motif)
+  live is_locked = not is_on_sale(session.figures, @motif)
+  live has_room = first_room(session.plots, @motif) is not none
+  live is_held = hand.held?.motif == @motif
 
   fn choose() {
     if @is_held { return hand.put_back() }
-    hand.pick_up(pattern)
+    hand.pick_up(@motif)
     Window.focus("cloth")
   }
 
@@ -42,12 +44,12 @@ view Card(pattern: Pattern) {
     class.advised={guide.next_step.pattern == pattern and hand.held is none}
     aria-pressed={@is_held}
     on.click={choose()}
-    on.pointerenter={hand.browse(pattern)}
+    on.pointerenter={hand.browse(@motif)}
     on.pointerleave={hand.browse(none)}
-    on.focus={hand.browse(pattern)}
+    on.focus={hand.browse(@motif)}
     on.blur={hand.browse(none)}
   >
-    <Thumbnail pattern={pattern}/>
+    <Thumbnail motif={@motif}/>
     <span class="name">{pattern.label}</span>
     <span class="price">
       if not @has_room {

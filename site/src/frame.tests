@@ -98,7 +98,7 @@ test "an arrow key shows the held pattern, wherever the focus is" {
   tab = open_game([], pennies: 60)
   choose(tab, :sheep)
   zoom_in(tab, 1)
-  sheep = Placement { pattern: :sheep, left: 0, top: 0 }
+  sheep = Placement { motif: :pattern(:sheep), left: 0, top: 0 }
   expect not sight_of(tab).shows(sheep)
   target = each("Zoom in", css(".zoomable-frame"))
   for _ in 0..10 {
@@ -121,7 +121,7 @@ test "Stitch here brings back even a pattern that can't be bought" {
   choose(tab, :sheep)
   zoom_in(tab, 1)
   tab.click("Stitch here")
-  expect sight_of(tab).shows(Placement { pattern: :sheep, left: 0, top: 0 })
+  expect sight_of(tab).shows(Placement { motif: :pattern(:sheep), left: 0, top: 0 })
   expect tab.is_disabled("Stitch here")
 }
 

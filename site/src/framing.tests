@@ -61,7 +61,7 @@ test "the first peacock's last stitch shows the finished sampler, once" {
 
 // Whether the picture has a peacock's last cross, whose shade is between gold and its bright glint.
 fn pictures_last_cross(tab: BrowserTab, peacock: Figure) -> Bool {
-  square = peacock.placement.square_of(peacock.pattern().chart().crosses[peacock.size() - 1])
+  square = peacock.placement.square_of(peacock.chart().crosses[peacock.size() - 1])
   scale = tab.bounding_box(css("#keepsake")).width / picture_width
   x = (border + (F64(square.column) + 0.5) * 20.0) * scale
   y = (border + (F64(square.row) + 0.5) * 20.0) * scale

@@ -49,12 +49,12 @@ fn mirror() {
 view Outlook(placement: Placement) {
   live foreseen = forecasts(session.figures, placement)
 
-  if first_room(session.plots, placement.pattern) is none {
-    <span class="bad">"This cloth has no room left for {words.one(placement.pattern)}."</span>
+  if first_room(session.plots, placement.motif) is none {
+    <span class="bad">"This cloth has no room left for {words.one_of(placement.motif)}."</span>
   } else if hand.refusal is some(reason) {
-    <span class="bad">{words.refusal(session.game, placement.pattern, reason)}</span>
+    <span class="bad">{words.refusal(session.game, placement.motif, reason)}</span>
   } else if @foreseen.is_empty() {
-    "Choose a place for the {words.name(placement.pattern)}. Once finished, it stays for good."
+    "Choose a place for the {words.name_of(placement.motif)}. Once finished, it stays for good."
   } else {
     for forecast in @foreseen key forecast.text {
       <span class={if forecast.is_bad { "bad" } else { "good" }}>

@@ -102,5 +102,6 @@ test "a tap only moves the pattern, and the buttons mirror it and put it down" {
   expect placements(tab).is_empty()
   tab.tap("Mirror")
   tab.tap("Stitch here")
-  expect placements(tab) == [Placement { pattern: :sheep, left: 43, top: 25, is_mirrored: true }]
+  expect placements(tab)
+    == [Placement { motif: :pattern(:sheep), left: 43, top: 25, is_mirrored: true }]
 }

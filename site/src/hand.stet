@@ -3,7 +3,7 @@ import widgets/toasts
 import ./frame
 import ./rules/figure { Placement }
 import ./rules/hoop { Hoop }
-import ./rules/patterns { Pattern }
+import ./rules/motif { Motif }
 import ./rules/plot { Square }
 import ./rules/room { centered, first_room }
 import ./session
@@ -13,7 +13,7 @@ import ./words
 pub var held: Placement? = none
 
 // The card in the pattern book that the pointer or the focus is on.
-pub var browsed: Pattern? = none
+pub var browsed: Motif? = none
 
 var pointer: Square? = none
 
@@ -28,10 +28,10 @@ pub live refusal = if @held is some(placement) { session.game.refusal(placement)
 pub live is_out_of_view = @held is some(placement) and not frame.shows(placement)
 
 // The view moves only if it has no free place for the pattern.
-pub fn pick_up(pattern: Pattern) {
-  @held = first_room(session.plots, pattern, within: frame.in_view)
-    else first_room(session.plots, pattern)
-    else Placement { pattern, left: 0, top: 0 }
+pub fn pick_up(motif: Motif) {
+  @held = first_room(session.plots, motif, within: frame.in_view)
+    else first_room(session.plots, motif)
+    else Placement { motif, left: 0, top: 0 }
   bring_into_view()
 }
 
@@ -41,7 +41,7 @@ pub fn bring_into_view() {
 
 pub fn put_back() { @held = none }
 
-pub fn browse(pattern: Pattern?) { @browsed = pattern }
+pub fn browse(motif: Motif?) { @browsed = motif }
 
 pub fn point_away() { @pointer = none }
 
@@ -49,7 +49,7 @@ pub fn point_at(square: Square) {
   @pointer = square
   @browsed = none
   if @held is some(placement) {
-    @held = centered(placement.pattern, square, is_mirrored: placement.is_mirrored)
+    @held = centered(placement.motif, square, is_mirrored: placement.is_mirrored)
   }
 }
 
@@ -70,11 +70,7 @@ pub fn put_down() {
   placement = @held else return
   if not frame.shows(placement) { return bring_into_view() }
   if session.buy(placement) is some(reason) {
-    toasts.show(
-      words.refusal(session.game, placement.pattern, reason),
-      kind: :warning,
-      duration: 3s,
-    )
+    toasts.show(words.refusal(session.game, placement.motif, reason), kind: :warning, duration: 3s)
   } else {
     @held = none
   }

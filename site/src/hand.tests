@@ -10,7 +10,7 @@ test "a pattern is paid for when it's put down, and a second click buys nothing 
   expect text_of(tab, "#purse") == "60 pennies"
   click_square(tab, 50, 30)
   click_square(tab, 20, 30)
-  expect placements(tab) == [Placement { pattern: :sheep, left: 43, top: 25 }]
+  expect placements(tab) == [Placement { motif: :pattern(:sheep), left: 43, top: 25 }]
   expect text_of(tab, "#purse") == "50 pennies"
 }
 
@@ -21,7 +21,7 @@ test "a pattern that would overlap stays in the hand, and can be put somewhere e
   expect tab.is_visible("It would overlap another figure there.")
   expect text_of(tab, "#purse") == "60 pennies"
   click_square(tab, 60, 30)
-  expect placements(tab).last() == Placement { pattern: :poppy, left: 57, top: 25 }
+  expect placements(tab).last() == Placement { motif: :pattern(:poppy), left: 57, top: 25 }
 }
 
 test "a pattern that's too dear or not on sale is refused, with the reason" {
@@ -49,7 +49,7 @@ test "the keys move a pattern from the first free place, stop at the edge, and p
   tab = open_game([planned(:sheep, 0, 0)], pennies: 60)
   tab.press_in(css("#card-poppy"), "enter")
   for key in ["up", "right", "right", "left", "shift+down", "down", "enter"] { tab.press(key) }
-  expect placements(tab).last() == Placement { pattern: :poppy, left: 15, top: 6 }
+  expect placements(tab).last() == Placement { motif: :pattern(:poppy), left: 15, top: 6 }
 }
 
 test "on a zoomed cloth, a drag pans without buying, and a click lands on the square it's over" {
@@ -65,5 +65,5 @@ test "on a zoomed cloth, a drag pans without buying, and a click lands on the sq
   expect placements(tab).is_empty()
   wait(1s)
   click_square(tab, 60, 35)
-  expect placements(tab) == [Placement { pattern: :sheep, left: 53, top: 30 }]
+  expect placements(tab) == [Placement { motif: :pattern(:sheep), left: 53, top: 30 }]
 }

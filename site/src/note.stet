@@ -1,31 +1,31 @@
 // Describes the pattern in the player's hand, or else whatever they're pointing at.
 import ./hand
+import ./rules/motif { Motif }
 import ./rules/neighbors { mood_of }
-import ./rules/patterns { Pattern }
 import ./rules/shop { is_on_sale }
 import ./session
 import ./words
 
 pub view Note() {
   live figure = if hand.held is none and hand.browsed is none { hand.pointed_figure } else { none }
-  live pattern = hand.held?.pattern else hand.browsed else @figure?.pattern()
+  live motif = hand.held?.motif else hand.browsed else @figure?.placement.motif
 
   <section class="panel note" aria-label="About the pattern">
-    if @pattern is some(pattern) {
+    if @motif is some(motif) {
       <header>
-        <h2>{pattern.label}</h2>
+        <h2>{words.title(motif)}</h2>
         <p id="standing">
           if @figure is some(figure) {
             {words.mood(mood_of(figure, session.figures))}
           } else {
-            "{pattern.chart().width} × {pattern.chart().height} squares"
+            "{motif.chart().width} × {motif.chart().height} squares"
           }
         </p>
       </header>
-      <p id="purpose">{words.purpose(pattern)}</p>
-      <Floss pattern={pattern}/>
-      if @figure is none and hand.held is none and not is_on_sale(session.figures, pattern) {
-        <p id="lock">{words.refusal(session.game, pattern, :not_on_sale)}</p>
+      <p id="purpose">{words.purpose(motif)}</p>
+      <Floss motif={motif}/>
+      if @figure is none and hand.held is none and not is_on_sale(session.figures, motif) {
+        <p id="lock">{words.refusal(session.game, motif, :not_on_sale)}</p>
       }
     } else {
       <p class="idle">"Point at a pattern or a figure to see what it needs, and what it gives."</p>
@@ -33,12 +33,12 @@ pub view Note() {
   </section>
 }
 
-view Floss(pattern: Pattern) {
+view Floss(motif: Motif) {
   <ul aria-label="Floss that it takes">
-    for color in pattern.chart().colors() {
+    for color in motif.chart().colors() {
       <li>
         <span class="swatch" style.background-color={color.shade}></span>
-        "{pattern.chart().lengths(color)} {color.name}"
+        "{motif.chart().lengths(color)} {color.name}"
       </li>
     }
   </ul>

@@ -28,9 +28,9 @@ view Row(figure: Figure) {
   live has_needle = session.under_needle?.placement == figure.placement
 
   <li>
-    <span class="picture"><Thumbnail pattern={figure.pattern()}/></span>
+    <span class="picture"><Thumbnail motif={figure.placement.motif}/></span>
     <span class="title">
-      <b>{figure.pattern().label}</b>
+      <b>{words.title(figure.placement.motif)}</b>
       <span class="state" class.out={@is_out}>
         if @is_out {
           "needs {@color.name}"
@@ -45,7 +45,7 @@ view Row(figure: Figure) {
     <span class="count">"{figure.stitched}/{figure.size()}"</span>
     <button
       class="ghost icon small"
-      aria-label="Unpick the {words.name(figure.pattern())}"
+      aria-label="Unpick the {words.name_of(figure.placement.motif)}"
       data-tip="Unpick it, and get back its floss and pennies"
       on.click={session.unpick(figure.placement)}
     >

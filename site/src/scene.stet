@@ -41,8 +41,8 @@ pub fn animate(canvas: HTMLCanvasElement) {
 fn paint_figures(pen: CanvasRenderingContext2D, stamps: Stamps, is_calm: Bool) {
   for at, figure in session.figures {
     if not figure.is_finished() { paint_plan(pen, stamps, figure) }
-    if figure.is_finished() and not is_calm {
-      paint_alive(pen, stamps, figure.placement, @moods[at], session.seconds)
+    if figure.pattern() is some(pattern) and figure.is_finished() and not is_calm {
+      paint_alive(pen, stamps, figure.placement, pattern, @moods[at], session.seconds)
     } else {
       paint_stitches(pen, stamps, figure)
     }

@@ -1,10 +1,10 @@
-// A small picture of a pattern.
+// A small picture of a motif.
 import ./rules/chart { Chart }
-import ./rules/patterns { Pattern }
+import ./rules/motif { Motif }
 import ./rules/threads { Color }
 
-pub view Thumbnail(pattern: Pattern) {
-  live chart = pattern.chart()
+pub view Thumbnail(motif: Motif) {
+  live chart = motif.chart()
 
   <svg class="thumbnail" viewBox="0 0 {@chart.width} {@chart.height}" aria-hidden="true">
     for color in @chart.colors() {

@@ -1,5 +1,6 @@
 // The sentences that the page uses about patterns.
 import ./rules/game { Game, Refusal, bluebird_speed, ticks_a_second }
+import ./rules/motif { Motif }
 import ./rules/neighbors { Mood, effect_of }
 import ./rules/pantry { shelf_size }
 import ./rules/patterns { Pattern }
@@ -22,14 +23,38 @@ pub fn one(pattern: Pattern) -> Text {
   if pattern == :oak { "an oak" } else { "a {name(pattern)}" }
 }
 
+pub fn title(motif: Motif) -> Text {
+  match motif {
+    :pattern(pattern) => pattern.label
+  }
+}
+
+pub fn name_of(motif: Motif) -> Text {
+  match motif {
+    :pattern(pattern) => name(pattern)
+  }
+}
+
+pub fn one_of(motif: Motif) -> Text {
+  match motif {
+    :pattern(pattern) => one(pattern)
+  }
+}
+
 pub fn pennies(count: Int) -> Text { count.with_noun("penny", "pennies") }
 
 pub fn how_to_spin(color: Color) -> Text {
   "A wheel spins {color.name} from {listed(recipe(color).map(good => good.label.lower_ascii()))}."
 }
 
+pub fn purpose(motif: Motif) -> Text {
+  match motif {
+    :pattern(pattern) => way_of_life(pattern)
+  }
+}
+
 // What a pattern does once it's finished, and how it gets on with its neighbors.
-pub fn purpose(pattern: Pattern) -> Text {
+fn way_of_life(pattern: Pattern) -> Text {
   var sentences = List<Text>()
   if job(pattern) is some(sentence) { sentences.push(sentence) }
   for other in Pattern.all {
@@ -73,12 +98,12 @@ pub table mood(mood: Mood) -> Str {
   :lively     => "working twice as fast"
 }
 
-pub fn refusal(game: Game, pattern: Pattern, reason: Refusal) -> Text {
+pub fn refusal(game: Game, motif: Motif, reason: Refusal) -> Text {
   figures = game.sampler.figures
   match reason {
     :not_on_sale =>
-      "First finish {listed(missing_for(figures, pattern).map(one))}, to supply its colors."
-    :too_dear => "You're {pennies(price_of(figures, pattern) - game.pantry.pennies)} short."
+      "First finish {listed(missing_for(figures, motif).map(one))}, to supply its colors."
+    :too_dear => "You're {pennies(price_of(figures, motif) - game.pantry.pennies)} short."
     :no_room => "It would overlap another figure there."
   }
 }

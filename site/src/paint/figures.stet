@@ -7,7 +7,7 @@ import ./surface { pixels }
 
 pub fn paint_stitches(pen: CanvasRenderingContext2D, stamps: Stamps, figure: Figure) {
   if figure.is_finished() { return stamps.paint_whole(pen, figure.placement) }
-  for cross in figure.pattern().chart().crosses[..figure.stitched] {
+  for cross in figure.chart().crosses[..figure.stitched] {
     stamps.paint_cross(pen, figure.placement, cross)
   }
 }

@@ -5,17 +5,17 @@ import ./stitches { Stamps }
 import ./surface { full_width, pixels }
 
 const sketch: List<Placement> = [
-  Placement { pattern: :peacock, left: 33, top: 3 },
-  Placement { pattern: :cornflower, left: 21, top: 15 },
-  Placement { pattern: :cornflower, left: 65, top: 15 },
-  Placement { pattern: :bluebird, left: 17, top: 4 },
-  Placement { pattern: :bluebird, left: 66, top: 4, is_mirrored: true },
-  Placement { pattern: :sheep, left: 4, top: 17 },
-  Placement { pattern: :sheep, left: 78, top: 17, is_mirrored: true },
-  Placement { pattern: :fox, left: 9, top: 39 },
-  Placement { pattern: :wheel, left: 41, top: 45 },
-  Placement { pattern: :cottage, left: 58, top: 41 },
-  Placement { pattern: :hen, left: 82, top: 46, is_mirrored: true },
+  Placement { motif: :pattern(:peacock), left: 33, top: 3 },
+  Placement { motif: :pattern(:cornflower), left: 21, top: 15 },
+  Placement { motif: :pattern(:cornflower), left: 65, top: 15 },
+  Placement { motif: :pattern(:bluebird), left: 17, top: 4 },
+  Placement { motif: :pattern(:bluebird), left: 66, top: 4, is_mirrored: true },
+  Placement { motif: :pattern(:sheep), left: 4, top: 17 },
+  Placement { motif: :pattern(:sheep), left: 78, top: 17, is_mirrored: true },
+  Placement { motif: :pattern(:fox), left: 9, top: 39 },
+  Placement { motif: :pattern(:wheel), left: 41, top: 45 },
+  Placement { motif: :pattern(:cottage), left: 58, top: 41 },
+  Placement { motif: :pattern(:hen), left: 82, top: 46, is_mirrored: true },
 ]
 
 pub fn paint_invitation(pen: CanvasRenderingContext2D, stamps: Stamps) {

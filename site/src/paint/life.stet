@@ -2,6 +2,7 @@
 import browser
 import ../rules/figure { Placement }
 import ../rules/neighbors { Mood }
+import ../rules/patterns { Pattern }
 import ./motion { Pose, habit_of }
 import ./stitches { Stamps, margin }
 import ./surface { pixels, square }
@@ -10,11 +11,12 @@ pub fn paint_alive(
   pen: CanvasRenderingContext2D,
   stamps: Stamps,
   placement: Placement,
+  pattern: Pattern,
   mood: Mood,
   seconds: F64,
 ) {
   plot = placement.plot()
-  habit = habit_of(placement.pattern)
+  habit = habit_of(pattern)
   own_time = seconds * (if mood == :lively { 1.6 } else { 1.0 }) + F64(plot.left * 3 + plot.top)
   pose = if mood == :frightened {
     Pose { lean: 0.025 * (seconds * 30.0).sin() }

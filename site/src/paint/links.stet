@@ -8,7 +8,7 @@ import ./surface { line, pixels }
 
 pub fn paint_links(pen: CanvasRenderingContext2D, placement: Placement, figures: [Figure]) {
   plot = placement.plot()
-  if minds_neighbors(placement.pattern) { paint_reach(pen, plot) }
+  if placement.motif is :pattern(pattern) and minds_neighbors(pattern) { paint_reach(pen, plot) }
   for figure in figures {
     other = figure.placement
     effect = effect_between(placement, other) else effect_between(other, placement) else continue

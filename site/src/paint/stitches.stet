@@ -2,6 +2,7 @@
 import browser
 import ../rules/chart { Cross }
 import ../rules/figure { Placement }
+import ../rules/motif { Motif }
 import ../rules/patterns { Pattern }
 import ../rules/threads { Color }
 import ./linen { linen }
@@ -16,15 +17,15 @@ pub data Layers { still: HTMLCanvasElement, moving: HTMLCanvasElement }
 pub type Stamps {
   pub readonly linen: HTMLCanvasElement,
   crosses: List<HTMLCanvasElement>,
-  figures: Map<(Pattern, Bool), Layers>,
+  figures: Map<(Motif, Bool), Layers>,
 }
 
 pub fn Stamps.new() -> Stamps {
   var stamps = Stamps { linen: linen(), crosses: Color.all.map(cross_stamp), figures: Map() }
   for pattern in Pattern.all {
     for is_mirrored in [false, true] {
-      placement = Placement { pattern, left: 0, top: 0, is_mirrored }
-      stamps.figures[(pattern, is_mirrored)] = Layers {
+      placement = Placement { motif: :pattern(pattern), left: 0, top: 0, is_mirrored }
+      stamps.figures[(placement.motif, is_mirrored)] = Layers {
         still: stamps.layer(placement, false),
         moving: stamps.layer(placement, true),
       }
@@ -35,7 +36,7 @@ pub fn Stamps.new() -> Stamps {
 }
 
 pub fn Stamps.layers(self, placement: Placement) -> Layers {
-  @figures.get((placement.pattern, placement.is_mirrored)) else panic("a pattern has no stamp")
+  @figures.get((placement.motif, placement.is_mirrored)) else panic("a pattern has no stamp")
 }
 
 pub fn Stamps.paint_cross(self, pen: CanvasRenderingContext2D, placement: Placement, cross: Cross) {
@@ -52,7 +53,7 @@ pub fn Stamps.paint_whole(self, pen: CanvasRenderingContext2D, placement: Placem
 }
 
 fn Stamps.layer(self, placement: Placement, is_moving: Bool) -> HTMLCanvasElement {
-  chart = placement.pattern.chart()
+  chart = placement.chart()
   stamp(pixels(chart.width) + 2.0 * margin, pixels(chart.height) + 2.0 * margin, pen => {
     pen.translate(margin, margin)
     for cross in chart.crosses {

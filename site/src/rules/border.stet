@@ -29,18 +29,19 @@ const vine = """
   ....##
   """
 
-pub table Design | label: Str | drawing: Str {
-  zigzag | "Zigzag" | zigzag
-  diamond | "Diamond" | diamonds
-  battlement | "Battlement" | battlements
-  vine | "Vine" | vine
+pub table Design | label: Str   | drawing: Str {
+  zigzag         | "Zigzag"     | zigzag
+  diamond        | "Diamond"    | diamonds
+  battlement     | "Battlement" | battlements
+  vine           | "Vine"       | vine
 }
 
-const repeats: List<List<Text>> = Design.all.map(design => design.drawing.lines().map(row => Text(row)))
+const repeats: List<List<Text>> =
+  Design.all.map(design => design.drawing.lines().map(row => Text(row)))
 
 pub table Direction | label: Str | longest: Int {
-  across | "Across" | cloth_width
-  down | "Down" | cloth_height
+  across            | "Across"   | cloth_width
+  down              | "Down"     | cloth_height
 }
 
 pub data Border { design: Design, length: Int, direction: Direction }

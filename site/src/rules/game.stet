@@ -43,20 +43,20 @@ pub type Refusal = not_on_sale | too_dear | no_room
 
 pub fn Game.refusal(self, placement: Placement) -> Refusal? {
   claim (result is none)
-    == (is_on_sale(@sampler.figures, placement.pattern)
-      and price_of(@sampler.figures, placement.pattern) <= @pantry.pennies
+    == (is_on_sale(@sampler.figures, placement.motif)
+      and price_of(@sampler.figures, placement.motif) <= @pantry.pennies
       and placement.plot().is_on_cloth()
       and every figure in @sampler.figures { not figure.plot().overlaps(placement.plot()) })
 
-  if not is_on_sale(@sampler.figures, placement.pattern) { return :not_on_sale }
-  if @pantry.pennies < price_of(@sampler.figures, placement.pattern) { return :too_dear }
+  if not is_on_sale(@sampler.figures, placement.motif) { return :not_on_sale }
+  if @pantry.pennies < price_of(@sampler.figures, placement.motif) { return :too_dear }
   if not @sampler.has_room(placement) { return :no_room }
   none
 }
 
 // Pays for a pattern and queues it, or does neither and says why.
 pub fn Game.buy(edit self, placement: Placement) -> Refusal? {
-  spec price = price_of(old @sampler.figures, placement.pattern)
+  spec price = price_of(old @sampler.figures, placement.motif)
   claim result == old @refusal(placement)
   claim if result is none {
     @pantry.pennies == old @pantry.pennies - price
@@ -69,7 +69,7 @@ pub fn Game.buy(edit self, placement: Placement) -> Refusal? {
   claim every color: Color { @sampler.floss(color) == old @sampler.floss(color) }
 
   if @refusal(placement) is some(refusal) { return refusal }
-  paid = price_of(@sampler.figures, placement.pattern)
+  paid = price_of(@sampler.figures, placement.motif)
   if @sampler.place(placement, paid) { @pantry.pennies -= paid }
   none
 }
@@ -235,12 +235,12 @@ fn Game.work(edit self, figure: Figure) -> Product? {
   }
 
   // A good is sold only if there's no room for it.
-  claim if figure.pattern().job is :grow(good) and result is not none {
+  claim if figure.job() is some(:grow(good)) and result is not none {
     (result == :good(good)) == (old @pantry.count(good) < shelf_size)
   }
 
   // A wheel lets its turn go by only if there's nothing for it to spin.
-  claim if figure.pattern().job == :spin and is_due(figure, @sampler.figures, @ticks) {
+  claim if figure.job() == :spin and is_due(figure, @sampler.figures, @ticks) {
     match color_to_spin(old @sampler, old @pantry) {
       some(color) => result == :floss(color)
       none => result is none
@@ -257,7 +257,7 @@ fn Game.work(edit self, figure: Figure) -> Product? {
   }
 
   if not is_due(figure, @sampler.figures, @ticks) { return none }
-  match figure.pattern().job {
+  match try figure.job() {
     :grow(good) => if @pantry.shelve(good) { :good(good) } else { @earn(1) }
     :earn(pennies) => @earn(pennies)
     :spin => @spin()
@@ -269,7 +269,8 @@ fn Game.work(edit self, figure: Figure) -> Product? {
 pub fn is_due(figure: Figure, figures: [Figure], ticks: Size) -> Bool {
   claim if result { mood_of(figure, figures) is :steady | :lively }
 
-  ticks_a_job = figure.pattern().seconds * ticks_a_second
+  pattern = figure.pattern() else return false
+  ticks_a_job = pattern.seconds * ticks_a_second
 
   // Each figure keeps its own time, so that a flock doesn't all give wool at once.
   clock = ticks + figure.placement.left * 7 + figure.placement.top * 13
@@ -287,7 +288,8 @@ pub proof fn turns_are_regular(figure: Figure, figures: [Figure], from: Size) {
   require mood_of(figure, figures) is :steady | :lively
   require from < 1 << 50  // That's over a million years of play.
 
-  spec job = figure.pattern().seconds * (if mood_of(figure, figures) == :lively { 10 } else { 20 })
+  spec job =
+    (figure.pattern()?.seconds else 0) * (if mood_of(figure, figures) == :lively { 10 } else { 20 })
   claim any tick in from..from + job { is_due(figure, figures, tick) }
   claim if is_due(figure, figures, from) {
     every tick in from + 1..from + job { not is_due(figure, figures, tick) }

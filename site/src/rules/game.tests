@@ -70,17 +70,17 @@ test "when many figures produce in one tick, the unfinished and the frightened a
 
 test "a pattern is refused if it isn't on sale, costs too much or has no room" {
   var game = Game(pennies: 16)
-  expect game.buy(Placement { pattern: :fox, left: 0, top: 0 }) == :not_on_sale
-  expect game.buy(Placement { pattern: :sheep, left: 0, top: 0 }) is none
-  expect game.buy(Placement { pattern: :poppy, left: 20, top: 0 }) == :too_dear
-  expect game.buy(Placement { pattern: :marigold, left: 13, top: 0 }) == :no_room
-  expect game.buy(Placement { pattern: :marigold, left: 14, top: 0 }) is none
+  expect game.buy(Placement { motif: :pattern(:fox), left: 0, top: 0 }) == :not_on_sale
+  expect game.buy(Placement { motif: :pattern(:sheep), left: 0, top: 0 }) is none
+  expect game.buy(Placement { motif: :pattern(:poppy), left: 20, top: 0 }) == :too_dear
+  expect game.buy(Placement { motif: :pattern(:marigold), left: 13, top: 0 }) == :no_room
+  expect game.buy(Placement { motif: :pattern(:marigold), left: 14, top: 0 }) is none
   expect game.pantry.pennies == 0
 }
 
 test "unpicking gives back what was paid, and only once" {
   var game = Game(sampler: sampler_of([finished(:sheep, 0, 0), finished(:wheel, 20, 0)]))
-  second = Placement { pattern: :sheep, left: 0, top: 20 }
+  second = Placement { motif: :pattern(:sheep), left: 0, top: 20 }
   expect game.buy(second) is none and game.buy(Placement { ..second, top: 40 }) is none
   expect game.pantry.pennies == 60 - 15 - 20
   expect game.unpick(second) is not none and game.unpick(second) is none
@@ -158,7 +158,8 @@ test "whatever happens between its turns, the needle serves the figures that a m
       }
       :heart | :sheep => {
         taken = model.figures.map(figure => figure.plot())
-        if first_room(taken, if event == :heart { :heart } else { :sheep }) is some(placement) {
+        if first_room(taken, :pattern(if event == :heart { :heart } else { :sheep }))
+            is some(placement) {
           expect game.buy(placement) is none
           model.figures.push(Figure { placement, paid: 0 })
         }

@@ -11,7 +11,7 @@ import ./sampler { Sampler }
 import ./threads { Color, Good }
 
 pub fn planned(pattern: Pattern, left: Int, top: Int) -> Figure {
-  Figure { placement: Placement { pattern, left, top }, paid: 0 }
+  Figure { placement: Placement { motif: :pattern(pattern), left, top }, paid: 0 }
 }
 
 pub fn finished(pattern: Pattern, left: Int, top: Int) -> Figure {

@@ -21,7 +21,8 @@ spec fn all_floss(sampler: Sampler, color: Color) -> Int {
 
 // A grower's good fetches a penny if it's sold.
 pub spec fn fits_job(harvest: Harvest) -> Bool {
-  match harvest.figure.pattern().job {
+  job = harvest.figure.job() else return false
+  match job {
     :grow(good) => harvest.product == :good(good) or harvest.product == :pennies(1)
     :earn(pennies) => harvest.product == :pennies(pennies)
     :spin => harvest.product is :floss(_)
@@ -41,7 +42,7 @@ pub spec fn follow_turns(harvests: [Harvest], figures: [Figure], ticks: Size) ->
 }
 
 pub spec fn must_produce(figure: Figure, figures: [Figure], ticks: Size) -> Bool {
-  is_due(figure, figures, ticks) and figure.pattern().job is :grow(_) | :earn(_)
+  is_due(figure, figures, ticks) and figure.job() is some(:grow(_) | :earn(_))
 }
 
 pub spec fn has_no_figure_twice(harvests: [Harvest]) -> Bool {
@@ -83,7 +84,7 @@ pub spec fn floss_with(sampler: Sampler, harvests: [Harvest], color: Color) -> I
 // The lengths of a color that went into a figure's latest cross.
 pub spec fn lengths_stitched(stitched: Figure?, color: Color) -> Int {
   figure = stitched else return 0
-  if figure.pattern().chart().crosses.get(figure.stitched - 1)?.color == color { 1 } else { 0 }
+  if figure.chart().crosses.get(figure.stitched - 1)?.color == color { 1 } else { 0 }
 }
 
 // The needle's rule, counting the floss that has just been spun: it stays with its figure if it

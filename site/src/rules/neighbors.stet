@@ -60,7 +60,7 @@ spec fn closest_square(plot: Plot, to: Square) -> Square {
 
 // What one figure does to another from where it is, once both are finished.
 pub fn effect_between(source: Placement, target: Placement) -> Effect? {
-  effect = try effect_of(source.pattern, target.pattern)
+  effect = try effect_of(try source.motif.as_pattern(), try target.motif.as_pattern())
   if are_near(source.plot(), target.plot()) { effect } else { none }
 }
 
@@ -79,7 +79,9 @@ pub fn mood_of(figure: Figure, figures: [Figure]) -> Mood {
   // Any other finished figure is lively just if one of its helpers is finished and near.
   claim if result is :steady | :lively {
     (result == :lively) == any helper in figures {
-      effect_of(helper.pattern(), figure.pattern()) == :helps
+      helper.pattern() is some(source)
+        and figure.pattern() is some(target)
+        and effect_of(source, target) == :helps
         and helper.is_finished()
         and are_near(helper.plot(), figure.plot())
     }

@@ -3,12 +3,12 @@ import ./patterns { starters }
 import ./shop { missing_for }
 
 test "the suppliers are just those that the peacock waits for, once the starters are finished" {
-  missing = missing_for(starters.map(pattern => finished(pattern, 0, 0)), :peacock)
+  missing = missing_for(starters.map(pattern => finished(pattern, 0, 0)), :pattern(:peacock))
   expect missing.sorted_by(pattern => pattern.name) == suppliers.sorted_by(pattern => pattern.name)
 }
 
 test "nothing is warned of once a peacock is queued, or for the peacock itself" {
-  hen = Placement { pattern: :hen, left: 25, top: 43 }
+  hen = Placement { motif: :pattern(:hen), left: 25, top: 43 }
   peacock = planned(:peacock, 63, 27)
   expect room_lost(cloth_a, hen) == :for_suppliers
   expect room_lost(cloth_a + [peacock], hen) is none
@@ -16,8 +16,8 @@ test "nothing is warned of once a peacock is queued, or for the peacock itself" 
 }
 
 test "a supplier is warned of if it takes the peacock's room, or another supplier's" {
-  expect room_lost(cloth_a, Placement { pattern: :moth, left: 70, top: 40 }) == :for_peacock
+  expect room_lost(cloth_a, Placement { motif: :pattern(:moth), left: 70, top: 40 }) == :for_peacock
   no_oak =
     cloth_a.map(figure => if figure.pattern() == :oak { finished(:hen, 12, 8) } else { figure })
-  expect room_lost(no_oak, Placement { pattern: :oak, left: 25, top: 43 }) == :for_suppliers
+  expect room_lost(no_oak, Placement { motif: :pattern(:oak), left: 25, top: 43 }) == :for_suppliers
 }

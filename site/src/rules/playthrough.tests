@@ -9,12 +9,12 @@ import ./room { first_room }
 import ./shop { has_finished }
 
 // A player has to leave room for the peacock, and this one keeps the last corner.
-const peacocks_corner = Placement { pattern: :peacock, left: 67, top: 36 }
+const peacocks_corner = Placement { motif: :pattern(:peacock), left: 67, top: 36 }
 
 fn try_to_buy(edit game: Game, pattern: Pattern) -> Bool {
   var taken = game.sampler.figures.map(figure => figure.plot())
   if pattern != :peacock { taken.push(peacocks_corner.plot()) }
-  placement = first_room(taken, pattern) else return false
+  placement = first_room(taken, :pattern(pattern)) else return false
   game.buy(placement) is none
 }
 

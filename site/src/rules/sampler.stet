@@ -127,7 +127,7 @@ pub fn Sampler.can_continue(self, at: Size) -> Bool {
   claim result
     == (at < @figures.size
       and not @figures[at].is_finished()
-      and @floss(@figures[at].pattern().chart().crosses[@figures[at].stitched].color) >= 1)
+      and @floss(@figures[at].chart().crosses[@figures[at].stitched].color) >= 1)
 
   cross = @figures.get(at)?.next_cross() else return false
   @floss(cross.color) > 0
@@ -193,8 +193,8 @@ pub proof fn figures_share_no_square(sampler: Sampler, earlier: Size, later: Siz
 
   spec first = sampler.figures[earlier].placement
   spec second = sampler.figures[later].placement
-  claim every a in first.pattern.chart().crosses {
-    every b in second.pattern.chart().crosses { first.square_of(a) != second.square_of(b) }
+  claim every a in first.chart().crosses {
+    every b in second.chart().crosses { first.square_of(a) != second.square_of(b) }
   }
 }
 
@@ -203,7 +203,7 @@ pub proof fn crosses_are_on_cloth(sampler: Sampler, at: Size) {
   require at < sampler.figures.size
 
   spec placement = sampler.figures[at].placement
-  claim every cross in placement.pattern.chart().crosses {
+  claim every cross in placement.chart().crosses {
     0 <= placement.square_of(cross).column < 96 and 0 <= placement.square_of(cross).row < 60
   }
 }

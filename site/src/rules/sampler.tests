@@ -8,7 +8,7 @@ fn bare_cloth() -> Sampler {
 fn queued(patterns: [Pattern]) -> Sampler {
   var sampler = bare_cloth()
   for at, pattern in patterns {
-    expect sampler.place(Placement { pattern, left: at * 15, top: 0 }, 0)
+    expect sampler.place(Placement { motif: :pattern(pattern), left: at * 15, top: 0 }, 0)
   }
 
   sampler
@@ -23,7 +23,7 @@ fn progress(sampler: Sampler) -> List<Size> { sampler.figures.map(figure => figu
 test "a new basket has exactly the floss for the five starters" {
   var sampler = Sampler()
   for at, pattern in starters {
-    expect sampler.place(Placement { pattern, left: at * 15, top: 0 }, 0)
+    expect sampler.place(Placement { motif: :pattern(pattern), left: at * 15, top: 0 }, 0)
   }
 
   stitch_while_possible(edit sampler)
@@ -33,11 +33,11 @@ test "a new basket has exactly the floss for the five starters" {
 
 test "a figure may touch another or the edge, but not cross either" {
   var sampler = queued([:sheep])
-  expect not sampler.place(Placement { pattern: :heart, left: 13, top: 9 }, 0)
-  expect not sampler.place(Placement { pattern: :heart, left: 90, top: 54 }, 0)
-  expect not sampler.place(Placement { pattern: :heart, left: 89, top: 55 }, 0)
-  expect sampler.place(Placement { pattern: :heart, left: 14, top: 9 }, 0)
-  expect sampler.place(Placement { pattern: :heart, left: 89, top: 54 }, 0)
+  expect not sampler.place(Placement { motif: :pattern(:heart), left: 13, top: 9 }, 0)
+  expect not sampler.place(Placement { motif: :pattern(:heart), left: 90, top: 54 }, 0)
+  expect not sampler.place(Placement { motif: :pattern(:heart), left: 89, top: 55 }, 0)
+  expect sampler.place(Placement { motif: :pattern(:heart), left: 14, top: 9 }, 0)
+  expect sampler.place(Placement { motif: :pattern(:heart), left: 89, top: 54 }, 0)
 }
 
 test "when a color runs out, the needle moves to the earliest figure that it can continue" {
@@ -64,7 +64,7 @@ test "placing a pattern doesn't take the needle from its figure" {
   sampler.add_floss(:brown, 9)
   expect sampler.stitch() == 1
   sampler.add_floss(:cream, 1)
-  expect sampler.place(Placement { pattern: :poppy, left: 30, top: 0 }, 0)
+  expect sampler.place(Placement { motif: :pattern(:poppy), left: 30, top: 0 }, 0)
   expect List.filled_by(9, _ => sampler.stitch()) == [1, 1, 1, 1, 0, 2, 2, 2, 2]
 }
 

@@ -1,5 +1,6 @@
 // Which patterns are on sale, and for how much.
 import ./figure { Figure }
+import ./motif { Motif }
 import ./patterns { Job, Pattern, starters }
 import ./threads { Color, Good, recipe }
 
@@ -8,11 +9,15 @@ pub fn copies(figures: [Figure], pattern: Pattern) -> Size {
 }
 
 // Each copy that's on the cloth adds half of the first price.
-pub fn price_of(figures: [Figure], pattern: Pattern) -> Size {
-  claim result
-    == pattern.price + pattern.price * figures.count(figure => figure.pattern() == pattern) / 2
+pub fn price_of(figures: [Figure], motif: Motif) -> Size {
+  claim if motif is :pattern(pattern) {
+    result
+      == pattern.price + pattern.price * figures.count(figure => figure.pattern() == pattern) / 2
+  }
 
-  pattern.price * (2 + copies(figures, pattern)) / 2
+  match motif {
+    :pattern(pattern) => pattern.price * (2 + copies(figures, pattern)) / 2
+  }
 }
 
 // The figures that have yet to be finished before this color can be spun.
@@ -34,30 +39,37 @@ pub fn has_finished(figures: [Figure], pattern: Pattern) -> Bool {
   figures.any(figure => figure.pattern() == pattern and figure.is_finished())
 }
 
-// The figures that have yet to be finished before this pattern is sold. One of each starter is
+// The figures that have yet to be finished before this motif is sold. One of each starter is
 // always on sale, since its floss comes in the basket. Anything else waits until the cloth can
 // supply all its colors, so that floss which can't be replaced is never spent on the wrong thing.
-pub fn missing_for(figures: [Figure], pattern: Pattern) -> List<Pattern> {
-  claim if result.is_empty() and not (starters.has(pattern) and copies(figures, pattern) == 0) {
-    every color in pattern.chart().colors() { missing_for_color(figures, color).is_empty() }
+pub fn missing_for(figures: [Figure], motif: Motif) -> List<Pattern> {
+  claim if result.is_empty() and not is_first_starter(figures, motif) {
+    every color in motif.chart().colors() { missing_for_color(figures, color).is_empty() }
   }
 
-  if starters.has(pattern) and copies(figures, pattern) == 0 { return [] }
-  missing = pattern.chart().colors().flat_map(color => missing_for_color(figures, color))
-  prove every color in pattern.chart().colors() {
+  if is_first_starter(figures, motif) { return [] }
+  missing = motif.chart().colors().flat_map(color => missing_for_color(figures, color))
+  prove every color in motif.chart().colors() {
     if missing_for_color(figures, color).first() is some(first) { missing.has(first) }
   }
 
   Pattern.all.filter(supplier => missing.has(supplier))
 }
 
-pub fn is_on_sale(figures: [Figure], pattern: Pattern) -> Bool {
+pub fn is_on_sale(figures: [Figure], motif: Motif) -> Bool {
   // Apart from the first of each starter, nothing is sold that takes a color which can't be spun.
-  claim if result and not (starters.has(pattern) and copies(figures, pattern) == 0) {
-    every color in pattern.chart().colors() { can_spin(figures, color) }
+  claim if result and not is_first_starter(figures, motif) {
+    every color in motif.chart().colors() { can_spin(figures, color) }
   }
 
-  missing_for(figures, pattern).is_empty()
+  missing_for(figures, motif).is_empty()
+}
+
+fn is_first_starter(figures: [Figure], motif: Motif) -> Bool {
+  claim result
+    == any pattern in starters { motif == :pattern(pattern) and copies(figures, pattern) == 0 }
+
+  motif is :pattern(pattern) and starters.has(pattern) and copies(figures, pattern) == 0
 }
 
 spec fn can_spin(figures: [Figure], color: Color) -> Bool {
@@ -65,7 +77,7 @@ spec fn can_spin(figures: [Figure], color: Color) -> Bool {
 }
 
 spec fn has_worker(figures: [Figure], job: Job) -> Bool {
-  any figure in figures { figure.is_finished() and figure.pattern().job == job }
+  any figure in figures { figure.is_finished() and figure.job() == job }
 }
 
 spec fn grower_of(good: Good) -> Pattern {
@@ -88,5 +100,7 @@ pub fn unlocked_by(figures: [Figure], finished: Figure) -> List<Pattern> {
     figure
   })
 
-  Pattern.all.filter(pattern => is_on_sale(figures, pattern) and not is_on_sale(before, pattern))
+  Pattern.all.filter(
+    pattern => is_on_sale(figures, :pattern(pattern)) and not is_on_sale(before, :pattern(pattern))
+  )
 }

@@ -50,7 +50,7 @@ test "panning brings any pattern's middle into view at the same zoom, and keeps 
   scale = 1.0 + F64(eighths % 25) / 8.0
   var zoom = Zoom(scale: scale)
   for (pattern, column, row) in visits {
-    plot = centered(pattern, Square { column: column % 96, row: row % 60 }).plot()
+    plot = centered(:pattern(pattern), Square { column: column % 96, row: row % 60 }).plot()
     zoom = panned_to(zoom, plot)
     expect squares_in_view(zoom).has(plot.middle()) and zoom.scale == scale
     for middle in [zoom.x, zoom.y] { expect (middle - 0.5).abs() + 0.5 / scale < 0.500001 }

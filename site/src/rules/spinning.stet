@@ -11,8 +11,7 @@ pub const spare_lengths = 24
 
 // How many more lengths of a color the queue needs than its spool has.
 pub fn shortfall(sampler: Sampler, color: Color) -> Int {
-  needed =
-    sampler.figures.sum(figure => figure.pattern().chart().lengths(color) - figure.used(color))
+  needed = sampler.figures.sum(figure => figure.chart().lengths(color) - figure.used(color))
   max(needed - sampler.floss(color), 0)
 }
 
@@ -20,7 +19,7 @@ pub fn shortfall(sampler: Sampler, color: Color) -> Int {
 pub fn wanted_colors(sampler: Sampler) -> List<Color> {
   var wanted = List<Color>(), needed = Map<Color, Int>()
   for figure in sampler.figures {
-    for cross in figure.pattern().chart().crosses[figure.stitched..] {
+    for cross in figure.chart().crosses[figure.stitched..] {
       edit count = needed.get_or_insert(cross.color, 0)
       count += 1
       if count == sampler.floss(cross.color) + 1 { wanted.push(cross.color) }

@@ -47,7 +47,7 @@ test "with nothing wanted, a wheel stocks the emptiest spool, and stops when the
 fn unmet_crosses(sampler: Sampler) -> List<Color> {
   var left = Map.of(Color.all, color => (color, sampler.floss(color))), unmet = List<Color>()
   for figure in sampler.figures {
-    for cross in figure.pattern().chart().crosses[figure.stitched..] {
+    for cross in figure.chart().crosses[figure.stitched..] {
       edit lengths = left.get_or_insert(cross.color, 0)
       if lengths == 0 { unmet.push(cross.color) } else { lengths -= 1 }
     }
@@ -63,7 +63,7 @@ test "on a crowded cloth, a wheel spins for the first cross that lacks floss and
 ) {
   var figures = List<Figure>()
   for (pattern, stitched) in patterns {
-    placement = first_room(figures.map(figure => figure.plot()), pattern) else continue
+    placement = first_room(figures.map(figure => figure.plot()), :pattern(pattern)) else continue
     figures.push(Figure {
       placement,
       paid: 0,
