@@ -60,7 +60,9 @@ pub fn nudge(across: Int, down: Int) {
 }
 
 pub fn mirror() {
-  if edit @held is some(placement) { placement.is_mirrored = not placement.is_mirrored }
+  if edit @held is some(placement) and placement.motif is :pattern(_) {
+    placement.is_mirrored = not placement.is_mirrored
+  }
 }
 
 pub fn put_down() {

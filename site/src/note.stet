@@ -16,7 +16,7 @@ pub view Note() {
         <h2>{words.title(motif)}</h2>
         <p id="standing">
           if @figure is some(figure) {
-            {words.mood(mood_of(figure, session.figures))}
+            {words.mood(mood_of(figure, session.figures), motif)}
           } else {
             "{motif.chart().width} × {motif.chart().height} squares"
           }

@@ -1,4 +1,4 @@
-// The sentences that the page uses about patterns.
+// The sentences that the page uses about patterns and ornaments.
 import ./rules/game { Game, Refusal, bluebird_speed, ticks_a_second }
 import ./rules/motif { Motif }
 import ./rules/neighbors { Mood, effect_of }
@@ -26,18 +26,27 @@ pub fn one(pattern: Pattern) -> Text {
 pub fn title(motif: Motif) -> Text {
   match motif {
     :pattern(pattern) => pattern.label
+    :ornament(ornament) => match ornament.shape {
+      :lettering(lettering) => "“{lettering.line}”"
+      :border(border) => "{border.design.label} border"
+    }
   }
 }
 
 pub fn name_of(motif: Motif) -> Text {
   match motif {
     :pattern(pattern) => name(pattern)
+    :ornament(ornament) => match ornament.shape {
+      :lettering(_) => "lettering {title(motif)}"
+      :border(_) => title(motif).lower_ascii()
+    }
   }
 }
 
 pub fn one_of(motif: Motif) -> Text {
   match motif {
     :pattern(pattern) => one(pattern)
+    :ornament(_) => "this {name_of(motif)}"
   }
 }
 
@@ -50,6 +59,7 @@ pub fn how_to_spin(color: Color) -> Text {
 pub fn purpose(motif: Motif) -> Text {
   match motif {
     :pattern(pattern) => way_of_life(pattern)
+    :ornament(_) => "An ornament. It never comes alive, and makes no difference to its neighbors."
   }
 }
 
@@ -91,18 +101,22 @@ fn job(pattern: Pattern) -> Text? {
   }
 }
 
-pub table mood(mood: Mood) -> Str {
-  :unfinished => "not finished, so not alive yet"
-  :frightened => "frightened by a fox"
-  :steady     => "alive and well"
-  :lively     => "working twice as fast"
+pub table mood(mood: Mood, motif: Motif) -> Str {
+  :unfinished | :ornament(_) => "not finished"
+  :unfinished | _            => "not finished, so not alive yet"
+  :lifeless   | _            => "finished"
+  :frightened | _            => "frightened by a fox"
+  :steady     | _            => "alive and well"
+  :lively     | _            => "working twice as fast"
 }
 
 pub fn refusal(game: Game, motif: Motif, reason: Refusal) -> Text {
   figures = game.sampler.figures
   match reason {
-    :not_on_sale =>
-      "First finish {listed(missing_for(figures, motif).map(one))}, to supply its colors."
+    :not_on_sale => {
+      colors = if motif is :ornament(_) { "color" } else { "colors" }
+      "First finish {listed(missing_for(figures, motif).map(one))}, to supply its {colors}."
+    }
     :too_dear => "You're {pennies(price_of(figures, motif) - game.pantry.pennies)} short."
     :no_room => "It would overlap another figure there."
   }

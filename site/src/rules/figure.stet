@@ -2,6 +2,7 @@
 import json { Json }
 import ./chart { Chart, Cross }
 import ./motif { Motif }
+import ./ornament { Ornament }
 import ./patterns { Job, Pattern }
 import ./plot { Plot, Square, cloth_height, cloth_width }
 import ./threads { Color }
@@ -9,7 +10,9 @@ import ./threads { Color }
 pub type Column = Int where 0 <= it < cloth_width
 pub type Row = Int where 0 <= it < cloth_height
 
+// Only a pattern can be mirrored.
 pub data Placement { motif: Motif, left: Column, top: Row, is_mirrored: Bool = false }
+  where not is_mirrored or motif is :pattern(_)
 
 // The first `stitched` crosses of the motif's chart are on the cloth.
 pub data Figure { placement: Placement, paid: Size, stitched: Size = 0 }
@@ -17,29 +20,36 @@ pub data Figure { placement: Placement, paid: Size, stitched: Size = 0 }
 
 Figure is Json
 
-// Saves have always had a pattern's name in this field.
-data SavedPlacement { pattern: Pattern, left: Column, top: Row, is_mirrored: Bool = false }
+// A saved placement has either a pattern or an ornament. Those from before ornaments fit this too.
+data SavedPlacement {
+  pattern: Pattern?,
+  ornament: Ornament? = none,
+  left: Column,
+  top: Row,
+  is_mirrored: Bool = false,
+}
+
 pub SavedPlacement is Json
 
 pub Placement is StandIn {
   fn stand_in(self) -> SavedPlacement {
-    match @motif {
-      :pattern(pattern) => SavedPlacement {
-        pattern,
-        left: @left,
-        top: @top,
-        is_mirrored: @is_mirrored,
-      }
+    SavedPlacement {
+      pattern: @motif.as_pattern(),
+      ornament: @motif.as_ornament(),
+      left: @left,
+      top: @top,
+      is_mirrored: @is_mirrored,
     }
   }
 
   fn from_stand_in(take saved: SavedPlacement) -> Placement? {
-    Placement {
-      motif: :pattern(saved.pattern),
-      left: saved.left,
-      top: saved.top,
-      is_mirrored: saved.is_mirrored,
+    motif: Motif = match (saved.pattern, saved.ornament) {
+      (some(pattern), none) => :pattern(pattern)
+      (none, some(ornament)) if not saved.is_mirrored => :ornament(ornament)
+      else => return none
     }
+
+    Placement { motif, left: saved.left, top: saved.top, is_mirrored: saved.is_mirrored }
   }
 }
 

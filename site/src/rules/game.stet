@@ -227,7 +227,10 @@ fn Game.gather(edit self) -> List<Harvest> {
 fn Game.work(edit self, figure: Figure) -> Product? {
   claim @sampler.figures == old @sampler.figures and @sampler.needle == old @sampler.needle
   claim @ticks == old @ticks
-  claim if mood_of(figure, @sampler.figures) is :unfinished | :frightened { result is none }
+  claim if mood_of(figure, @sampler.figures) is :unfinished | :lifeless | :frightened {
+    result is none
+  }
+
   claim if result is some(product) {
     is_due(figure, @sampler.figures, @ticks) and ledger.fits_job(Harvest { figure, product })
   } else {
@@ -276,7 +279,7 @@ pub fn is_due(figure: Figure, figures: [Figure], ticks: Size) -> Bool {
   clock = ticks + figure.placement.left * 7 + figure.placement.top * 13
   if clock % (ticks_a_job / 2) != 0 { return false }
   match mood_of(figure, figures) {
-    :unfinished | :frightened => false
+    :unfinished | :lifeless | :frightened => false
     :steady => clock % ticks_a_job == 0
     :lively => true
   }

@@ -1,5 +1,8 @@
 import json
-import ./helpers { finished, game_of, planned, sampler_of }
+import ./helpers {
+  bordered, cloth_a, finished, game_of, lettered, planned, queued, sampler_of, stitched,
+}
+import ./motif { Motif }
 import ./room { first_room }
 
 fn after(seconds: Int, take game: Game) -> Game {
@@ -117,6 +120,42 @@ test "a game that was saved waiting, with the needle on a later figure, opens an
   expect after(2, game).sampler.figures.map(figure => figure.stitched) == [7, 1]
 }
 
+test "the needle leaves lettering that runs out of floss, and unpicking it gives everything back" {
+  the = Figure { ..queued(lettered("THE", :large, :blue), 0, 0), paid: 94 }
+  var game = game_of([the, planned(:heart, 30, 0)], floss: [(:blue, 20), (:cream, 1), (:red, 26)])
+  var served = List<Int>()
+  for _ in 0..20 * ticks_a_second {
+    if game.tick().stitched is some(figure) { served.push(figure.placement.left) }
+  }
+
+  expect served == List.filled(20, 0) + List.filled(27, 30)
+  expect game.unpick(the.placement) == Figure { ..the, stitched: 20 }
+  expect game.pantry.pennies == 94 and game.sampler.floss(:blue) == 20
+  expect game.sampler.figures == [finished(:heart, 30, 0)]
+}
+
+test "the wheels spin an ornament's floss, and once it's finished it can't be unpicked" {
+  border = stitched(bordered(:zigzag, 60, :down, :green), 93, 0)
+  var game = Game(sampler: sampler_of(cloth_a), pennies: 120)
+  expect game.buy(Placement { ..border.placement, left: 12 }) == :no_room
+  expect game.buy(Placement { ..border.placement, top: 1 }) == :no_room
+  expect game.buy(border.placement) is none and game.pantry.pennies == 0
+  game = after(90, game)
+  expect game.sampler.figures.last() == Figure { ..border, paid: 120 }
+  expect game.unpick(border.placement) is none
+}
+
+test "finished ornaments make no difference to ten minutes of pennies, goods and floss" {
+  ornaments = [
+    stitched(lettered("THE", :small, :red), 45, 20),
+    stitched(bordered(:zigzag, 96, :across, :green), 0, 57),
+  ]
+  plain = after(600, game_of(cloth_a, floss: [(:red, 5)]))
+  adorned = after(600, game_of(cloth_a + ornaments, floss: [(:red, 5)]))
+  expect adorned.pantry == plain.pantry and plain.pantry.pennies > 900
+  expect Color.all.all(color => adorned.sampler.floss(color) == plain.sampler.floss(color))
+}
+
 // A plain model of the needle's rule, which remembers who got the cross at the last turn.
 type Model { figures: List<Figure>, floss: Map<Color, Int>, last_served: Placement? = none }
 
@@ -139,7 +178,7 @@ fn Model.take_turn(edit self) {
 const turns = [0, 4, 7, 10, 14, 17]
 
 type Few = Int where 1 <= it <= 4
-type Event = cream(Few) | red(Few) | heart | sheep | unpick(Few) | reload
+type Event = cream(Few) | red(Few) | heart | sheep | lettering | border | unpick(Few) | reload
 
 test "whatever happens between its turns, the needle serves the figures that a model does" (
   steps: [(Event, u8); 30],
@@ -156,10 +195,16 @@ test "whatever happens between its turns, the needle serves the figures that a m
         game.sampler.add_floss(color, lengths)
         model.floss.get_or_insert(color, 0) += lengths
       }
-      :heart | :sheep => {
+      :heart | :sheep | :lettering | :border => {
+        motif: Motif = match event {
+          :heart => :pattern(:heart)
+          :sheep => :pattern(:sheep)
+          :lettering => :ornament(lettered("HI", :small, :red))
+          else => :ornament(bordered(:zigzag, 5, :down, :cream))
+        }
+
         taken = model.figures.map(figure => figure.plot())
-        if first_room(taken, :pattern(if event == :heart { :heart } else { :sheep }))
-            is some(placement) {
+        if first_room(taken, motif) is some(placement) {
           expect game.buy(placement) is none
           model.figures.push(Figure { placement, paid: 0 })
         }

@@ -26,6 +26,14 @@ pub fn bordered(design: Design, length: Int, direction: Direction, color: Color)
   Ornament(:border(Border { design, length, direction }), color)
 }
 
+pub fn queued(ornament: Ornament, left: Int, top: Int) -> Figure {
+  Figure { placement: Placement { motif: :ornament(ornament), left, top }, paid: 0 }
+}
+
+pub fn stitched(ornament: Ornament, left: Int, top: Int) -> Figure {
+  Figure { ..queued(ornament, left, top), stitched: ornament.chart.crosses.size }
+}
+
 // A sampler with these figures, stitched as far as they say, and with just this floss left over.
 // It's read in as a saved one would be, so it has to keep the sampler's claims.
 pub fn sampler_of(figures: List<Figure>, floss: [(Color, Int)] = []) -> Sampler {

@@ -1,6 +1,8 @@
-import ./helpers { finished, game_of, planned }
+import ./helpers { bordered, finished, game_of, lettered, planned, queued, stitched }
+import ./ornament { Ornament, Shape }
 import ./patterns { Pattern }
 import ./shop { has_finished }
+import ./threads { Color }
 
 const hen = finished(:hen, 0, 0)
 const heart = finished(:heart, 20, 0)
@@ -42,4 +44,49 @@ const sample: [u8] = embed "sample_save.json"
 test "a saved game with every pattern in it can still be read" {
   figures = json.decode<Save>(sample).game.sampler.figures
   expect Pattern.all.all(pattern => has_finished(figures, pattern))
+}
+
+test "any ornament is the same after a save, down to each of its crosses" (
+  shape: Shape,
+  color: Color,
+) {
+  figure = stitched(Ornament(shape, color), 0, 0)
+  expect json.decode<Figure>(json.encode(figure)) == figure
+}
+
+test "a save is refused if an ornament overlaps, is mirrored, or couldn't have been chosen" {
+  saved = json.encode(Save {
+    game: game_of([
+      hen,
+      queued(lettered("THE", :large, :red), 10, 0),
+      queued(bordered(:zigzag, 4, :down, :red), 93, 0),
+    ]),
+  })
+
+  expect json.try_decode<Save>(saved) is not none
+  for (from, to) in [
+    (`"left":10`, `"left":9`),
+    (`"left":93`, `"left":94`),
+    (`"left":10,"top":0,"is_mirrored":false`, `"left":10,"top":0,"is_mirrored":true`),
+    (`"left":10`, `"pattern":"heart","left":10`),
+    (`"pattern":"hen",`, ""),
+    ("THE", ""),
+    ("THE", " "),
+    ("THE", "THE "),
+    ("THE", "the"),
+    ("THE", "THÉ"),
+    ("THE", "ABCDEFGHIJKLMNOPQ"),
+    (`"length":4`, `"length":3`),
+    (`"length":4`, `"length":61`),
+    (`"length":4`, `"length":9223372036854775807`),
+  ] {
+    expect json.try_decode<Save>(saved.replace(from, to)) is none
+  }
+}
+
+test "a tab doesn't follow a save whose finished lettering says something else" {
+  var hoop = hoop_of("first", [stitched(lettered("THE", :small, :red), 0, 0)])
+  for other in [lettered("TEH", :small, :red), lettered("THE", :small, :blue)] {
+    expect not hoop.follow(hoop_of("first", [stitched(other, 0, 0)]).to_save(""))
+  }
 }

@@ -64,11 +64,12 @@ pub fn effect_between(source: Placement, target: Placement) -> Effect? {
   if are_near(source.plot(), target.plot()) { effect } else { none }
 }
 
-// A lively figure works twice as fast as a steady one, and the other two don't work at all.
-pub type Mood = unfinished | frightened | steady | lively
+// A lively figure works twice as fast as a steady one, and the others don't work at all.
+pub type Mood = unfinished | lifeless | frightened | steady | lively
 
 pub fn mood_of(figure: Figure, figures: [Figure]) -> Mood {
   claim (result == :unfinished) == not figure.is_finished()
+  claim (result == :lifeless) == (figure.is_finished() and figure.placement.motif is :ornament(_))
 
   // Any hen near a finished fox is frightened, whatever else is near her, and nothing else ever is.
   claim (result == :frightened)
@@ -88,6 +89,7 @@ pub fn mood_of(figure: Figure, figures: [Figure]) -> Mood {
   }
 
   if not figure.is_finished() { return :unfinished }
+  if figure.placement.motif is :ornament(_) { return :lifeless }
   if figures.any(other => acts_on(other, figure, :frightens)) { return :frightened }
   if figures.any(other => acts_on(other, figure, :helps)) { return :lively }
   :steady

@@ -1,4 +1,5 @@
 // An ornament is a line of lettering or a border, in one color.
+import json { Json }
 import ./border { Border, thickness }
 import ./chart { Chart, Cross }
 import ./lettering { Lettering }
@@ -6,11 +7,22 @@ import ./threads { Color }
 
 pub type Shape = lettering(Lettering) | border(Border)
 
-// The chart is asked for at every tick, so it's worked out just once.
+// The chart is asked for at every tick, so it's worked out just once. It isn't saved.
 pub type Ornament {
   pub readonly shape: Shape,
   pub readonly color: Color,
   pub readonly chart: Frozen<Chart>,
+}
+  // Its crosses are just its shape's, each once and in its color, from the left or top end.
+  claim is_chart_of(@chart.value, @shape, @color)
+
+data SavedOrnament { shape: Shape, color: Color }
+pub SavedOrnament is Json
+
+pub Ornament is StandIn {
+  fn stand_in(self) -> SavedOrnament { SavedOrnament { shape: @shape, color: @color } }
+
+  fn from_stand_in(take saved: SavedOrnament) -> Ornament? { Ornament(saved.shape, saved.color) }
 }
 
 pub fn Ornament.new(take shape: Shape, color: Color) -> Ornament {
@@ -18,21 +30,77 @@ pub fn Ornament.new(take shape: Shape, color: Color) -> Ornament {
   Ornament { shape, color, chart }
 }
 
-// The needle works back and forth over the band, from its left or top end.
+// The needle works over the band a square's length at a time, from its left or top end.
 fn chart_of(shape: Shape, color: Color) -> Chart {
+  claim is_chart_of(result, shape, color)
+
   (width, height) = shape.extent()
-  is_down = shape.runs_down()
-  (length, breadth) = if is_down { (height, width) } else { (width, height) }
   var crosses = List<Cross>()
-  for along in 0..length {
-    for step in 0..breadth {
-      into = if along % 2 == 0 { step } else { breadth - 1 - step }
-      (column, row) = if is_down { (into, along) } else { (along, into) }
-      if shape.has_cross(column, row) { crosses.push(Cross { column, row, color }) }
+  for along in 0..(if shape.runs_down() { height } else { width }) {
+    invariant every cross: Cross {
+      crosses.has(cross) == (belongs(cross, shape, color) and way_along(cross, shape) < along)
     }
+
+    invariant are_in_order(crosses, shape)
+
+    crosses.append(slice_of(shape, color, along))
   }
 
   Chart(width, height, crosses)
+}
+
+fn slice_of(shape: Shape, color: Color, along: Size) -> List<Cross> {
+  require along < (if shape.runs_down() { shape.extent().1 } else { shape.extent().0 })
+  claim every cross: Cross {
+    result.has(cross) == (belongs(cross, shape, color) and way_along(cross, shape) == along)
+  }
+
+  claim are_in_order(result, shape)
+
+  (width, height) = shape.extent()
+  var crosses = List<Cross>()
+  for into in 0..(if shape.runs_down() { width } else { height }) {
+    invariant every cross: Cross {
+      crosses.has(cross)
+        == (belongs(cross, shape, color)
+          and way_along(cross, shape) == along
+          and cross.column + cross.row < along + into)
+    }
+
+    invariant are_in_order(crosses, shape)
+
+    (column, row) = if shape.runs_down() { (into, along) } else { (along, into) }
+    if shape.has_cross(column, row) { crosses.push(Cross { column, row, color }) }
+  }
+
+  crosses
+}
+
+spec fn is_chart_of(chart: Chart, shape: Shape, color: Color) -> Bool {
+  (chart.width, chart.height) == shape.extent()
+    and (every cross: Cross { chart.crosses.has(cross) == belongs(cross, shape, color) })
+    and are_in_order(chart.crosses, shape)
+}
+
+spec fn belongs(cross: Cross, shape: Shape, color: Color) -> Bool {
+  0 <= cross.column < shape.extent().0
+    and 0 <= cross.row < shape.extent().1
+    and shape.has_cross(cross.column, cross.row)
+    and cross.color == color
+    and not cross.is_moving
+}
+
+spec fn way_along(cross: Cross, shape: Shape) -> Int {
+  if shape.runs_down() { cross.row } else { cross.column }
+}
+
+spec fn are_in_order(crosses: [Cross], shape: Shape) -> Bool {
+  every later in 0..crosses.size {
+    every earlier in 0..later {
+      crosses[earlier] != crosses[later]
+        and way_along(crosses[earlier], shape) <= way_along(crosses[later], shape)
+    }
+  }
 }
 
 fn Shape.runs_down(self) -> Bool { self is :border(border) and border.direction == :down }

@@ -17,7 +17,7 @@ pub type Sampler {
 }
   // Figures are on the cloth, and never overlap.
   claim every figure in @figures { figure.plot().is_on_cloth() }
-  // allow(slow-guard): The cloth has room for fewer than 140 figures.
+  // allow(slow-guard): The cloth has room for 480 figures at most.
   claim every later in 0..@figures.size {
     every earlier in 0..later {
       not @figures[earlier].plot().overlaps(@figures[later].plot())

@@ -1,4 +1,4 @@
-// Which patterns are on sale, and for how much.
+// Which motifs are on sale, and for how much.
 import ./figure { Figure }
 import ./motif { Motif }
 import ./patterns { Job, Pattern, starters }
@@ -8,14 +8,25 @@ pub fn copies(figures: [Figure], pattern: Pattern) -> Size {
   figures.count(figure => figure.pattern() == pattern)
 }
 
-// Each copy that's on the cloth adds half of the first price.
+pub table pennies_a_cross(color: Color) -> Size {
+  :teal or :gold => 10
+  _              => 2
+}
+
+// Each copy of a pattern that's on the cloth adds half of the first price.
 pub fn price_of(figures: [Figure], motif: Motif) -> Size {
   claim if motif is :pattern(pattern) {
     result
       == pattern.price + pattern.price * figures.count(figure => figure.pattern() == pattern) / 2
   }
 
+  // An ornament's price goes by its crosses alone, whatever is on the cloth.
+  claim if motif is :ornament(ornament) {
+    result == motif.chart().crosses.size * (if ornament.color is :teal | :gold { 10 } else { 2 })
+  }
+
   match motif {
+    :ornament(ornament) => ornament.chart.crosses.size * pennies_a_cross(ornament.color)
     :pattern(pattern) => pattern.price * (2 + copies(figures, pattern)) / 2
   }
 }

@@ -1,4 +1,4 @@
-import ./helpers { finished, planned }
+import ./helpers { bordered, cloth_a, finished, lettered, planned, queued, stitched }
 
 fn on_sale(figures: [Figure]) -> List<Pattern> {
   Pattern.all.filter(pattern => is_on_sale(figures, :pattern(pattern)))
@@ -49,15 +49,40 @@ test "the first oak unlocks the patterns with black in them, and a second unlock
 
 test "a pattern is on sale once all its suppliers are finished, and not a stitch sooner" {
   // With these queued, no starter is on sale just for being the first.
-  queued = starters.map(pattern => planned(pattern, 0, 0))
+  unfinished = starters.map(pattern => planned(pattern, 0, 0))
   for pattern in Pattern.all {
-    suppliers = all_finished(missing_for(queued, :pattern(pattern)))
-    expect is_on_sale(queued + suppliers, :pattern(pattern))
+    suppliers = all_finished(missing_for(unfinished, :pattern(pattern)))
+    expect is_on_sale(unfinished + suppliers, :pattern(pattern))
     for at in 0..suppliers.size {
       var almost = copy suppliers
       almost[at].stitched -= 1
-      expect missing_for(queued + almost, :pattern(pattern))
-        == [missing_for(queued, :pattern(pattern))[at]]
+      expect missing_for(unfinished + almost, :pattern(pattern))
+        == [missing_for(unfinished, :pattern(pattern))[at]]
     }
   }
+}
+
+test "an ornament costs 2 pennies a cross, or 10 in teal or gold, and copies add nothing" {
+  expect Color.all.map(color => price_of([], :ornament(lettered("THE", :large, color))))
+    == [94, 94, 94, 94, 94, 94, 94, 94, 94, 94, 470, 470]
+  the = lettered("THE", :small, :red)
+  figures = cloth_a + [stitched(the, 0, 0), queued(the, 20, 0)]
+  expect price_of(figures, :ornament(the)) == 58 and price_of(figures, :pattern(:hen)) == 32
+  expect price_of(figures, :ornament(bordered(:zigzag, 60, :down, :green))) == 120
+  expect price_of(figures, :ornament(bordered(:zigzag, 96, :across, :green))) == 192
+}
+
+fn locked_colors(figures: [Figure]) -> List<Color> {
+  Color.all.filter(color => not is_on_sale(figures, :ornament(lettered("A", :small, color))))
+}
+
+test "an ornament's color is on sale just when finished figures can supply it" {
+  expect locked_colors([]) == Color.all
+  expect locked_colors([finished(:sheep, 0, 0), planned(:wheel, 20, 0)]) == Color.all
+  expect locked_colors(all_finished([:sheep, :wheel])) == Color.all[2..]
+  expect missing_for(all_finished([:sheep, :wheel]), :ornament(lettered("A", :small, :red)))
+    == [:poppy]
+  expect locked_colors(cloth_a) == [:teal, :gold]
+  expect missing_for(cloth_a, :ornament(lettered("A", :small, :teal))) == [:moth]
+  expect locked_colors(cloth_a + [finished(:moth, 20, 42)]).is_empty()
 }
