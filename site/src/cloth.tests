@@ -1,8 +1,10 @@
 import json
 import test_tabs { BrowserTab, TestColor, css, wait }
-import ./page_helpers { is_shade, middle_of, open_game, saved_game, shows_cross }
+import ./page_helpers {
+  is_shade, middle_of, open_game, rows_shown, saved_game, shows_cross, small_the,
+}
 import ./rules/figure { Figure, Placement }
-import ./rules/helpers { finished, game_of, planned }
+import ./rules/helpers { finished, game_of, lettered, planned, queued, stitched }
 import ./rules/hoop { Save }
 
 with test_tabs
@@ -48,6 +50,18 @@ test "a finished figure moves, except in a pause or for someone who asks for les
 
 test "a figure that lacks one stitch doesn't move" {
   expect not does_wheel_turn(open_game([Figure { ..planned(:wheel, 40, 20), stitched: 69 }]))
+}
+
+test "lettering shows its crosses in its own color, and holds still once it's finished" {
+  set_time_limit(120s)
+  done = stitched(lettered("THE", :small, :red), 45, 20)
+  begun = Figure { ..queued(lettered("THE", :small, :blue), 45, 30), stitched: 7 }
+  tab = open_game([done, begun])
+  expect rows_shown(tab, begun.plot(), :blue) == small_the.map(row => row[..3] + "........")
+  for _ in 0..2 {
+    expect rows_shown(tab, done.plot(), :red) == small_the
+    wait(750ms)
+  }
 }
 
 // The color at a point that's measured in squares from the corner of the cloth.

@@ -40,7 +40,7 @@ pub view Framing(on.close) {
 
     await next_draw()
     pen = document.element("canvas#keepsake").get_context("2d") else return
-    paint_keepsake(pen, @stamps, @figures, @label)
+    paint_keepsake(pen, edit @stamps, @figures, @label)
   }
 
   <dialog.Dialog class="framing" aria-label="Your sampler" on.close={on.close()}>

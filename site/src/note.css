@@ -7,7 +7,17 @@
 }
 
 .note > header {
+  gap: 0.5rem;
   margin-bottom: 0.15rem;
+}
+
+h2 {
+  overflow-wrap: anywhere;
+  white-space: pre-wrap;
+}
+
+#standing {
+  flex: none;
 }
 
 #standing,

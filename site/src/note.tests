@@ -1,6 +1,6 @@
 import test_tabs { css, wait }
 import ./page_helpers { choose, open_game, point_at_square, shows_cross, text_of }
-import ./rules/helpers { finished, planned }
+import ./rules/helpers { bordered, finished, lettered, planned, queued, stitched }
 
 with test_tabs
 
@@ -53,4 +53,17 @@ test "the keys point at a figure by putting a pattern back over it" {
   tab.press_in(css("#card-heart"), "enter")
   for key in ["shift+left", "shift+left", "shift+left", "escape"] { tab.press(key) }
   expect text_of(tab, "#standing") == "working twice as fast"
+}
+
+test "pointing at an ornament tells its words or design, and doesn't call it alive" {
+  tab = open_game([
+    stitched(lettered("THE", :large, :red), 0, 0),
+    queued(bordered(:zigzag, 60, :down, :green), 93, 0),
+  ])
+  point_at_square(tab, 5, 5)
+  expect text_of(tab, ".note h2, #standing, .note li") == "“THE” | finished | 47 red"
+  point_at_square(tab, 94, 30)
+  expect text_of(tab, ".note h2, #standing, .note li") == "Zigzag border | not finished | 60 green"
+  expect text_of(tab, "#purpose")
+    == "An ornament. It never comes alive, and makes no difference to its neighbors."
 }

@@ -1,10 +1,11 @@
 import json
 import test_tabs { BrowserTab, TestColor, css, open_blank_tab }
+import ./paint/keepsake { border, picture_width }
 import ./rules/figure { Figure, Placement }
 import ./rules/game { Game }
 import ./rules/helpers { sampler_of }
 import ./rules/patterns { Pattern }
-import ./rules/plot { cloth_width }
+import ./rules/plot { Plot, cloth_width }
 import ./rules/threads { Color }
 import ./rules/hoop { Save }
 
@@ -57,6 +58,34 @@ pub fn shows_cross(tab: BrowserTab, column: Int, row: Int, color: Color) -> Bool
   (x, y) = middle_of(tab, column, row)
   is_shade(tab.color_at(css("#cloth"), x, y), color.shade, within: 40)
 }
+
+// A block of squares as the cloth shows it, with # for each cross of this color.
+pub fn rows_shown(tab: BrowserTab, plot: Plot, color: Color) -> List<Text> {
+  side = tab.bounding_box(css("#cloth")).width / F64(cloth_width)
+  rows_on(tab, "#cloth", 0.0, side, plot, color)
+}
+
+pub fn rows_pictured(tab: BrowserTab, plot: Plot, color: Color) -> List<Text> {
+  scale = tab.bounding_box(css("#keepsake")).width / picture_width
+  rows_on(tab, "#keepsake", border * scale, 20.0 * scale, plot, color)
+}
+
+fn rows_on(tab: BrowserTab, canvas: Str, margin: F64, side: F64, plot: Plot, color: Color) -> List<Text> {
+  var rows = List<Text>()
+  for row in plot.top..plot.bottom() {
+    var marks = ""
+    for column in plot.left..plot.right() {
+      seen = tab.color_at(css(canvas), margin + (F64(column) + 0.5) * side, margin + (F64(row) + 0.5) * side)
+      marks.add(if is_shade(seen, color.shade, within: 40) { "#" } else { "." })
+    }
+
+    rows.push(marks)
+  }
+
+  rows
+}
+
+pub const small_the: List<Text> = ["###.#.#.###", ".#..#.#.#..", ".#..###.###", ".#..#.#.#..", ".#..#.#.###"]
 
 pub fn is_shade(seen: TestColor, shade: Str, within: Int) -> Bool {
   for at, channel in [seen.r, seen.g, seen.b] {

@@ -44,6 +44,12 @@ li {
   white-space: nowrap;
 }
 
+/* A line of lettering may be long, and all of it has to show. */
+.title b {
+  overflow-wrap: anywhere;
+  white-space: pre-wrap;
+}
+
 .state {
   color: var(--soft-ink);
   font-style: italic;

@@ -28,7 +28,13 @@ view Row(figure: Figure) {
   live has_needle = session.under_needle?.placement == figure.placement
 
   <li>
-    <span class="picture"><Thumbnail motif={figure.placement.motif}/></span>
+    <span class="picture">
+      if figure.placement.motif is :ornament(_) {
+        <Thumbnail motif={figure.placement.motif} longest={11}/>
+      } else {
+        <Thumbnail motif={figure.placement.motif}/>
+      }
+    </span>
     <span class="title">
       <b>{words.title(figure.placement.motif)}</b>
       <span class="state" class.out={@is_out}>

@@ -1,6 +1,6 @@
 import test_tabs { css, wait }
 import ./page_helpers { choose, click_square, open_game, saved_game, text_of }
-import ./rules/helpers { finished, planned }
+import ./rules/helpers { bordered, finished, lettered, planned, queued }
 
 with test_tabs
 
@@ -74,4 +74,32 @@ test "a double click unpicks only one figure" {
   tab = open_game([planned(:sheep, 0, 0), planned(:poppy, 40, 0)])
   tab.double_click("Unpick the sheep")
   expect text_of(tab, ".queue b") == "Poppy"
+}
+
+test "lettering that runs out of floss waits for the heart, and is unpicked for all that it took" {
+  set_time_limit(120s)
+  the = Figure { ..queued(lettered("THE", :large, :blue), 0, 0), paid: 94 }
+  tab = open_game([the, planned(:heart, 30, 0)], floss: [(:blue, 20), (:cream, 1), (:red, 26)])
+  expect text_of(tab, ".short") == "27 short" and text_of(tab, "#spool-blue .short") == "27 short"
+  wait(10s)
+  expect text_of(tab, ".queue b") == "“THE”" and text_of(tab, ".count") == "20/47"
+  expect text_of(tab, ".state") == "needs blue"
+  tab.click("Unpick the lettering “THE”")
+  expect text_of(tab, "#purse") == "94 pennies" and text_of(tab, "#spool-blue b") == "20"
+  expect saved_game(tab).sampler.figures == [finished(:heart, 30, 0)]
+}
+
+test "the queue tells ornaments apart by their words or design, and has room for the widest" {
+  widest = "W".repeat(24)
+  tab = open_game([
+    queued(lettered(widest, :small, :violet), 0, 0),
+    queued(lettered("ADA", :large, :red), 0, 10),
+    queued(bordered(:zigzag, 9, :down, :red), 0, 20),
+    queued(bordered(:vine, 9, :down, :red), 9, 20),
+  ])
+  tab.resize(each(320, 1366), 768)
+  expect text_of(tab, ".queue b") == "“{widest}” | “ADA” | Zigzag border | Vine border"
+  expect not tab.overflows_horizontally(css(".queue"))
+  tab.click("Unpick the zigzag border")
+  expect text_of(tab, ".queue b") == "“{widest}” | “ADA” | Vine border"
 }

@@ -12,11 +12,12 @@ import ./rules/neighbors { mood_of }
 import ./session
 
 live moods = session.figures.map(figure => mood_of(figure, session.figures))
+live motifs = session.figures.map(figure => figure.placement.motif)
+live ornaments = (@motifs + (if hand.held is some(held) { [held.motif] } else { [] })).filter_map(motif => motif.as_ornament())
 
 pub fn animate(canvas: HTMLCanvasElement) {
   pen = canvas.get_context("2d", alpha: false) else return
-  stamps = Stamps()
-  var needle = Needle(), last_seconds = session.seconds
+  var stamps = Stamps(), needle = Needle(), last_seconds = session.seconds
   loop {
     is_calm = Window.matches_media("(prefers-reduced-motion: reduce)")
 
@@ -25,6 +26,7 @@ pub fn animate(canvas: HTMLCanvasElement) {
     needle.follow(session.under_needle, elapsed)
     last_seconds = session.seconds
 
+    stamps.stock(@ornaments)
     pen.draw_image(stamps.linen, 0, 0)
     if session.figures.is_empty() and hand.held is none { paint_invitation(pen, stamps) }
     paint_figures(pen, stamps, is_calm)

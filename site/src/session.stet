@@ -180,7 +180,9 @@ fn tick() {
   }
 }
 
+// An ornament doesn't come alive, so nothing marks its last stitch.
 fn celebrate(figure: Figure) {
+  if figure.placement.motif is :ornament(_) { return }
   cheer_for(figure, :finished)
   is_first =
     @figures.count(other => other.pattern() == figure.pattern() and other.is_finished()) == 1

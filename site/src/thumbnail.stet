@@ -1,12 +1,15 @@
 // A small picture of a motif.
 import ./rules/chart { Chart }
 import ./rules/motif { Motif }
+import ./rules/plot { cloth_width }
 import ./rules/threads { Color }
 
-pub view Thumbnail(motif: Motif) {
+// A long ornament would shrink to a hairline, so a thumbnail can show just its first squares.
+pub view Thumbnail(motif: Motif, longest: Int = cloth_width) {
   live chart = motif.chart()
+  live box = "0 0 {min(@chart.width, longest)} {min(@chart.height, longest)}"
 
-  <svg class="thumbnail" viewBox="0 0 {@chart.width} {@chart.height}" aria-hidden="true">
+  <svg class="thumbnail" viewBox={@box} aria-hidden="true">
     for color in @chart.colors() {
       <path d={outline(@chart, color)} fill={color.shade}/>
     }

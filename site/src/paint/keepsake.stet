@@ -17,10 +17,11 @@ pub data Label { title: Text, detail: Text }
 
 pub fn paint_keepsake(
   pen: CanvasRenderingContext2D,
-  stamps: Stamps,
+  edit stamps: Stamps,
   figures: [Figure],
   label: Label,
 ) {
+  stamps.stock(figures.filter_map(figure => figure.placement.motif.as_ornament()))
   paint_frame(pen)
   pen.save()
   pen.translate(border, border)

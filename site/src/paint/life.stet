@@ -26,7 +26,7 @@ pub fn paint_alive(
 
   pivot_x = if placement.is_mirrored { F64(plot.width) - habit.pivot.0 } else { habit.pivot.0 }
   angle = if placement.is_mirrored { -pose.angle } else { pose.angle }
-  layers = stamps.layers(placement)
+  layers = stamps.layers(pattern, placement.is_mirrored)
 
   pen.save()
   pen.translate(pixels(plot.left), pixels(plot.top))

@@ -2,7 +2,7 @@
 import browser
 import ../rules/chart { Cross }
 import ../rules/figure { Placement }
-import ../rules/motif { Motif }
+import ../rules/ornament { Ornament, Shape }
 import ../rules/patterns { Pattern }
 import ../rules/threads { Color }
 import ./linen { linen }
@@ -17,7 +17,8 @@ pub data Layers { still: HTMLCanvasElement, moving: HTMLCanvasElement }
 pub type Stamps {
   pub readonly linen: HTMLCanvasElement,
   crosses: List<HTMLCanvasElement>,
-  figures: Map<(Motif, Bool), Layers>,
+  figures: Map<(Pattern, Bool), Layers>,
+  ornaments: Map<(Shape, Color), HTMLCanvasElement> = Map(),
 }
 
 pub fn Stamps.new() -> Stamps {
@@ -25,7 +26,7 @@ pub fn Stamps.new() -> Stamps {
   for pattern in Pattern.all {
     for is_mirrored in [false, true] {
       placement = Placement { motif: :pattern(pattern), left: 0, top: 0, is_mirrored }
-      stamps.figures[(placement.motif, is_mirrored)] = Layers {
+      stamps.figures[(pattern, is_mirrored)] = Layers {
         still: stamps.layer(placement, false),
         moving: stamps.layer(placement, true),
       }
@@ -35,8 +36,20 @@ pub fn Stamps.new() -> Stamps {
   stamps
 }
 
-pub fn Stamps.layers(self, placement: Placement) -> Layers {
-  @figures.get((placement.motif, placement.is_mirrored)) else panic("a pattern has no stamp")
+// Ornaments are too many to paint ahead. This keeps stamps for just those that are about to show.
+pub fn Stamps.stock(edit self, ornaments: [Ornament]) {
+  var stocked = Map<(Shape, Color), HTMLCanvasElement>()
+  for ornament in ornaments {
+    key = (ornament.shape, ornament.color)
+    if stocked.has(key) { continue }
+    stocked[key] = @ornaments.get(key) else @layer(Placement { motif: :ornament(ornament), left: 0, top: 0 }, false)
+  }
+
+  @ornaments = stocked
+}
+
+pub fn Stamps.layers(self, pattern: Pattern, is_mirrored: Bool) -> Layers {
+  @figures.get((pattern, is_mirrored)) else panic("a pattern has no stamp")
 }
 
 pub fn Stamps.paint_cross(self, pen: CanvasRenderingContext2D, placement: Placement, cross: Cross) {
@@ -44,11 +57,18 @@ pub fn Stamps.paint_cross(self, pen: CanvasRenderingContext2D, placement: Placem
   pen.draw_image(@crosses[Int(cross.color)], pixels(at.column) - margin, pixels(at.row) - margin)
 }
 
-// Paints the whole pattern, standing still.
+// Paints the whole motif, standing still.
 pub fn Stamps.paint_whole(self, pen: CanvasRenderingContext2D, placement: Placement) {
-  layers = @layers(placement)
-  for layer in [layers.moving, layers.still] {
-    pen.draw_image(layer, pixels(placement.left) - margin, pixels(placement.top) - margin)
+  (x, y) = (pixels(placement.left) - margin, pixels(placement.top) - margin)
+  match placement.motif {
+    :pattern(pattern) => {
+      layers = @layers(pattern, placement.is_mirrored)
+      for layer in [layers.moving, layers.still] { pen.draw_image(layer, x, y) }
+    }
+    :ornament(ornament) => {
+      whole = @ornaments.get((ornament.shape, ornament.color)) else panic("an ornament has no stamp")
+      pen.draw_image(whole, x, y)
+    }
   }
 }
 
