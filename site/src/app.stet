@@ -10,6 +10,7 @@ import ./guide { Guide }
 import ./hand
 import ./help { Help }
 import ./keys
+import ./lettering_chooser { LetteringChooser }
 import ./masthead { Masthead }
 import ./note { Note }
 import ./queue { Queue }
@@ -46,6 +47,7 @@ view Page() {
     match sheets.open {
       some(:framing) => <Framing on.close={sheets.close()}/>
       some(:help) => <Help on.close={sheets.close()}/>
+      some(:lettering) => <LetteringChooser on.close={sheets.close()}/>
       none => {}
     }
     <dialog.ConfirmDialog/>

@@ -25,7 +25,34 @@
   transition: translate 0.12s, box-shadow 0.12s;
 }
 
-.pattern:hover {
+.ornaments {
+  display: grid;
+  grid-template-columns: 1fr 1fr;
+  gap: 0.3rem;
+  margin-top: 0.3rem;
+}
+
+.ornament {
+  display: flex;
+  align-items: center;
+  justify-content: center;
+  gap: 0.5rem;
+  height: 1.8rem;
+  border-radius: 5px;
+  background: var(--linen);
+  font-size: 0.85rem;
+  cursor: pointer;
+  transition: translate 0.12s, box-shadow 0.12s;
+}
+
+.sample {
+  display: flex;
+  width: 2.75rem;
+  height: 1rem;
+}
+
+.pattern:hover,
+.ornament:hover {
   translate: 0 -2px;
   box-shadow: 0 3px 6px #0004;
 }
@@ -80,6 +107,10 @@
     margin: -0.25rem;
     padding: 0.25rem;
     overflow-x: auto;
+  }
+
+  .ornament {
+    height: 2.75rem;
   }
 
   /* This keeps the hidden word "Locked" inside the row that scrolls. */

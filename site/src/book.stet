@@ -1,12 +1,15 @@
-// The pattern book, with a card for each pattern.
+// The pattern book, with a card for each pattern, and one for each kind of ornament.
 import icons { Icon }
 import ./guide
 import ./hand
+import ./rules/lettering { Lettering }
 import ./rules/motif { Motif }
+import ./rules/ornament { Ornament }
 import ./rules/patterns { Pattern }
 import ./rules/room { first_room }
 import ./rules/shop { is_on_sale, price_of }
 import ./session
+import ./sheets { Sheet }
 import ./thumbnail { Thumbnail }
 import ./words
 
@@ -19,7 +22,24 @@ pub view Book() {
     <div class="cards">
       for pattern in Pattern.all { <Card pattern={pattern}/> }
     </div>
+    <div class="ornaments">
+      <OrnamentCard label="Lettering" sheet={:lettering} sample={lettering_sample}/>
+    </div>
   </section>
+}
+
+const lettering_sample = Ornament(:lettering(Lettering { line: "ABC", size: :small }), :red)
+
+view OrnamentCard(label: Str, sheet: Sheet, sample: Ornament) {
+  fn choose() {
+    hand.put_back()
+    sheets.show(sheet)
+  }
+
+  <button class="plain ornament" aria-haspopup="dialog" on.click={choose()}>
+    <span class="sample"><Thumbnail motif={:ornament(sample)}/></span>
+    {label}
+  </button>
 }
 
 // A card can be picked up even if it can't be bought yet, to see where it would fit.

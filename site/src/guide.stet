@@ -22,7 +22,7 @@ pub view Guide() {
         {@next_step.text}
       }
     </p>
-    if hand.held is not none {
+    if hand.held is some(placement) {
       <div class="choices">
         <button
           class="primary small"
@@ -31,9 +31,11 @@ pub view Guide() {
         >
           "Stitch here"
         </button>
-        <button class="small" on.click={mirror()}>
-          <Icon name={icons.arrow_left_right}/>"Mirror"
-        </button>
+        if placement.motif is :pattern(_) {
+          <button class="small" on.click={mirror()}>
+            <Icon name={icons.arrow_left_right}/>"Mirror"
+          </button>
+        }
         <button class="small" on.click={hand.put_back()}>"Put back"</button>
       </div>
     }

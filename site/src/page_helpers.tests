@@ -3,7 +3,7 @@ import test_tabs { BrowserTab, TestColor, css, open_blank_tab }
 import ./paint/keepsake { border, picture_width }
 import ./rules/figure { Figure, Placement }
 import ./rules/game { Game }
-import ./rules/helpers { sampler_of }
+import ./rules/helpers { cloth_a, sampler_of }
 import ./rules/patterns { Pattern }
 import ./rules/plot { Plot, cloth_width }
 import ./rules/threads { Color }
@@ -46,6 +46,21 @@ pub fn click_square(tab: BrowserTab, column: Int, row: Int) {
 }
 
 pub fn choose(tab: BrowserTab, pattern: Pattern) { tab.click(css("#card-{pattern.name}")) }
+
+// Points where the held motif has this figure's top left square.
+pub fn hold_at(tab: BrowserTab, figure: Figure) {
+  middle = figure.plot().middle()
+  point_at_square(tab, middle.column, middle.row)
+}
+
+pub fn choose_color(tab: BrowserTab, color: Color) { tab.click(css("#color-{color.name}")) }
+
+// Cloth A of the tests' helpers, paused with 500 pennies.
+pub fn open_cloth_a(floss: [(Color, Int)] = []) -> BrowserTab {
+  tab = open_game(cloth_a, floss: floss, pennies: 500)
+  tab.click("Pause")
+  tab
+}
 
 pub fn placements(tab: BrowserTab) -> List<Placement> {
   saved_game(tab).sampler.figures.map(figure => figure.placement)

@@ -1,5 +1,5 @@
 // Which dialog is open over the page.
-pub type Sheet = framing | help
+pub type Sheet = framing | help | lettering
 
 pub var open: Sheet? = none
 

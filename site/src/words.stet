@@ -1,10 +1,14 @@
 // The sentences that the page uses about patterns and ornaments.
+import unicode
+import ./rules/alphabet { LetterSize }
+import ./rules/figure { Figure }
 import ./rules/game { Game, Refusal, bluebird_speed, ticks_a_second }
+import ./rules/lettering { LineFault }
 import ./rules/motif { Motif }
 import ./rules/neighbors { Mood, effect_of }
 import ./rules/pantry { shelf_size }
 import ./rules/patterns { Pattern }
-import ./rules/shop { missing_for, price_of }
+import ./rules/shop { missing_for, missing_for_color, pennies_a_cross, price_of }
 import ./rules/spinning { skein }
 import ./rules/threads { Color, recipe }
 
@@ -120,6 +124,33 @@ pub fn refusal(game: Game, motif: Motif, reason: Refusal) -> Text {
     :too_dear => "You're {pennies(price_of(figures, motif) - game.pantry.pennies)} short."
     :no_room => "It would overlap another figure there."
   }
+}
+
+// What a color costs in an ornament, or what it waits for.
+pub fn supply(figures: [Figure], color: Color) -> Text {
+  missing = missing_for_color(figures, color)
+  if missing.is_empty() { return "{color.label} costs {pennies(pennies_a_cross(color))} a cross." }
+  "{color.label} is locked. It waits for {listed(missing.map(one))} to be finished."
+}
+
+pub const line_rule = "A line may have A to Z, digits, spaces and . , ' - & ! ?"
+
+pub fn line_fault(fault: LineFault, size: LetterSize) -> Text {
+  match fault {
+    :empty => "Type something to stitch. {line_rule}"
+    :unknown(character) => "{quoted(character)} can't be stitched. {line_rule}"
+    :too_long(count) => "That's {count} characters, and a line of {size.name} ones has {size.longest} at most."
+  }
+}
+
+// A character that wouldn't show between quotes goes by its number.
+fn quoted(character: Str) -> Text {
+  codes = character.chars.list()
+  if codes.any(code => code != ' ' and unicode.is_printable(code) and not unicode.is_default_ignorable(code)) {
+    return "“{character}”"
+  }
+
+  "The unseen character {codes.map(code => "U+{u32(code).hex(4).upper_ascii()}").join(" ")}"
 }
 
 expect listed([]) == "" and listed(["a"]) == "a" and listed(["a", "b", "c"]) == "a, b and c"

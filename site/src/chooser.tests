@@ -1,0 +1,48 @@
+import test_tabs { css, open_tab }
+import ./page_helpers { choose_color, open_game, placements, text_of }
+import ./rules/helpers { cloth_a, finished }
+
+with test_tabs
+
+test "in a new game every color is locked" {
+  tab = open_tab("/")
+  tab.click("Lettering")
+  expect tab.count(css(".colors .locked")) == 12
+  expect text_of(tab, "#supply")
+    == "Red is locked. It waits for a sheep, a spinning wheel and a poppy to be finished."
+}
+
+test "red waits for a poppy and can't be bought, whatever is on its spool" {
+  tab = open_game(
+    [finished(:sheep, 0, 0), finished(:wheel, 20, 0)],
+    floss: [(:red, 29)],
+    pennies: 500,
+  )
+  tab.click("Lettering")
+  expect text_of(tab, ".colors label:not(.locked)") == "Cream | Brown"
+  expect text_of(tab, "#supply") == "Red is locked. It waits for a poppy to be finished."
+  tab.type("Your line", "THE")
+  tab.click("Pick it up")
+  tab.press("enter")
+  expect text_of(tab, "#guide") == "First finish a poppy, to supply its color."
+    and placements(tab).size == 2
+}
+
+test "teal and gold wait for a silk moth, and then cost 10 pennies a cross" {
+  tab = open_game(cloth_a)
+  tab.click("Lettering")
+  expect tab.count(css(".colors .locked")) == 2
+  for color in [Color.teal, :gold] {
+    choose_color(tab, color)
+    expect text_of(tab, "#supply")
+      == "{color.label} is locked. It waits for a silk moth to be finished."
+  }
+
+  tab.close()
+  later = open_game(cloth_a + [finished(:moth, 20, 42)])
+  later.click("Lettering")
+  later.type("Your line", "THE")
+  choose_color(later, :gold)
+  expect text_of(later, "#supply") == "Gold costs 10 pennies a cross."
+  expect text_of(later, ".facts li") == "17 × 7 squares | 47 gold | 470 pennies"
+}
