@@ -4,6 +4,7 @@ import widgets/toasts
 import widgets/tooltips
 import ./basket { Basket }
 import ./book { Book }
+import ./border_chooser { BorderChooser }
 import ./cloth { Cloth }
 import ./framing { Framing }
 import ./guide { Guide }
@@ -48,6 +49,7 @@ view Page() {
       some(:framing) => <Framing on.close={sheets.close()}/>
       some(:help) => <Help on.close={sheets.close()}/>
       some(:lettering) => <LetteringChooser on.close={sheets.close()}/>
+      some(:border) => <BorderChooser on.close={sheets.close()}/>
       none => {}
     }
     <dialog.ConfirmDialog/>

@@ -2,6 +2,7 @@
 import icons { Icon }
 import ./guide
 import ./hand
+import ./rules/border { Border }
 import ./rules/lettering { Lettering }
 import ./rules/motif { Motif }
 import ./rules/ornament { Ornament }
@@ -24,11 +25,13 @@ pub view Book() {
     </div>
     <div class="ornaments">
       <OrnamentCard label="Lettering" sheet={:lettering} sample={lettering_sample}/>
+      <OrnamentCard label="Border" sheet={:border} sample={border_sample}/>
     </div>
   </section>
 }
 
 const lettering_sample = Ornament(:lettering(Lettering { line: "ABC", size: :small }), :red)
+const border_sample = Ornament(:border(Border { design: :zigzag, length: 9, direction: :across }), :green)
 
 view OrnamentCard(label: Str, sheet: Sheet, sample: Ornament) {
   fn choose() {

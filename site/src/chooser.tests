@@ -1,6 +1,6 @@
-import test_tabs { css, open_tab }
-import ./page_helpers { choose_color, open_game, placements, text_of }
-import ./rules/helpers { cloth_a, finished }
+import test_tabs { BrowserTab, css, open_blank_tab, open_tab, wait }
+import ./page_helpers { choose_color, middle_of, open_game, placements, start_game, text_of }
+import ./rules/helpers { bordered, cloth_a, finished, lettered, queued }
 
 with test_tabs
 
@@ -45,4 +45,34 @@ test "teal and gold wait for a silk moth, and then cost 10 pennies a cross" {
   choose_color(later, :gold)
   expect text_of(later, "#supply") == "Gold costs 10 pennies a cross."
   expect text_of(later, ".facts li") == "17 × 7 squares | 47 gold | 470 pennies"
+}
+
+fn tap_and_stitch(tab: BrowserTab, column: Int, row: Int) {
+  expect not tab.overflows_horizontally(css("dialog"))
+  tab.tap("Pick it up")
+  wait(1s)
+  (x, y) = middle_of(tab, column, row)
+  tab.finger_down(css("#cloth"), x, y)
+  tab.finger_up()
+  wait(1s)
+  tab.tap("Stitch here")
+}
+
+test "on the narrowest phone, both kinds of ornament are chosen and placed by touch" {
+  set_time_limit(120s)
+  tab = open_blank_tab()
+  tab.add_touch_screen()
+  tab.resize(320, 640)
+  start_game(tab, cloth_a, [], 500)
+  tab.tap("Lettering")
+  tab.type("Your line", "the")
+  tab.tap("Small")
+  tap_and_stitch(tab, 50, 22)
+  tab.tap("Border")
+  tab.type("Length in squares", "96")
+  tap_and_stitch(tab, 10, 59)
+  expect placements(tab)[10..] == [
+    queued(lettered("THE", :small, :red), 45, 20).placement,
+    queued(bordered(:zigzag, 96, :across, :green), 0, 57).placement,
+  ]
 }

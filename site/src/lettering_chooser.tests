@@ -1,9 +1,9 @@
-import test_tabs { BrowserTab, becomes_true, css, open_blank_tab, open_tab, wait }
+import test_tabs { BrowserTab, css, wait }
 import ./page_helpers {
   choose, choose_color, hold_at, open_cloth_a, open_game, placements, rows_shown, saved_game,
   text_of,
 }
-import ./rules/helpers { cloth_a, finished, lettered, planned, queued }
+import ./rules/helpers { cloth_a, lettered, planned, queued }
 
 with test_tabs
 

@@ -16,12 +16,16 @@ pub fn open_game(
   pennies: Size = 0,
 ) -> BrowserTab {
   tab = open_blank_tab()
+  start_game(tab, figures, floss, pennies)
+  tab
+}
+
+pub fn start_game(tab: BrowserTab, figures: List<Figure>, floss: [(Color, Int)], pennies: Size) {
   tab.set_frame_rate(4)
   tab.visit("/")
   game = Game(sampler: sampler_of(figures, floss: floss), pennies: pennies)
   tab.store(:local, "sampler", json.encode(Save { game }), is_heard: false)
   tab.reload()
-  tab
 }
 
 pub fn saved_game(tab: BrowserTab) -> Game {

@@ -1,5 +1,5 @@
 // Which dialog is open over the page.
-pub type Sheet = framing | help | lettering
+pub type Sheet = framing | help | lettering | border
 
 pub var open: Sheet? = none
 

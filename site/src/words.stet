@@ -1,6 +1,7 @@
 // The sentences that the page uses about patterns and ornaments.
 import unicode
 import ./rules/alphabet { LetterSize }
+import ./rules/border { Direction, shortest }
 import ./rules/figure { Figure }
 import ./rules/game { Game, Refusal, bluebird_speed, ticks_a_second }
 import ./rules/lettering { LineFault }
@@ -141,6 +142,10 @@ pub fn line_fault(fault: LineFault, size: LetterSize) -> Text {
     :unknown(character) => "{quoted(character)} can't be stitched. {line_rule}"
     :too_long(count) => "That's {count} characters, and a line of {size.name} ones has {size.longest} at most."
   }
+}
+
+pub fn length_rule(direction: Direction) -> Text {
+  "A border going {direction.name} is from {shortest} to {direction.longest} squares long."
 }
 
 // A character that wouldn't show between quotes goes by its number.
