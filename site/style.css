@@ -110,7 +110,7 @@ body {
 }
 
 /* A laptop's window is wide but not tall, so the pattern book takes three rows in place of four. */
-@media (width >= 78rem) and (height < 48rem) {
+@media (width >= 78rem) and (height < 50rem) {
   .app {
     grid-template-columns: minmax(0, 1fr) 31rem;
   }

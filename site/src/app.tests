@@ -82,11 +82,12 @@ test "the page fits a phone, and the choices for a pattern don't run into the zo
 
 test "on a laptop's short window, the cloth, the basket and the queue are all in sight" {
   tab = open_game([])
-  tab.resize(1366, 680)
+  height = each(680, 768, 800)
+  tab.resize(1366, height)
   expect not tab.bounding_box(css("#guide")).overlaps(tab.bounding_box(css("h1")))
   for part in ["#cloth", ".basket", ".queue"] {
     box = tab.bounding_box(css(part))
-    expect box.y + box.height <= 680.0
+    expect box.y + box.height <= F64(height) - 15.0
   }
 }
 

@@ -12,9 +12,9 @@
 
 .sample {
   display: flex;
-  flex: 0 1 52px;
+  flex: 0 1 3.25rem;
   min-width: 0;
-  height: 12px;
+  height: 0.75rem;
 }
 
 .extent {

@@ -77,6 +77,7 @@ form :global(.options) {
 }
 
 .colors label {
+  position: relative;
   display: grid;
   grid-template-columns: auto;
   justify-items: center;
@@ -108,6 +109,24 @@ form :global(.options) {
 }
 
 .locked :global(svg) {
-  width: 0.85em;
-  height: 0.85em;
+  position: absolute;
+  top: 0.75rem;
+  left: calc(50% + 0.2rem);
+  width: 1.05rem;
+  height: 1.05rem;
+  padding: 0.15rem;
+  border-radius: 50%;
+  background: var(--paper);
+  color: var(--ink);
+}
+
+@media (width < 26rem) {
+  .chooser {
+    padding: 0.9rem;
+    font-size: 0.88rem;
+  }
+
+  .facts {
+    gap: 0.7rem;
+  }
 }

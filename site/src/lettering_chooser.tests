@@ -1,7 +1,6 @@
 import test_tabs { BrowserTab, css, wait }
 import ./page_helpers {
-  choose, choose_color, hold_at, open_cloth_a, open_game, placements, rows_shown, saved_game,
-  text_of,
+  choose, choose_color, hold_at, open_cloth_a, open_game, placements, rows_shown, text_of,
 }
 import ./rules/helpers { cloth_a, lettered, planned, queued }
 
@@ -83,6 +82,8 @@ test "a line that can't be stitched is refused with the reason, and can't be pic
   tab.type("Your line", "Home sweet home")
   expect shown(tab).starts_with("“HOME SWEET HOME” | 89 × 7 squares")
   expect text_of(tab, "#room") == "The cloth has no room for it."
+  tab.click("Pick it up")
+  expect text_of(tab, "#guide") == "This cloth has no room left for that lettering."
 }
 
 test "the preview has a square for each cross, in the chosen color" {
@@ -115,9 +116,11 @@ test "lettering that's put back costs nothing, and its choices are still there t
 
 test "a double click on Pick it up buys nothing on the cloth behind it" {
   tab = open_game(cloth_a[..4], pennies: 500)
+  tab.resize(1800, 1200)
   tab.click("Lettering")
   tab.type("Your line", "I")
   choose_color(tab, :blue)
+  expect tab.bounding_box("Pick it up").y + 50.0 < tab.bounding_box(css(".basket")).y
   tab.double_click("Pick it up")
   expect tab.is_visible("Put back") and placements(tab).size == 4
 }

@@ -51,7 +51,7 @@ view Row(figure: Figure) {
     <span class="count">"{figure.stitched}/{figure.size()}"</span>
     <button
       class="ghost icon small"
-      aria-label="Unpick the {words.name_of(figure.placement.motif)}"
+      aria-label="Unpick the {words.full_name(figure.placement.motif)}"
       data-tip="Unpick it, and get back its floss and pennies"
       on.click={session.unpick(figure.placement)}
     >

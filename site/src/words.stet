@@ -42,16 +42,21 @@ pub fn name_of(motif: Motif) -> Text {
   match motif {
     :pattern(pattern) => name(pattern)
     :ornament(ornament) => match ornament.shape {
-      :lettering(_) => "lettering {title(motif)}"
+      :lettering(_) => "lettering"
       :border(_) => title(motif).lower_ascii()
     }
   }
 }
 
+// Lettering's words are too long for the guide's line, but tell one button from another.
+pub fn full_name(motif: Motif) -> Text {
+  if motif.as_ornament()?.shape is some(:lettering(_)) { "lettering {title(motif)}" } else { name_of(motif) }
+}
+
 pub fn one_of(motif: Motif) -> Text {
   match motif {
     :pattern(pattern) => one(pattern)
-    :ornament(_) => "this {name_of(motif)}"
+    :ornament(_) => "that {name_of(motif)}"
   }
 }
 
