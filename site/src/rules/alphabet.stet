@@ -38,17 +38,17 @@ const large_sheet = """
   """
 
 const small_sheet = """
-  .#. ##. .## ##. ### ### .## #.# ### ..# #.# #.. #.#
+  .#. ##. .## ##. ### ### .## #.# ### ..# #.# #.. ###
   #.# #.# #.. #.# #.. #.. #.. #.# .#. ..# #.# #.. ###
-  ### ##. #.. #.# ### ##. #.# ### .#. ..# ##. #.. ###
+  ### ##. #.. #.# ### ##. #.# ### .#. ..# ##. #.. #.#
   #.# #.# #.. #.# #.. #.. #.# #.# .#. #.# #.# #.. #.#
   #.# ##. .## ##. ### #.. .## #.# ### .#. #.# ### #.#
 
-  ### .#. ##. .#. ##. .## ### #.# #.# #.# #.# #.# ###
+  ##. .#. ##. .#. ##. .## ### #.# #.# #.# #.# #.# ###
   #.# #.# #.# #.# #.# #.. .#. #.# #.# #.# #.# #.# ..#
-  #.# #.# ##. #.# ##. .#. .#. #.# #.# ### .#. .#. .#.
+  #.# #.# ##. #.# ##. .#. .#. #.# #.# #.# .#. .#. .#.
   #.# #.# #.. ##. #.# ..# .#. #.# #.# ### #.# .#. #..
-  #.# .#. #.. .## #.# ##. .#. ### .#. #.# #.# .#. ###
+  #.# .#. #.. .## #.# ##. .#. .## .#. ### #.# .#. ###
 
   ### .#. ##. ##. #.# ### .## ### ### ### ... ... .#.
   #.# ##. ..# ..# #.# #.. #.. ..# #.# #.# ... ... .#.
