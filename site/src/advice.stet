@@ -27,7 +27,7 @@ pub data Advice { text: Text, pattern: Pattern? = none }
 pub fn advice_for(figures: [Figure]) -> Advice {
   if has_finished(figures, :peacock) {
     return Advice {
-      text: "The peacock is finished. Fill what's left of the cloth, or save your sampler as it is.",
+      text: "The peacock is finished. Fill what's left with lettering and borders, or save your sampler as it is.",
     }
   }
 
@@ -46,7 +46,7 @@ pub fn advice_for(figures: [Figure]) -> Advice {
   }
 
   Advice {
-    text: "There's no room for the peacock on this cloth. Fill it as you like, and save your sampler.",
+    text: "There's no room for the peacock on this cloth. Fill it with lettering and borders, and save your sampler.",
   }
 }
 

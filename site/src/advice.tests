@@ -1,4 +1,4 @@
-import ./rules/helpers { cloth_a, finished, planned }
+import ./rules/helpers { bordered, cloth_a, finished, lettered, planned, queued, stitched }
 import ./rules/neighbors { mood_of }
 import ./rules/threads { recipe }
 
@@ -19,9 +19,11 @@ test "the advice is the first lesson that hasn't been placed" {
 // Which good holds a peacock up depends on the cloth, so no purchase is sure to help.
 test "on any cloth with a peacock under way, the advice sells nothing and agrees with the recipes" (
   others: List<Figure>,
+  has_lettering: Bool,
   at: u8,
 ) {
   var figures = others.filter(figure => figure.pattern() != :peacock or not figure.is_finished())
+  if has_lettering { figures.push(stitched(lettered("FOX", :small, :red), 40, 0)) }
   figures.insert(Int(at) % (figures.size + 1), planned(:peacock, 0, 0))
   advice = advice_for(figures)
   named = Pattern.all.filter(
@@ -41,6 +43,29 @@ test "nothing is advised that has no room" {
   }
 
   expect advice_for(figures).pattern is none
+}
+
+fn suggests_ornaments(figures: [Figure]) -> Bool {
+  text = advice_for(figures).text
+  text.contains("lettering") or text.contains("border")
+}
+
+test "ornaments are suggested only once the peacock is finished or has no room" {
+  var figures = List<Figure>()
+  for lesson in Lesson.all {
+    expect not suggests_ornaments(figures)
+    figures.push(planned(lesson.pattern, 0, 0))
+  }
+
+  expect not suggests_ornaments(figures) and suggests_ornaments([finished(:peacock, 0, 0)])
+  bands = [18, 39].map(top => queued(bordered(:vine, 96, :across, :green), 0, top))
+  expect suggests_ornaments(figures[..figures.size - 1] + bands)
+}
+
+test "an ornament isn't foreseen to help, frighten or be helped by anything" {
+  neighbors =
+    Pattern.all.filter(pattern => pattern != :peacock).map(pattern => finished(pattern, 0, 5))
+  expect foreseen(neighbors, queued(lettered("FOX", :small, :red), 0, 0)).is_empty()
 }
 
 test "a forecast counts neighbors that aren't finished yet, and puts harm before help" {

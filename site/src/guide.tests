@@ -27,7 +27,7 @@ test "the guide says what a queued peacock takes, and then that it's finished" {
   wait(2s)
   tab.click("Keep stitching")
   expect text_of(tab, "#guide")
-    == "The peacock is finished. Fill what's left of the cloth, or save your sampler as it is."
+    == "The peacock is finished. Fill what's left with lettering and borders, or save your sampler as it is."
 }
 
 test "a player is warned before putting a hen near the fox" {

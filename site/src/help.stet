@@ -2,6 +2,7 @@ import widgets/dialog
 import widgets/shortcuts
 import ./keys
 import ./rules/neighbors { reach }
+import ./rules/shop { pennies_a_cross }
 import ./rules/threads { Color }
 import ./words
 
@@ -29,6 +30,10 @@ pub view Help(on.close) {
       <li>
         <b>"Neighbors matter, within {reach} squares. "</b>
         "A green line means that one helps the other. A red one means a frightened hen."
+      </li>
+      <li>
+        <b>"Lettering and borders are ornaments. "</b>
+        "Choose one in the pattern book, in a color that your cloth can supply, for {pennies_a_cross(:red)} pennies a cross, or {pennies_a_cross(:gold)} in teal or gold. It's placed and stitched like any figure, but can't be mirrored and never comes alive."
       </li>
     </ul>
     <p>

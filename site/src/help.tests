@@ -19,3 +19,12 @@ test "every tip that the focus can't reach is also in the help" {
   for text in tab.texts(css(".help li, .help p")) { unexplained.add(":not([data-tip=\"{text}\"])") }
   expect tab.count(css(unexplained)) == 0
 }
+
+test "the help explains ornaments, and what they cost" {
+  tab = open_game([])
+  tab.press("?")
+  expect tab.texts(css(".help li")).any(
+    text => text.starts_with("Lettering and borders")
+      and text.contains("2 pennies a cross, or 10 in teal or gold")
+  )
+}
