@@ -1,7 +1,12 @@
 import test_tabs { css, open_tab, wait }
-import ./page_helpers { choose, click_square, open_game, placements, saved_game, text_of }
-import ./rules/helpers { finished }
+import ./page_helpers {
+  choose, click_square, hold_at, open_cloth_a, open_game, placements, rows_pictured, saved_game,
+  small_the, text_of,
+}
+import ./rules/figure { Figure }
+import ./rules/helpers { bordered, finished, lettered, stitched }
 import ./rules/patterns { Pattern }
+import ./rules/plot { Plot }
 
 with test_tabs
 
@@ -21,6 +26,40 @@ test "a new player stitches the five starters, and then a hen from floss that th
   wait(10s)
   expect tab.is_visible("The cloth, with 6 finished figures")
   expect saved_game(tab).pantry.pennies > 0
+}
+
+test "lettering and a border are bought and finished, outlast an erased save, and are in the picture" {
+  set_time_limit(120s)
+  the = stitched(lettered("THE", :small, :red), 45, 20)
+  zigzag = stitched(bordered(:zigzag, 96, :across, :green), 0, 57)
+  tab = open_cloth_a(floss: [(:red, 29), (:green, 96)])
+  tab.click("Lettering")
+  tab.type("Your line", "the")
+  tab.click("Small")
+  tab.click("Pick it up")
+  hold_at(tab, the)
+  tab.press("enter")
+  tab.click("Border")
+  tab.type("Length in squares", "96")
+  tab.click("Pick it up")
+  hold_at(tab, zigzag)
+  tab.press("enter")
+  tab.click("Hurry")
+  tab.click("Resume")
+  wait(8s)
+
+  tab.store(:local, "sampler", none, is_heard: false)
+  tab.reload()
+  expect saved_game(tab).sampler.figures[10..]
+    == [Figure { ..the, paid: 58 }, Figure { ..zigzag, paid: 192 }]
+  expect tab.count(css(".queue button")) == 0
+  tab.click("Save picture")
+  wait(1s)
+  expect tab.attribute(css("#keepsake"), "aria-label")
+    == "A Living Sampler: 12 figures · 778 crosses"
+  expect rows_pictured(tab, the.plot(), :red) == small_the
+  expect rows_pictured(tab, Plot { ..zigzag.plot(), left: 90, width: 6 }, :green)
+    == ["..#...", ".#.#.#", "#...#."]
 }
 
 test "hurrying runs the game at three times the pace" {

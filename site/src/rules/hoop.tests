@@ -90,3 +90,14 @@ test "a tab doesn't follow a save whose finished lettering says something else" 
     expect not hoop.follow(hoop_of("first", [stitched(other, 0, 0)]).to_save(""))
   }
 }
+
+test "ornaments are read from a save that's written out by hand" {
+  saved = [
+    `[{"placement":{"ornament":{"shape":{"lettering":{"line":"THE","size":"small"}},"color":"red"},`,
+    `"left":45,"top":20},"paid":0,"stitched":29},`,
+    `{"placement":{"ornament":{"shape":{"border":{"design":"vine","length":9,"direction":"down"}},`,
+    `"color":"gold"},"left":0,"top":5},"paid":0}]`,
+  ].join("")
+  expect json.decode<List<Figure>>(saved)
+    == [stitched(lettered("THE", :small, :red), 45, 20), queued(bordered(:vine, 9, :down, :gold), 0, 5)]
+}

@@ -4,9 +4,11 @@ import json
 import sha256
 import ./figure { Placement }
 import ./game { Game, ticks_a_second }
+import ./helpers { bordered, queued }
 import ./patterns { Pattern, starters }
 import ./room { first_room }
 import ./shop { has_finished }
+import ./threads { Color }
 
 // A player has to leave room for the peacock, and this one keeps the last corner.
 const peacocks_corner = Placement { motif: :pattern(:peacock), left: 67, top: 36 }
@@ -65,7 +67,15 @@ test "a game with no ornament plays out cross for cross as it always has, and is
     == (15140, "5866bd2f08745f4c3376e93e6c7efc55c22763d409aa4fabb64d734420f76e12")
 }
 
-type Move = buy(Pattern) | unpick(u8) | wait(u8)
+type Move = buy(Pattern) | adorn(Color, u8) | unpick(u8) | wait(u8)
+
+test "pennies and starter floss that go on an ornament as soon as they can don't end the game" {
+  var game = Game()
+  expect play(edit game, [:sheep, :wheel])
+  expect game.buy(queued(bordered(:zigzag, 18, :across, :brown), 0, 57).placement) is none
+  expect game.pantry.pennies == 0
+  expect play(edit game, [:cornflower, :marigold, :poppy, :hen])
+}
 
 test "however the opening is played, the queue gets finished and a hen can still be had" (
   moves: [Move; 12],
@@ -75,6 +85,11 @@ test "however the opening is played, the queue gets finished and a hen can still
     match move {
       // The first seven patterns are those that an opening can reach.
       :buy(pattern) => _ = try_to_buy(edit game, Pattern.all[Int(pattern) % 7])
+      // An ornament may take any pennies, and any floss that's on sale. It keeps to its own rows.
+      :adorn(color, pick) => {
+        border = bordered(:zigzag, 4 + Int(pick) % 26, :across, color)
+        _ = game.buy(queued(border, 0, 48 + 3 * (Int(pick) % 4)).placement)
+      }
       :unpick(at) => if game.sampler.figures.get(Int(at) % 4) is some(figure) {
         _ = game.unpick(copy figure.placement)
       }
