@@ -31,7 +31,9 @@ pub view Book() {
 }
 
 const lettering_sample = Ornament(:lettering(Lettering { line: "ABC", size: :small }), :red)
-const border_sample = Ornament(:border(Border { design: :zigzag, length: 9, direction: :across }), :green)
+
+const border_sample =
+  Ornament(:border(Border { design: :zigzag, length: 9, direction: :across }), :green)
 
 view OrnamentCard(label: Str, sheet: Sheet, sample: Ornament) {
   fn choose() {

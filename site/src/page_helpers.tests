@@ -89,12 +89,23 @@ pub fn rows_pictured(tab: BrowserTab, plot: Plot, color: Color) -> List<Text> {
   rows_on(tab, "#keepsake", border * scale, 20.0 * scale, plot, color)
 }
 
-fn rows_on(tab: BrowserTab, canvas: Str, margin: F64, side: F64, plot: Plot, color: Color) -> List<Text> {
+fn rows_on(
+  tab: BrowserTab,
+  canvas: Str,
+  margin: F64,
+  side: F64,
+  plot: Plot,
+  color: Color,
+) -> List<Text> {
   var rows = List<Text>()
   for row in plot.top..plot.bottom() {
     var marks = ""
     for column in plot.left..plot.right() {
-      seen = tab.color_at(css(canvas), margin + (F64(column) + 0.5) * side, margin + (F64(row) + 0.5) * side)
+      seen = tab.color_at(
+        css(canvas),
+        margin + (F64(column) + 0.5) * side,
+        margin + (F64(row) + 0.5) * side,
+      )
       marks.add(if is_shade(seen, color.shade, within: 40) { "#" } else { "." })
     }
 
@@ -104,7 +115,9 @@ fn rows_on(tab: BrowserTab, canvas: Str, margin: F64, side: F64, plot: Plot, col
   rows
 }
 
-pub const small_the: List<Text> = ["###.#.#.###", ".#..#.#.#..", ".#..###.###", ".#..#.#.#..", ".#..#.#.###"]
+pub const small_the: List<Text> = [
+  "###.#.#.###", ".#..#.#.#..", ".#..###.###", ".#..#.#.#..", ".#..#.#.###",
+]
 
 pub fn is_shade(seen: TestColor, shade: Str, within: Int) -> Bool {
   for at, channel in [seen.r, seen.g, seen.b] {

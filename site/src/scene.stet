@@ -13,7 +13,10 @@ import ./session
 
 live moods = session.figures.map(figure => mood_of(figure, session.figures))
 live motifs = session.figures.map(figure => figure.placement.motif)
-live ornaments = (@motifs + (if hand.held is some(held) { [held.motif] } else { [] })).filter_map(motif => motif.as_ornament())
+
+live ornaments = (@motifs + (if hand.held is some(held) { [held.motif] } else { [] })).filter_map(
+  motif => motif.as_ornament()
+)
 
 pub fn animate(canvas: HTMLCanvasElement) {
   pen = canvas.get_context("2d", alpha: false) else return

@@ -50,7 +50,11 @@ pub fn name_of(motif: Motif) -> Text {
 
 // Lettering's words are too long for the guide's line, but tell one button from another.
 pub fn full_name(motif: Motif) -> Text {
-  if motif.as_ornament()?.shape is some(:lettering(_)) { "lettering {title(motif)}" } else { name_of(motif) }
+  if motif.as_ornament()?.shape is some(:lettering(_)) {
+    "lettering {title(motif)}"
+  } else {
+    name_of(motif)
+  }
 }
 
 pub fn one_of(motif: Motif) -> Text {
@@ -135,7 +139,10 @@ pub fn refusal(game: Game, motif: Motif, reason: Refusal) -> Text {
 // What a color costs in an ornament, or what it waits for.
 pub fn supply(figures: [Figure], color: Color) -> Text {
   missing = missing_for_color(figures, color)
-  if missing.is_empty() { return "{color.label} costs {pennies(pennies_a_cross(color))} a cross." }
+  if missing.is_empty() {
+    return "{color.label} costs {pennies(pennies_a_cross(color))} a cross."
+  }
+
   "{color.label} is locked. It waits for {listed(missing.map(one))} to be finished."
 }
 
@@ -145,7 +152,8 @@ pub fn line_fault(fault: LineFault, size: LetterSize) -> Text {
   match fault {
     :empty => "Type something to stitch. {line_rule}"
     :unknown(character) => "{quoted(character)} can't be stitched. {line_rule}"
-    :too_long(count) => "That's {count} characters, and a line of {size.name} ones has {size.longest} at most."
+    :too_long(count) =>
+      "That's {count} characters, and a line of {size.name} ones has {size.longest} at most."
   }
 }
 
@@ -156,7 +164,9 @@ pub fn length_rule(direction: Direction) -> Text {
 // A character that wouldn't show between quotes goes by its number.
 fn quoted(character: Str) -> Text {
   codes = character.chars.list()
-  if codes.any(code => code != ' ' and unicode.is_printable(code) and not unicode.is_default_ignorable(code)) {
+  if codes.any(
+    code => code != ' ' and unicode.is_printable(code) and not unicode.is_default_ignorable(code)
+  ) {
     return "“{character}”"
   }
 

@@ -42,7 +42,8 @@ pub fn Stamps.stock(edit self, ornaments: [Ornament]) {
   for ornament in ornaments {
     key = (ornament.shape, ornament.color)
     if stocked.has(key) { continue }
-    stocked[key] = @ornaments.get(key) else @layer(Placement { motif: :ornament(ornament), left: 0, top: 0 }, false)
+    stocked[key] = @ornaments.get(key)
+      else @layer(Placement { motif: :ornament(ornament), left: 0, top: 0 }, false)
   }
 
   @ornaments = stocked
@@ -66,7 +67,8 @@ pub fn Stamps.paint_whole(self, pen: CanvasRenderingContext2D, placement: Placem
       for layer in [layers.moving, layers.still] { pen.draw_image(layer, x, y) }
     }
     :ornament(ornament) => {
-      whole = @ornaments.get((ornament.shape, ornament.color)) else panic("an ornament has no stamp")
+      whole =
+        @ornaments.get((ornament.shape, ornament.color)) else panic("an ornament has no stamp")
       pen.draw_image(whole, x, y)
     }
   }

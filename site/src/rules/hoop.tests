@@ -98,6 +98,8 @@ test "ornaments are read from a save that's written out by hand" {
     `{"placement":{"ornament":{"shape":{"border":{"design":"vine","length":9,"direction":"down"}},`,
     `"color":"gold"},"left":0,"top":5},"paid":0}]`,
   ].join("")
-  expect json.decode<List<Figure>>(saved)
-    == [stitched(lettered("THE", :small, :red), 45, 20), queued(bordered(:vine, 9, :down, :gold), 0, 5)]
+  expect json.decode<List<Figure>>(saved) == [
+    stitched(lettered("THE", :small, :red), 45, 20),
+    queued(bordered(:vine, 9, :down, :gold), 0, 5),
+  ]
 }
