@@ -113,6 +113,9 @@ pub fn Game.tick(edit self) -> News {
     figures.has(harvest.figure) and harvest.figure.is_finished() and ledger.fits_job(harvest)
   }
 
+  // An ornament produces nothing.
+  claim every harvest in result.harvests { harvest.figure.placement.motif is :pattern(_) }
+
   // A hen near a finished fox produces nothing.
   claim every harvest in result.harvests {
     every fox in figures {

@@ -169,7 +169,16 @@ pub fn Sampler.stitch(edit self) -> Size? {
   cross = @figures[at].next_cross() else panic("the needle chose a finished figure")
   @spools[cross.color] = @floss(cross.color) - 1
   @figures[at].stitched += 1
+  proof one_more_length((old @figures)[at], @figures[at])
   at
+}
+
+proof fn one_more_length(before: Figure, after: Figure) {
+  require after.placement == before.placement and after.stitched == before.stitched + 1
+  claim every color: Color {
+    after.used(color)
+      == before.used(color) + (if before.next_cross()?.color == color { 1 } else { 0 })
+  }
 }
 
 // One figure has gained its next cross, for one length of that cross's color, and that is all.

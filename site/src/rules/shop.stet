@@ -34,6 +34,7 @@ pub fn price_of(figures: [Figure], motif: Motif) -> Size {
 // The figures that have yet to be finished before this color can be spun.
 pub fn missing_for_color(figures: [Figure], color: Color) -> List<Pattern> {
   claim if result.is_empty() { can_spin(figures, color) }
+  claim if can_spin(figures, color) { result.is_empty() }
 
   jobs: List<Job> = recipe(color).map(good => Job.grow(good)) + [Job.spin]
 
@@ -73,6 +74,24 @@ pub fn is_on_sale(figures: [Figure], motif: Motif) -> Bool {
     every color in motif.chart().colors() { can_spin(figures, color) }
   }
 
+  // And nothing else is held back.
+  claim if is_first_starter(figures, motif)
+      or (every color in motif.chart().colors() { can_spin(figures, color) }) {
+    result
+  }
+
+  claim if motif is :ornament(ornament) { result == can_spin(figures, ornament.color) }
+
+  // An ornament takes its own color, and no other.
+  prove motif.chart().colors().has(motif.chart().crosses[0].color)
+  prove if motif is :ornament(ornament) {
+    every cross in motif.chart().crosses { cross.color == ornament.color }
+  }
+
+  prove if motif is :ornament(ornament) {
+    every color in motif.chart().colors() { color == ornament.color }
+  }
+
   missing_for(figures, motif).is_empty()
 }
 
@@ -83,11 +102,11 @@ fn is_first_starter(figures: [Figure], motif: Motif) -> Bool {
   motif is :pattern(pattern) and starters.has(pattern) and copies(figures, pattern) == 0
 }
 
-spec fn can_spin(figures: [Figure], color: Color) -> Bool {
+pub spec fn can_spin(figures: [Figure], color: Color) -> Bool {
   has_worker(figures, :spin) and every good in recipe(color) { has_worker(figures, :grow(good)) }
 }
 
-spec fn has_worker(figures: [Figure], job: Job) -> Bool {
+pub spec fn has_worker(figures: [Figure], job: Job) -> Bool {
   any figure in figures { figure.is_finished() and figure.job() == job }
 }
 
