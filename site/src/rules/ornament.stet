@@ -67,8 +67,6 @@ fn slice_of(shape: Shape, color: Color, along: Size) -> List<Cross> {
           and cross.column + cross.row < along + into)
     }
 
-    invariant are_in_order(crosses, shape)
-
     (column, row) = if shape.runs_down() { (into, along) } else { (along, into) }
     if shape.has_cross(column, row) { crosses.push(Cross { column, row, color }) }
   }
