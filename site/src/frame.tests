@@ -1,6 +1,6 @@
 import random { Rng }
 import test_tabs { BrowserTab, css, wait }
-import ./page_helpers { choose, open_game, placements, text_of }
+import ./page_helpers { choose, open_cloth_a, open_game, placements, text_of }
 import ./rules/figure { Placement }
 import ./rules/helpers { planned }
 import ./rules/patterns { starters }
@@ -178,4 +178,21 @@ test "however the cloth is zoomed and panned, a press buys a pattern just if it'
     expect sights.find_where(sight => sight.shows(placements(tab)[0])) == sights.size - 1
     tab.click(css(".queue button"))
   }
+}
+
+test "a border that's four frames long is brought back from its far end, and can then be bought" {
+  set_time_limit(120s)
+  tab = open_cloth_a()
+  tab.click("Border")
+  tab.type("Length in squares", "96")
+  tab.click("Pick it up")
+  zoom_in(tab, 2)
+  for _ in 0..2 { drag_cloth(tab, 0.9, 0.0) }
+  expect sight_of(tab).right < 25.0
+  tab.click("Stitch here")
+  expect placements(tab).size == 10
+  wait(1s)
+  sight = sight_of(tab)
+  tab.click("Stitch here")
+  expect placements(tab).size == 11 and sight.shows(placements(tab)[10])
 }

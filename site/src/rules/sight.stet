@@ -24,7 +24,13 @@ fn span_in_view(middle: F64, scale: F64, squares: Int) -> (Int, Int) {
 }
 
 // Pans no further than it takes to show all of a plot, or to fill the frame with one that's larger.
+// A long ornament can fill it with just one end, so this then goes on until its middle shows.
 pub fn panned_to(zoom: Zoom, plot: Plot) -> Zoom {
+  middle = Plot { left: plot.middle().column, top: plot.middle().row, width: 1, height: 1 }
+  slid_to(slid_to(zoom, plot), middle)
+}
+
+fn slid_to(zoom: Zoom, plot: Plot) -> Zoom {
   x = slid(zoom.x, zoom.scale, plot.left, plot.right(), cloth_width)
   y = slid(zoom.y, zoom.scale, plot.top, plot.bottom(), cloth_height)
   Zoom(scale: zoom.scale, x: x, y: y)
@@ -51,6 +57,21 @@ test "panning brings any pattern's middle into view at the same zoom, and keeps 
   var zoom = Zoom(scale: scale)
   for (pattern, column, row) in visits {
     plot = centered(:pattern(pattern), Square { column: column % 96, row: row % 60 }).plot()
+    zoom = panned_to(zoom, plot)
+    expect squares_in_view(zoom).has(plot.middle()) and zoom.scale == scale
+    for middle in [zoom.x, zoom.y] { expect (middle - 0.5).abs() + 0.5 / scale < 0.500001 }
+  }
+}
+
+test "panning brings in the middle of a plot of any size, even one that's several frames long" (
+  visits: List<(u8, u8, u8, u8)>,
+  eighths: u8,
+) {
+  scale = 1.0 + F64(eighths % 25) / 8.0
+  var zoom = Zoom(scale: scale)
+  for (across, down, column, row) in visits {
+    (width, height) = (96 - Int(across) % 96, 60 - Int(down) % 60)
+    plot = Plot { left: Int(column) % (97 - width), top: Int(row) % (61 - height), width, height }
     zoom = panned_to(zoom, plot)
     expect squares_in_view(zoom).has(plot.middle()) and zoom.scale == scale
     for middle in [zoom.x, zoom.y] { expect (middle - 0.5).abs() + 0.5 / scale < 0.500001 }
