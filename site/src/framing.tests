@@ -135,3 +135,15 @@ test "an open picture holds still between last stitches" {
   wait(2s)
   expect tab.attribute(css("#keepsake"), "aria-label") == opened
 }
+
+test "the finished sampler waits to be shown until a line has been typed" {
+  tab = open_game([Figure { ..planned(:peacock, 0, 0), stitched: 377 }], floss: [(:gold, 12)])
+  tab.click("Lettering")
+  wait(3s)
+  tab.press("a")
+  expect tab.value("Your line") == "a" and not tab.is_visible("Your sampler is complete")
+  tab.click("Close")
+  expect tab.is_visible("Your sampler is complete")
+  tab.click("Keep stitching")
+  expect tab.count(css("dialog")) == 0
+}

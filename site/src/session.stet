@@ -186,7 +186,7 @@ fn celebrate(figure: Figure) {
   cheer_for(figure, :finished)
   is_first =
     @figures.count(other => other.pattern() == figure.pattern() and other.is_finished()) == 1
-  if is_first and figure.pattern() == :peacock { sheets.show(:framing) }
+  if is_first and figure.pattern() == :peacock { sheets.show_unasked(:framing) }
   unlocked = unlocked_by(@figures, figure).map(words.name)
   if not unlocked.is_empty() { toasts.show("Now on sale: {words.listed(unlocked)}.") }
 }
