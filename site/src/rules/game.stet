@@ -4,7 +4,7 @@ import ./figure { Figure, Placement }
 import ./ledger
 import ./neighbors { are_near, mood_of }
 import ./pantry { Pantry, shelf_size }
-import ./sampler { Sampler, keeps_finished, keeps_needle }
+import ./sampler { Sampler, is_moved, keeps_finished, keeps_needle }
 import ./shop { is_on_sale, price_of }
 import ./spinning { color_to_spin, skein }
 import ./threads { Color, Good }
@@ -22,7 +22,7 @@ pub type Game {
   pub readonly ticks: Size,
 }
   claim every method { keeps_finished(old @sampler, @sampler) }
-  claim every method except [tick] { keeps_needle(old @sampler, @sampler) }
+  claim every method except [tick, move] { keeps_needle(old @sampler, @sampler) }
   // Only a tick makes anything. Otherwise pennies and floss just move into figures, or back.
   claim every pub method except [tick] { ledger.has_same_wealth(old self, self) }
 
@@ -72,6 +72,24 @@ pub fn Game.buy(edit self, placement: Placement) -> Refusal? {
   paid = price_of(@sampler.figures, placement.motif)
   if @sampler.place(placement, paid) { @pantry.pennies -= paid }
   none
+}
+
+// Moves a queued figure for free, or returns false if it can't go there.
+pub fn Game.move(edit self, from: Placement, to: Placement) -> Bool {
+  spec figures = old @sampler.figures
+  claim result
+    == ((any figure in figures { figure.placement == from and not figure.is_finished() })
+      and to.motif == from.motif
+      and to.plot().is_on_cloth()
+      and every other in figures {
+        other.placement == from or not other.plot().overlaps(to.plot())
+      })
+
+  claim if result { is_moved(old @sampler, @sampler, from, to) } else { identical(self, old self) }
+  claim @sampler.needle == old @sampler.needle
+  claim identical(@pantry, old @pantry) and @ticks == old @ticks
+
+  @sampler.move(from, to)
 }
 
 // Takes an unfinished figure off the cloth, and gives back its floss and what was paid for it.

@@ -3,6 +3,7 @@ import ./helpers {
   bordered, cloth_a, finished, game_of, lettered, planned, queued, sampler_of, stitched,
 }
 import ./motif { Motif }
+import ./plot { Square }
 import ./room { first_room }
 
 fn after(seconds: Int, take game: Game) -> Game {
@@ -156,6 +157,54 @@ test "finished ornaments make no difference to ten minutes of pennies, goods and
   expect Color.all.all(color => adorned.sampler.floss(color) == plain.sampler.floss(color))
 }
 
+test "a figure is moved for free, even onto its own old place, with its crosses, price and turn" {
+  the = Figure { ..queued(lettered("THE", :large, :red), 0, 0), paid: 94, stitched: 11 }
+  heart = planned(:heart, 45, 18)
+  moved = Figure { ..the, placement: Placement { ..the.placement, left: 1 } }
+  var game = game_of(cloth_a + [the, heart], floss: [(:red, 5)], goods: [:wool])
+  expect game.move(the.placement, moved.placement)
+  expect game == game_of(cloth_a + [moved, heart], floss: [(:red, 5)], goods: [:wool])
+  expect game.unpick(the.placement) is none and game.unpick(moved.placement) == moved
+  expect game.pantry.pennies == 94 and game.sampler.floss(:red) == 16
+}
+
+test "a move is refused onto another figure or off the cloth, and only a queued figure has one" {
+  (the, heart) = (queued(lettered("THE", :large, :red), 1, 0), planned(:heart, 45, 18))
+  before = game_of(cloth_a + [the, heart])
+  for (from, to) in [
+    (the.placement, Placement { ..the.placement, left: 12, top: 8 }),
+    (the.placement, Placement { ..the.placement, left: 40, top: 18 }),
+    (heart.placement, planned(:heart, 90, 54).placement),
+    (heart.placement, planned(:heart, 89, 55).placement),
+    (heart.placement, planned(:poppy, 89, 40).placement),
+    (planned(:heart, 46, 18).placement, planned(:heart, 89, 54).placement),
+    (finished(:hen, 35, 6).placement, finished(:hen, 36, 6).placement),
+  ] {
+    var game = copy before
+    expect not game.move(from, to) and game == before
+  }
+}
+
+test "the needle stays with a figure that's moved, although an earlier one has its color" {
+  the = Figure { ..queued(lettered("THE", :large, :blue), 0, 0), stitched: 20 }
+  var game = game_of([the, planned(:heart, 20, 0)], floss: [(:cream, 1), (:red, 26)])
+  while game.sampler.figures[1].stitched < 5 { _ = game.tick() }
+  game.sampler.add_floss(:blue, 27)
+  expect game.move(planned(:heart, 20, 0).placement, planned(:heart, 40, 30).placement)
+  served = List.filled_by(200, _ => game.tick()).filter_map(news => news.stitched?.placement.left)
+  expect served == List.filled(22, 40) + List.filled(27, 0)
+}
+
+test "crosses that are made before a move go with it, and the needle makes the next one there" {
+  the = queued(lettered("THE", :large, :red), 0, 0)
+  moved = Placement { ..the.placement, left: 45, top: 18 }
+  var game = after(2, game_of(cloth_a + [the], floss: [(:red, 100)]))
+  expect game.sampler.figures.last() == Figure { ..the, stitched: 12 }
+  expect game.move(the.placement, moved)
+  expect List.filled_by(4, _ => game.tick()).filter_map(news => news.stitched)
+    == [Figure { ..the, placement: moved, stitched: 13 }]
+}
+
 // A plain model of the needle's rule, which remembers who got the cross at the last turn.
 type Model { figures: List<Figure>, floss: Map<Color, Int>, last_served: Placement? = none }
 
@@ -174,11 +223,39 @@ fn Model.take_turn(edit self) {
   }
 }
 
+// A move needs every square of its new place to be on the cloth, and in no other figure's place.
+fn Model.move(edit self, at: Size, to: Placement) -> Bool {
+  if @figures[at].is_finished() { return false }
+  others = (@figures[..at] + @figures[at + 1..]).map(figure => figure.plot())
+  for column in to.left..to.left + to.chart().width {
+    for row in to.top..to.top + to.chart().height {
+      if column >= 96 or row >= 60 or others.any(plot => plot.has(Square { column, row })) {
+        return false
+      }
+    }
+  }
+
+  if @last_served == @figures[at].placement { @last_served = to }
+  @figures[at].placement = to
+  true
+}
+
 // Without a bluebird, the needle's turns are at these ticks of each second.
 const turns = [0, 4, 7, 10, 14, 17]
 
 type Few = Int where 1 <= it <= 4
-type Event = cream(Few) | red(Few) | heart | sheep | lettering | border | unpick(Few) | reload
+type Step = Int where -20 <= it <= 20
+
+type Event =
+  | cream(Few)
+  | red(Few)
+  | heart
+  | sheep
+  | lettering
+  | border
+  | move(nth: Few, across: Step, down: Step, is_mirrored: Bool)
+  | unpick(Few)
+  | reload
 
 test "whatever happens between its turns, the needle serves the figures that a model does" (
   steps: [(Event, u8); 30],
@@ -207,6 +284,21 @@ test "whatever happens between its turns, the needle serves the figures that a m
         if first_room(taken, motif) is some(placement) {
           expect game.buy(placement) is none
           model.figures.push(Figure { placement, paid: 0 })
+        }
+      }
+      :move(nth, across, down, is_mirrored) => {
+        at = suppliers.size + nth - 1
+        if model.figures.get(at)?.placement is some(from) {
+          to = Placement {
+            motif: from.motif,
+            left: (from.left + across).floor_mod(96),
+            top: (from.top + down).floor_mod(60),
+            is_mirrored: is_mirrored and from.motif is :pattern(_),
+          }
+
+          expect game.move(from, to) == model.move(at, to)
+          expect game.sampler.figures.map(figure => figure.placement)
+            == model.figures.map(figure => figure.placement)
         }
       }
       :unpick(nth) => {

@@ -55,11 +55,17 @@ pub fn Hoop.write_over(self, edit save: Save, tab: Str) {
   save = ours
 }
 
-// These three do just what the game's own methods do, so its claims hold of them too.
+// These four do just what the game's own methods do, so its claims hold of them too.
 pub fn Hoop.buy(edit self, placement: Placement) -> Refusal? {
   claim identical((@game, result), after_buying(old @game, placement))
 
   @game.buy(placement)
+}
+
+pub fn Hoop.move(edit self, from: Placement, to: Placement) -> Bool {
+  claim identical((@game, result), after_moving(old @game, from, to))
+
+  @game.move(from, to)
 }
 
 pub fn Hoop.unpick(edit self, placement: Placement) -> Figure? {
@@ -78,6 +84,11 @@ pub fn Hoop.tick(edit self) -> News {
 fn after_buying(take game: Game, placement: Placement) -> (Game, Refusal?) {
   refusal = game.buy(placement)
   (game, refusal)
+}
+
+fn after_moving(take game: Game, from: Placement, to: Placement) -> (Game, Bool) {
+  has_moved = game.move(from, to)
+  (game, has_moved)
 }
 
 fn after_unpicking(take game: Game, placement: Placement) -> (Game, Figure?) {

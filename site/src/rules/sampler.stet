@@ -33,7 +33,8 @@ pub type Sampler {
   // A finished figure stays for good.
   claim every method { keeps_finished(old self, self) }
   // Between its turns, nothing gives the needle a figure, or takes it from one that's still there.
-  claim every method except [stitch] { keeps_needle(old self, self) }
+  // That goes by a figure's place, so `move` has a claim of its own for it.
+  claim every method except [stitch, move] { keeps_needle(old self, self) }
 
 pub Sampler is Json
 
@@ -89,6 +90,44 @@ pub fn Sampler.place(edit self, placement: Placement, paid: Size) -> Bool {
   if not @has_room(placement) { return false }
   @figures.push(Figure { placement, paid })
   true
+}
+
+// Whether a queued figure lies at `from`, and would fit at `to` if it weren't in its own way.
+pub fn Sampler.can_move(self, from: Placement, to: Placement) -> Bool {
+  plot = to.plot()
+  @is_queued(from)
+    and to.motif == from.motif
+    and plot.is_on_cloth()
+    and not @figures.any(figure => figure.plot().overlaps(plot) and figure.placement != from)
+}
+
+pub fn Sampler.is_queued(self, placement: Placement) -> Bool {
+  @figures.any(figure => figure.placement == placement and not figure.is_finished())
+}
+
+// Gives a queued figure another place, or returns false if it can't go there.
+pub fn Sampler.move(edit self, from: Placement, to: Placement) -> Bool {
+  claim result == old @can_move(from, to)
+  claim if result { is_moved(old self, self, from, to) } else { identical(self, old self) }
+
+  if not @can_move(from, to) { return false }
+  at = @figures.find_where(figure => figure.placement == from) else panic("no figure lies there")
+  @figures[at].placement = to
+  true
+}
+
+// One figure has a new place, and may face the other way. It has the same crosses, price and turn
+// in the queue, and the other figures, the needle and the spools are as they were.
+pub spec fn is_moved(before: Sampler, after: Sampler, from: Placement, to: Placement) -> Bool {
+  identical(after, Sampler { ..before, figures: after.figures })
+    and to.motif == from.motif
+    and after.figures.size == before.figures.size
+    and every at in 0..before.figures.size {
+      (was, now) = (before.figures[at], after.figures[at])
+      now.placement == (if was.placement == from { to } else { was.placement })
+        and now.stitched == was.stitched
+        and now.paid == was.paid
+    }
 }
 
 // Takes an unfinished figure off the cloth, and winds its floss back on the spools.
