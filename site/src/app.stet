@@ -27,8 +27,9 @@ claim before Hoop.keep_instead_of(_, _, _) { dialog.confirm returned true }
 claim never uses Hoop.follow except [session.yield_to_other_tab, session.recover_figures]
 claim never uses Storage.set except [session.save, session.save_for_good, Framing]
 
-// There's just one way to buy a pattern, which claims that it's in view.
+// There's just one way to buy a pattern or move a figure, which claims that it's in view.
 claim never uses Hoop.buy except [hand.put_down]
+claim never uses Hoop.move except [hand.put_down]
 
 view Page() {
   <div class="app light" on.keydown={keys.press(event)} on.keyup={keys.release(event)}>

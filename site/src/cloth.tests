@@ -101,7 +101,7 @@ test "after a wait, the needle is drawn at the earliest figure that it can conti
   tab = open_game([donor, planned(:heart, 30, 30), planned(:heart, 50, 30)], floss: [(:cream, 2)])
   tab.set_reduced_motion(true)
   wait(1s)
-  tab.click(css(".queue li:first-child button"))
+  tab.click(css(".queue li:first-child .unpick"))
   wait(1s)
   tab.click("Pause")
   wait(500ms)

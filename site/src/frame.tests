@@ -176,7 +176,7 @@ test "however the cloth is zoomed and panned, a press buys a pattern just if it'
 
     expect placements(tab).size == 1
     expect sights.find_where(sight => sight.shows(placements(tab)[0])) == sights.size - 1
-    tab.click(css(".queue button"))
+    tab.click(css(".queue .unpick"))
   }
 }
 

@@ -29,7 +29,7 @@ pub view Guide() {
           disabled={hand.refusal is not none and not hand.is_out_of_view}
           on.click={hand.put_down()}
         >
-          "Stitch here"
+          if hand.origin is none { "Stitch here" } else { "Move here" }
         </button>
         if placement.motif is :pattern(_) {
           <button class="small" on.click={mirror()}>
@@ -49,9 +49,10 @@ fn mirror() {
 }
 
 view Outlook(placement: Placement) {
-  live foreseen = forecasts(session.figures, placement)
+  live foreseen = forecasts(hand.others, placement)
 
-  if first_room(session.plots, placement.motif) is none {
+  // A figure that's being moved always has room, where it lies.
+  if hand.origin is none and first_room(session.plots, placement.motif) is none {
     <span class="bad">"This cloth has no room left for {words.one_of(placement.motif)}."</span>
   } else if hand.refusal is some(reason) {
     <span class="bad">{words.refusal(session.game, placement.motif, reason)}</span>

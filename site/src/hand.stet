@@ -2,6 +2,7 @@
 import widgets/toasts
 import ./frame
 import ./rules/figure { Placement }
+import ./rules/game { Refusal }
 import ./rules/hoop { Hoop }
 import ./rules/motif { Motif }
 import ./rules/plot { Square }
@@ -11,6 +12,9 @@ import ./words
 
 // The held pattern, where it would go. Nothing is paid for it until it's put down.
 pub var held: Placement? = none
+
+// If what's held is a queued figure that's being moved, this is where it lies in the meantime.
+pub var origin: Placement? = none
 
 // The card in the pattern book that the pointer or the focus is on.
 pub var browsed: Motif? = none
@@ -23,15 +27,33 @@ pub live pointed_figure = if @pointer is some(square) {
   none
 }
 
-pub live refusal = if @held is some(placement) { session.game.refusal(placement) } else { none }
+// The figures that the held one has to get on with, which don't include itself.
+pub live others = if @origin is some(origin) {
+  session.figures.filter(figure => figure.placement != origin)
+} else {
+  session.figures
+}
+
+pub live refusal: Refusal? = match (@origin, @held) {
+  (_, none) => none
+  (none, some(placement)) => session.game.refusal(placement)
+  (some(from), some(to)) => if session.game.sampler.can_move(from, to) { none } else { :no_room }
+}
 
 pub live is_out_of_view = @held is some(placement) and not frame.shows(placement)
 
 // The view moves only if it has no free place for the pattern.
 pub fn pick_up(motif: Motif) {
+  @origin = none
   @held = first_room(session.plots, motif, within: frame.in_view)
     else first_room(session.plots, motif)
     else Placement { motif, left: 0, top: 0 }
+  bring_into_view()
+}
+
+pub fn pick_up_queued(placement: Placement) {
+  @origin = placement
+  @held = placement
   bring_into_view()
 }
 
@@ -39,7 +61,10 @@ pub fn bring_into_view() {
   if @held is some(placement) { frame.pan_to(placement) }
 }
 
-pub fn put_back() { @held = none }
+pub fn put_back() {
+  @origin = none
+  @held = none
+}
 
 pub fn browse(motif: Motif?) { @browsed = motif }
 
@@ -66,14 +91,20 @@ pub fn mirror() {
 }
 
 pub fn put_down() {
-  // No pattern is bought while it's out of view.
+  // No pattern is bought, and no figure is moved, to a place that's out of view.
   claim before Hoop.buy(_, bought) { last frame.shows(bought) returned true }
+  claim before Hoop.move(_, _, to) { last frame.shows(to) returned true }
 
   placement = @held else return
   if not frame.shows(placement) { return bring_into_view() }
-  if session.buy(placement) is some(reason) {
+  refused: Refusal? = match @origin {
+    none => session.buy(placement)
+    some(from) => if session.move(from, placement) { none } else { :no_room }
+  }
+
+  if refused is some(reason) {
     toasts.show(words.refusal(session.game, placement.motif, reason), kind: :warning, duration: 3s)
   } else {
-    @held = none
+    put_back()
   }
 }

@@ -61,7 +61,15 @@ pub fn choose_color(tab: BrowserTab, color: Color) { tab.click(css("#color-{colo
 
 // Cloth A of the tests' helpers, paused with 500 pennies.
 pub fn open_cloth_a(floss: [(Color, Int)] = []) -> BrowserTab {
-  tab = open_game(cloth_a, floss: floss, pennies: 500)
+  open_paused(cloth_a, floss: floss, pennies: 500)
+}
+
+pub fn open_paused(
+  figures: List<Figure>,
+  floss: [(Color, Int)] = [],
+  pennies: Size = 0,
+) -> BrowserTab {
+  tab = open_game(figures, floss: floss, pennies: pennies)
   tab.click("Pause")
   tab
 }

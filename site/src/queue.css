@@ -20,7 +20,7 @@ ol {
 
 li {
   display: grid;
-  grid-template: "picture title title unpick" auto "picture bar count unpick" auto / 2.3rem 1fr 3.2rem auto;
+  grid-template: "picture title title move unpick" auto "picture bar count move unpick" auto / 2.3rem 1fr 3.2rem auto auto;
   gap: 0 0.5rem;
   align-items: center;
   margin: 0;
@@ -39,8 +39,9 @@ li {
 .title {
   grid-area: title;
   display: flex;
+  flex-wrap: wrap;
   justify-content: space-between;
-  gap: 0.4rem;
+  gap: 0 0.4rem;
   white-space: nowrap;
 }
 
@@ -72,6 +73,10 @@ progress {
   text-align: right;
 }
 
-button {
+.move {
+  grid-area: move;
+}
+
+.unpick {
   grid-area: unpick;
 }

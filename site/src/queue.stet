@@ -1,5 +1,6 @@
 // The figures that are still to be stitched, in the order that they were placed.
 import icons { Icon }
+import ./hand
 import ./rules/figure { Figure }
 import ./session
 import ./thumbnail { Thumbnail }
@@ -27,6 +28,13 @@ view Row(figure: Figure) {
   live is_out = session.game.sampler.floss(@color) == 0
   live has_needle = session.under_needle?.placement == figure.placement
 
+  // On a phone the queue is far below the cloth, and the guide's buttons are above that.
+  fn pick_up() {
+    hand.pick_up_queued(figure.placement)
+    Window.focus("cloth")
+    Window.scroll_into_view("guide")
+  }
+
   <li>
     <span class="picture">
       if figure.placement.motif is :ornament(_) {
@@ -50,7 +58,15 @@ view Row(figure: Figure) {
     <progress aria-label="Crosses made" value={figure.stitched} max={figure.size()}></progress>
     <span class="count">"{figure.stitched}/{figure.size()}"</span>
     <button
-      class="ghost icon small"
+      class="move ghost icon small"
+      aria-label="Move the {words.full_name(figure.placement.motif)}"
+      data-tip="Move it for free, with its crosses"
+      on.click={pick_up()}
+    >
+      <Icon name={icons.move}/>
+    </button>
+    <button
+      class="unpick ghost icon small"
       aria-label="Unpick the {words.full_name(figure.placement.motif)}"
       data-tip="Unpick it, and get back its floss and pennies"
       on.click={session.unpick(figure.placement)}

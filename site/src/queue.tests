@@ -45,7 +45,7 @@ test "after a wait and a pause, the queue names the figure that gets the next cr
   wait(2s)
   tab.click("Pause")
   expect text_of(tab, ".count") == "5/27 | 1/27 | 1/27"
-  tab.click(css(".queue li:first-child button"))
+  tab.click(css(".queue li:first-child .unpick"))
   expect text_of(tab, ".state") == "stitching in red | waiting its turn"
   tab.click("Resume")
   wait(2s)

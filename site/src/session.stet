@@ -80,6 +80,14 @@ pub fn buy(placement: Placement) -> Refusal? {
   refusal
 }
 
+pub fn move(from: Placement, to: Placement) -> Bool {
+  claim after Hoop.move(_, _, _) returned _ { save called }
+
+  has_moved = @hoop.move(from, to)
+  save()
+  has_moved
+}
+
 pub fn unpick(placement: Placement) {
   _ = @hoop.unpick(placement)
   save()
