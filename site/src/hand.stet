@@ -66,6 +66,17 @@ pub fn put_back() {
   @held = none
 }
 
+// The game goes on during a move, so the figure may be finished, unpicked or moved by another tab.
+task let_go {
+  run while @origin is some(origin) and not session.game.sampler.is_queued(origin)
+
+  if session.figures.first_where(figure => figure.placement == @origin) is some(figure) {
+    toasts.show("The {words.name_of(figure.placement.motif)} is finished, so it stays where it is.")
+  }
+
+  put_back()
+}
+
 pub fn browse(motif: Motif?) { @browsed = motif }
 
 pub fn point_away() { @pointer = none }

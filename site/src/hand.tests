@@ -1,10 +1,12 @@
-import test_tabs { css, wait }
+import json
+import test_tabs { css, open_tab, wait }
 import ./page_helpers {
   choose, click_square, hold_at, open_game, open_paused, placements, point_at_square, rows_shown,
   saved_game, text_of,
 }
 import ./rules/figure { Figure }
 import ./rules/helpers { cloth_a, finished, game_of, lettered, planned, queued }
+import ./rules/hoop { Save }
 import ./rules/plot { Plot }
 
 with test_tabs
@@ -162,4 +164,95 @@ test "Move takes the place of a pattern that's in hand, and buys nothing" {
   click_square(tab, 43, 33)
   expect placements(tab) == [planned(:heart, 40, 30).placement]
   expect text_of(tab, "#purse") == "60 pennies"
+}
+
+test "a held figure is stitched at its old place, and takes those crosses along" {
+  set_time_limit(120s)
+  tab = open_paused(cloth_a + [red_the(0, 0, 0)], floss: [(:red, 100)])
+  tab.click(move_the)
+  hold_at(tab, red_the(45, 18, 0))
+  tab.press("p")
+  wait(2s)
+  tab.press("p")
+  expect saved_game(tab).ticks == 40
+  expect saved_game(tab).sampler.figures.last() == red_the(0, 0, 12)
+  tab.press("enter")
+  expect saved_game(tab).sampler.figures.last() == red_the(45, 18, 12)
+  tab.press("p")
+  wait(250ms)
+  tab.press("p")
+  expect saved_game(tab).sampler.figures.last() == red_the(45, 18, 13)
+}
+
+test "a figure that's finished in the hand stays at its old place, and no copy is bought" {
+  almost = Figure { ..heart, stitched: 26 }
+  tab = open_paused(cloth_a + [almost], floss: [(:red, 1)], pennies: 500)
+  tab.click("Move the heart")
+  point_at_square(tab, 3, 3)
+  tab.press("p")
+  wait(750ms)
+  expect tab.is_visible("The heart is finished, so it stays where it is.")
+  expect not tab.is_visible("Put back")
+  tab.press("enter")
+  click_square(tab, 3, 3)
+  expect saved_game(tab).sampler.figures == cloth_a + [finished(:heart, 45, 18)]
+}
+
+test "unpicking the held figure empties the hand, and gives back what it had before any move" {
+  hen = Figure { ..planned(:hen, 75, 42), paid: 32, stitched: 12 }
+  tab = open_paused(cloth_a + [hen])
+  tab.click("Move the hen")
+  hold_at(tab, planned(:hen, 0, 0))
+  for key in ["m", "enter"] { tab.press(key) }
+  tab.click("Move the hen")
+  expect tab.is_visible("Put back")
+  tab.click("Unpick the hen")
+  expect not tab.is_visible("Put back") and saved_game(tab).sampler.figures == cloth_a
+  expect text_of(tab, "#purse") == "32 pennies" and text_of(tab, "#spool-cream b") == "12"
+  expect not tab.screen().contains("is finished")
+}
+
+test "the hand keeps its own figure when a like one before it is unpicked or finished" {
+  tab = open_paused(
+    [planned(:heart, 0, 0), Figure { ..planned(:heart, 20, 0), stitched: 26 }, heart],
+    floss: [(:red, 1)],
+  )
+  tab.click(css(".queue li:last-child .move"))
+  tab.click(css(".queue li:first-child .unpick"))
+  tab.click("Resume")
+  wait(1s)
+  click_square(tab, 43, 33)
+  expect saved_game(tab).sampler.figures == [finished(:heart, 20, 0), planned(:heart, 40, 30)]
+}
+
+test "when two tabs hold one figure, the first to put it down moves it and empties the other hand" {
+  set_time_limit(120s)
+  first = open_paused([heart])
+  first.click("Move the heart")
+  second = open_tab("/")
+  second.set_frame_rate(4)
+  second.click("Move the heart")
+  wait(1500ms)
+  expect first.is_visible("Move here")
+  click_square(first, 43, 33)
+  wait(500ms)
+  expect not second.is_visible("Put back") and second.is_visible("Resume")
+  click_square(second, 3, 3)
+  expect placements(second) == [planned(:heart, 40, 30).placement]
+
+  // It doesn't come back to that hand when it comes back to its old place.
+  first.click("Move the heart")
+  click_square(first, 48, 21)
+  wait(500ms)
+  expect placements(second) == [heart.placement] and not second.is_visible("Put back")
+}
+
+test "a tab that has missed a figure's last stitch in another can't move it" {
+  tab = open_paused([heart])
+  tab.click("Move the heart")
+  elsewhere = Save { game: game_of([finished(:heart, 45, 18)]), tab: "elsewhere" }
+  tab.store(:local, "sampler", json.encode(elsewhere), is_heard: false)
+  click_square(tab, 43, 33)
+  expect saved_game(tab).sampler.figures == [finished(:heart, 45, 18)]
+  expect tab.is_visible("The cloth, with 1 finished figure") and not tab.is_visible("Put back")
 }
