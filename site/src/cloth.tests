@@ -1,7 +1,8 @@
 import json
 import test_tabs { BrowserTab, TestColor, css, wait }
 import ./page_helpers {
-  is_shade, middle_of, open_game, rows_shown, saved_game, shows_cross, small_the,
+  hold_at, is_shade, middle_of, open_game, open_paused, rows_shown, saved_game, shows_cross,
+  small_the,
 }
 import ./rules/figure { Figure, Placement }
 import ./rules/helpers { finished, game_of, lettered, planned, queued, stitched }
@@ -152,4 +153,19 @@ test "a paused tab that follows another's new cloth draws nothing of the old one
   followed = traces(tab)
   tab.reload()
   expect followed == traces(tab)
+}
+
+test "a figure that's moved and mirrored shows its crosses mirrored, and none at its old place" {
+  set_time_limit(120s)
+  poppy = Figure { ..planned(:poppy, 10, 20), stitched: 7 }
+  tab = open_paused([poppy])
+  wait(500ms)
+  before = rows_shown(tab, poppy.plot(), :green)
+  mirrored: List<Text> = before.map(row => row.bytes.reversed().utf8_lossy())
+  tab.click("Move the poppy")
+  hold_at(tab, planned(:poppy, 50, 30))
+  for key in ["m", "enter"] { tab.press(key) }
+  wait(500ms)
+  expect rows_shown(tab, planned(:poppy, 50, 30).plot(), :green) == mirrored and mirrored != before
+  expect not rows_shown(tab, poppy.plot(), :green).any(row => row.contains("#"))
 }

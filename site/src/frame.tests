@@ -1,6 +1,8 @@
 import random { Rng }
-import test_tabs { BrowserTab, css, wait }
-import ./page_helpers { choose, open_cloth_a, open_game, placements, text_of }
+import test_tabs { BrowserTab, css, open_blank_tab, wait }
+import ./page_helpers {
+  choose, middle_of, open_cloth_a, open_game, placements, start_game, text_of,
+}
 import ./rules/figure { Placement }
 import ./rules/helpers { planned }
 import ./rules/patterns { starters }
@@ -195,4 +197,60 @@ test "a border that's four frames long is brought back from its far end, and can
   sight = sight_of(tab)
   tab.click("Stitch here")
   expect placements(tab).size == 11 and sight.shows(placements(tab)[10])
+}
+
+// The heart is the last of enough figures that its row is a screen or more below the cloth.
+fn open_phone(width: Int, height: Int) -> BrowserTab {
+  tab = open_blank_tab()
+  tab.add_touch_screen()
+  tab.resize(width, height)
+  poppies = List.filled_by(8, at => planned(:poppy, at * 8, 0))
+  start_game(tab, poppies + [planned(:heart, 45, 28)], [], 0)
+  tab
+}
+
+test "on a phone, Move scrolls up to the cloth, a tap chooses the place, and Move here moves it" {
+  set_time_limit(120s)
+  (width, height) = each((320, 568), (390, 800), (740, 360))
+  tab = open_phone(width, height)
+  expect not tab.overflows_horizontally(css("html"))
+  tab.tap("Move the heart")
+  wait(1s)
+  for target in [css("#guide"), "Move here"] {
+    box = tab.bounding_box(target)
+    expect box.y > -1.0 and box.y + box.height < F64(height)
+  }
+
+  (x, y) = middle_of(tab, 23, 23)
+  tab.finger_down(css("#cloth"), x, y)
+  tab.finger_up()
+  wait(1s)
+  expect placements(tab).last() == planned(:heart, 45, 28).placement
+  tab.tap("Move here")
+  expect placements(tab).last() == planned(:heart, 20, 20).placement
+}
+
+test "Move here brings back a figure that's been panned out of view, and only then moves it" {
+  set_time_limit(120s)
+  (from, to) = (planned(:heart, 45, 28).placement, planned(:heart, 46, 28).placement)
+  tab = open_phone(390, 800)
+  zoom_in(tab, 2)
+  tab.tap("Move the heart")
+  tab.press("right")
+  drag_cloth(tab, -0.9, 0.0)
+  expect not sight_of(tab).shows(to)
+  tab.tap("Move here")
+  wait(1s)
+  expect placements(tab).last() == from and sight_of(tab).shows(to)
+  tab.tap("Move here")
+  expect placements(tab).last() == to
+}
+
+test "Move pans a zoomed cloth to the figure's own place" {
+  heart = planned(:heart, 89, 54)
+  tab = open_game([heart])
+  zoom_in(tab, 2)
+  expect not sight_of(tab).shows(heart.placement)
+  tab.click("Move the heart")
+  expect sight_of(tab).shows(heart.placement)
 }

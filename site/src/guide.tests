@@ -1,8 +1,9 @@
 import test_tabs { BrowserTab, css, open_blank_tab, wait }
 import ./page_helpers {
-  choose, click_square, middle_of, open_game, placements, point_at_square, text_of,
+  choose, click_square, middle_of, open_game, open_paused, placements, point_at_square, saved_game,
+  text_of,
 }
-import ./rules/figure { Figure }
+import ./rules/figure { Figure, Placement }
 import ./rules/patterns { Pattern }
 import ./rules/helpers { cloth_a, finished, planned }
 
@@ -104,4 +105,40 @@ test "a tap only moves the pattern, and the buttons mirror it and put it down" {
   tab.tap("Stitch here")
   expect placements(tab)
     == [Placement { motif: :pattern(:sheep), left: 43, top: 25, is_mirrored: true }]
+}
+
+test "a hen that took the peacock's room is moved out of it and mirrored, with an empty purse" {
+  set_time_limit(120s)
+  hen = Figure { ..planned(:hen, 75, 42), paid: 32, stitched: 12 }
+  moved = Placement { motif: :pattern(:hen), left: 0, top: 0, is_mirrored: true }
+  tab = open_paused(cloth_a + [hen])
+  expect text_of(tab, "#card-peacock .price") == "No room"
+  tab.click("Move the hen")
+  expect text_of(tab, "#guide") == "This leaves no room for the peacock."
+  expect outlook_at(tab, :hen, 25, 43) == no_room_for_both
+  expect outlook_at(tab, :hen, 0, 0).starts_with("Choose a place for the hen.")
+  expect text_of(tab, "#card-peacock .price") == "No room"
+  tab.click("Mirror")
+  tab.click("Move here")
+  expect saved_game(tab).sampler.figures == cloth_a + [Figure { ..hen, placement: moved }]
+  expect text_of(tab, "#card-peacock .price") == "Locked" and text_of(tab, "#purse") == "0 pennies"
+}
+
+test "a figure that's being moved gets the forecasts of a new copy on a cloth without it" {
+  // Where it lies, the heart already helps the hen.
+  tab = open_paused([finished(:hen, 0, 0), planned(:heart, 11, 0)])
+  tab.click("Move the heart")
+  expect text_of(tab, "#guide") == "Helps 1 neighbor."
+  expect outlook_at(tab, :heart, 14, 0) == "Helps 1 neighbor."
+  expect outlook_at(tab, :heart, 15, 0).starts_with("Choose a place for the heart.")
+}
+
+test "a figure can be moved on a cloth that has no room for another like it" {
+  cottages = [finished(:cottage, 5, 21), finished(:cottage, 40, 21)]
+  tab = open_paused(cottages[..] + [planned(:peacock, 65, 18)])
+  expect text_of(tab, "#card-peacock .price") == "No room"
+  tab.click("Move the peacock")
+  expect outlook_at(tab, :peacock, 66, 20).starts_with("Choose a place for the peacock.")
+  tab.click("Move here")
+  expect placements(tab).last() == planned(:peacock, 66, 20).placement
 }

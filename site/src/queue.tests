@@ -1,6 +1,9 @@
+import json
 import test_tabs { css, wait }
 import ./page_helpers { choose, click_square, open_game, saved_game, text_of }
-import ./rules/helpers { bordered, finished, lettered, planned, queued }
+import ./rules/game { Game }
+import ./rules/helpers { bordered, finished, lettered, planned, queued, sampler_of }
+import ./rules/hoop { Save }
 
 with test_tabs
 
@@ -102,4 +105,22 @@ test "the queue tells ornaments apart by their words or design, and has room for
   expect not tab.overflows_horizontally(css(".queue"))
   tab.click("Unpick the zigzag border")
   expect text_of(tab, ".queue b") == "“{widest}” | “ADA” | Vine border"
+}
+
+test "a heart that's moved keeps the needle, and is finished before the lettering ahead of it" {
+  set_time_limit(120s)
+  the = Figure { ..queued(lettered("THE", :large, :blue), 0, 0), stitched: 20 }
+  var sampler = sampler_of([the, planned(:heart, 20, 0)], floss: [(:cream, 1), (:red, 26)])
+  for _ in 0..5 { expect sampler.stitch() == 1 }
+  sampler.add_floss(:blue, 27)
+  tab = open_game([])
+  tab.store(:local, "sampler", json.encode(Save { game: Game(sampler: sampler) }))
+  tab.click("Move the heart")
+  click_square(tab, 43, 33)
+  expect text_of(tab, ".state") == "waiting its turn | stitching in red"
+  tab.click("Resume")
+  wait(3500ms)
+  expect text_of(tab, ".count") == "20/47 | 26/27"
+  wait(250ms)
+  expect saved_game(tab).sampler.figures == [the, finished(:heart, 40, 30)]
 }
