@@ -16,6 +16,10 @@ pub view Help(on.close) {
         "Figures never overlap, and a finished one stays for good. Until then, you can unpick it and get everything back."
       </li>
       <li>
+        <b>"Move a queued figure for free. "</b>
+        "Press Move, the four arrows beside its scissors, and place it again. It keeps its crosses and its turn. Until you put it down it's stitched at its old place, and if it's finished first, it stays there."
+      </li>
+      <li>
         <b>"Each cross uses one length of its color. "</b>
         "When that runs out, the needle moves to the earliest queued figure that it can continue."
       </li>
@@ -37,7 +41,7 @@ pub view Help(on.close) {
       </li>
     </ul>
     <p>
-      "With a pattern in hand, the arrow keys move it and Enter puts it down. Put it back while it's over a figure to read about that figure."
+      "With a pattern or a queued figure in hand, the arrow keys move it and Enter puts it down. Put it back while it's over a figure to read about that figure."
     </p>
     <shortcuts.Sheet commands={keys.commands}/>
     <h3>"Floss and goods"</h3>

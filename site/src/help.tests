@@ -28,3 +28,9 @@ test "the help explains ornaments, and what they cost" {
       and text.contains("2 pennies a cross, or 10 in teal or gold")
   )
 }
+
+test "the help explains moving a figure" {
+  tab = open_game([])
+  tab.press("?")
+  expect tab.texts(css(".help li")).any(text => text.starts_with("Move a queued figure for free."))
+}
