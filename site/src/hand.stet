@@ -106,6 +106,9 @@ pub fn put_down() {
   claim before Hoop.buy(_, bought) { last frame.shows(bought) returned true }
   claim before Hoop.move(_, _, to) { last frame.shows(to) returned true }
 
+  // A figure that's being moved is never charged for as a new one.
+  claim if old @origin is not none { Hoop.buy never called }
+
   placement = @held else return
   if not frame.shows(placement) { return bring_into_view() }
   refused: Refusal? = match @origin {

@@ -110,9 +110,13 @@ pub fn Sampler.move(edit self, from: Placement, to: Placement) -> Bool {
   claim result == old @can_move(from, to)
   claim if result { is_moved(old self, self, from, to) } else { identical(self, old self) }
 
+  // A move never costs a figure its next cross, or lets another get ahead of it.
+  claim @next_figure() == old @next_figure()
+
   if not @can_move(from, to) { return false }
   at = @figures.find_where(figure => figure.placement == from) else panic("no figure lies there")
   @figures[at].placement = to
+  prove every other in 0..@figures.size { @can_continue(other) == old @can_continue(other) }
   true
 }
 
@@ -254,4 +258,17 @@ pub proof fn crosses_are_on_cloth(sampler: Sampler, at: Size) {
   claim every cross in placement.chart().crosses {
     0 <= placement.square_of(cross).column < 96 and 0 <= placement.square_of(cross).row < 60
   }
+}
+
+// A figure can be moved just where it could be placed again if it were unpicked.
+pub proof fn move_has_the_room_of_a_new_copy(
+  sampler: Sampler,
+  unpicked: Sampler,
+  at: Size,
+  to: Placement,
+) {
+  require at < sampler.figures.size and not sampler.figures[at].is_finished()
+  require unpicked.figures == sampler.figures[..at] + sampler.figures[at + 1..]
+  require to.motif == sampler.figures[at].placement.motif
+  claim sampler.can_move(sampler.figures[at].placement, to) == unpicked.has_room(to)
 }
