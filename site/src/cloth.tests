@@ -1,8 +1,8 @@
 import json
 import test_tabs { BrowserTab, TestColor, css, wait }
 import ./page_helpers {
-  hold_at, is_shade, middle_of, open_game, open_paused, rows_shown, saved_game, shows_cross,
-  small_the,
+  choose, hold_at, is_shade, middle_of, open_cloth_a, open_game, open_paused, placements,
+  rows_shown, saved_game, shows_cross, small_the, text_of,
 }
 import ./rules/figure { Figure, Placement }
 import ./rules/helpers { finished, game_of, lettered, planned, queued, stitched }
@@ -168,4 +168,28 @@ test "a figure that's moved and mirrored shows its crosses mirrored, and none at
   wait(500ms)
   expect rows_shown(tab, planned(:poppy, 50, 30).plot(), :green) == mirrored and mirrored != before
   expect not rows_shown(tab, poppy.plot(), :green).any(row => row.contains("#"))
+}
+
+// Rests the mouse at a point that's measured in CSS pixels from the corner of the window.
+fn rest_mouse(tab: BrowserTab, x: F64, y: F64) {
+  cloth = tab.bounding_box(css("#cloth"))
+  tab.point_at(css("#cloth"), x - cloth.x, y - cloth.y)
+}
+
+fn click_in_place(tab: BrowserTab) {
+  tab.pointer_down()
+  tab.pointer_up()
+}
+
+test "on a dense screen, a click just inside a square's edge buys the heart where it's shown" {
+  set_time_limit(120s)
+  (x, y, left, top) = each((880.0, 688.5, 77, 50), (306.5, 293.0, 23, 12))
+  tab = open_cloth_a()
+  tab.resize(1440, 900, pixel_ratio: 2.0)
+  choose(tab, :heart)
+  rest_mouse(tab, x, y)
+  expect tab.count(css("#guide .bad")) == 0
+  click_in_place(tab)
+  expect placements(tab)[10..] == [planned(:heart, left, top).placement]
+  expect text_of(tab, "#card-peacock .price") == "Locked"
 }
