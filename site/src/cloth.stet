@@ -39,6 +39,9 @@ fn square_under(event: PointerEvent) -> Square {
 
 // A finger hides what it's on, so a tap only moves the pattern, and a button puts it down.
 fn click(event: PointerEvent) {
+  // A figure is put down where it's been shown, so the click that does that never aims it first.
+  claim before hand.put_down() { hand.point_at never called }
+
   hand.point_at(square_under(event))
   if not event.touch { hand.put_down() }
 }

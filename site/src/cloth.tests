@@ -1,4 +1,5 @@
 import json
+import random
 import test_tabs { BrowserTab, TestColor, css, wait }
 import ./page_helpers {
   choose, hold_at, is_shade, middle_of, open_cloth_a, open_game, open_paused, placements,
@@ -192,4 +193,46 @@ test "on a dense screen, a click just inside a square's edge buys the heart wher
   click_in_place(tab)
   expect placements(tab)[10..] == [planned(:heart, left, top).placement]
   expect text_of(tab, "#card-peacock .price") == "Locked"
+}
+
+// Each run takes seconds in a browser, so the places are drawn from one seed.
+test "wherever the mouse rests, at any density or zoom, a click does what Enter does" {
+  set_time_limit(120s)
+  (width, height, ratio, is_zoomed) = each(
+    (1536, 730, 1.25, false),
+    (1280, 620, 1.5, false),
+    (1440, 900, 2.0, false),
+    (1440, 900, 2.0, true),
+  )
+  var rng = random.new(29)
+  tab = open_paused([], pennies: 60)
+  tab.resize(width, height, pixel_ratio: ratio)
+  if is_zoomed { tab.click("Zoom in") }
+  wait(1s)
+  cloth = tab.bounding_box(css("#cloth"))
+  side = cloth.width / F64(cloth_width)
+  for turn in 0..4 {
+    // This is the first of the screen's pixels in a square, where rounding matters most.
+    x = ((cloth.x + F64(32 + rng.below(32)) * side) * ratio).ceil() / ratio
+    y = ((cloth.y + F64(22 + rng.below(16)) * side) * ratio).ceil() / ratio
+    var outcomes = List<List<Placement>>()
+    for is_by_click in [true, false] {
+      choose(tab, :poppy)
+      if turn % 2 == 1 {
+        tab.press("enter")
+        tab.click("Move the poppy")
+      }
+
+      rest_mouse(tab, x, y)
+
+      // The arrows take the figure away from the mouse.
+      if turn >= 2 { tab.press("right") }
+      if is_by_click { click_in_place(tab) } else { tab.press("enter") }
+      outcomes.push(placements(tab))
+      wait(1s)
+      tab.click("Unpick the poppy")
+    }
+
+    expect outcomes[0] == outcomes[1]
+  }
 }
