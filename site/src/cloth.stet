@@ -24,6 +24,8 @@ pub view Cloth() {
         on.mount={await animate(element)}
         on.pointermove={if not event.touch { hand.point_at(square_under(event)) }}
         on.pointerleave={if not event.touch { hand.point_away() }}
+        // A stylus may touch the cloth without having hovered over it.
+        on.pointerdown={if event.pen { hand.point_at(square_under(event)) }}
         on.click={click(event)}
         on.keydown={press(event)}
       ></canvas>
@@ -42,8 +44,7 @@ fn click(event: PointerEvent) {
   // A figure is put down where it's been shown, so the click that does that never aims it first.
   claim before hand.put_down() { hand.point_at never called }
 
-  hand.point_at(square_under(event))
-  if not event.touch { hand.put_down() }
+  if event.touch { hand.point_at(square_under(event)) } else { hand.put_down() }
 }
 
 // The arrows pan the frame, unless there's a pattern for them to move.
