@@ -27,6 +27,9 @@ claim before Hoop.keep_instead_of(_, _, _) { dialog.confirm returned true }
 claim never uses Hoop.follow except [session.yield_to_other_tab, session.recover_figures]
 claim never uses Storage.set except [session.save, session.save_for_good, Framing]
 
+// There's just one way to pause or resume, which asks first if that would give up a sampler.
+claim never uses session.toggle_pause except [Masthead]
+
 // There's just one way to buy a pattern or move a figure, which claims that it's in view.
 claim never uses Hoop.buy except [hand.put_down]
 claim never uses Hoop.move except [hand.put_down]

@@ -3,7 +3,7 @@
 import json { Json }
 import ./figure { Figure, Placement }
 import ./game { Game, News, Refusal }
-import ./sampler { keeps_finished }
+import ./sampler { Sampler, keeps_finished }
 
 // A save names its tab, so that other tabs hear of it even if the game hasn't changed. It also
 // names its cloth, and those that the player gave up for it. That's how another tab tells a new
@@ -101,9 +101,20 @@ fn after_tick(take game: Game) -> (Game, News) {
   (game, news)
 }
 
+// A yes reaches no further than the sampler that it was about. Whatever another tab may have, if
+// it was safe before the yes, it's still safe unless all its finished figures are in that sampler.
+spec fn gives_up_only(asked_about: Sampler, before: Save, after: Save) -> Bool {
+  every other: Save {
+    if after.may_replace(other) {
+      before.may_replace(other) or keeps_finished(other.game.sampler, asked_about)
+    }
+  }
+}
+
 // Gives up this cloth for a bare one, whose name no other cloth may have.
 pub fn Hoop.start_again(edit self, cloth: Str) {
   claim @cloth == cloth and @given_up == old @given_up + [old @cloth]
+  claim gives_up_only(old @game.sampler, old @to_save(""), @to_save(""))
 
   @given_up.push(@cloth)
   @cloth = cloth
@@ -115,6 +126,7 @@ pub fn Hoop.start_again(edit self, cloth: Str) {
 pub fn Hoop.keep_instead_of(edit self, save: Save, cloth: Str) {
   claim identical(@game, old @game)
   claim @cloth == cloth and @given_up == old @given_up + [save.cloth]
+  claim gives_up_only(save.game.sampler, old @to_save(""), @to_save(""))
 
   @given_up.push(save.cloth)
   @cloth = cloth

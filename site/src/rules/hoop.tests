@@ -28,6 +28,25 @@ test "a tab that has missed several new cloths follows, if its own was one of th
   expect not unrelated.follow(other.to_save("")) and unrelated.game.sampler.figures == [hen]
 }
 
+// A cloth with a finished heart for each bit that's set.
+fn hearts(bits: Int) -> List<Figure> {
+  [0, 1, 2].filter(at => (bits >> at) & 1 == 1).map(at => finished(:heart, at * 10, 0))
+}
+
+test "after a yes, another tab on that cloth follows just if it has no figure but those given up" {
+  (given_up, others) = (hearts(each(0..8)), hearts(each(0..8)))
+  var hoop = hoop_of("first", given_up)
+  if each("new cloth", "keep this one") == "new cloth" {
+    hoop.start_again("second")
+  } else {
+    hoop = hoop_of("first", [hen])
+    hoop.keep_instead_of(hoop_of("first", given_up).to_save(""), "second")
+  }
+
+  var other = hoop_of("first", others)
+  expect other.follow(hoop.to_save("")) == others.all(figure => given_up.has(figure))
+}
+
 test "a save from before cloths had names is read, and can be given up" {
   save = json.decode<Save>(json.fill(`{"game": ?, "tab": "old"}`, game_of([hen])))
   var one = Hoop(save), other = Hoop(save)
