@@ -1,6 +1,7 @@
 // The keyboard's shortcuts. The keys that move a pattern belong to the cloth itself.
 import widgets/shortcuts { Command }
 import ./hand
+import ./masthead
 import ./session
 import ./sheets
 
@@ -16,13 +17,15 @@ pub const commands: List<Command<Shortcut>> = [
 
 var listener = shortcuts.Listener()
 
+fn shortcut_for(event: KeyEvent) -> Shortcut? { @listener.press(event, commands) }
+
 pub fn press(event: KeyEvent) {
-  shortcut = @listener.press(event, commands) else return
+  shortcut = shortcut_for(event) else return
   if event.repeat { return }
   match shortcut {
     :mirror => hand.mirror()
     :put_back => hand.put_back()
-    :pause => session.toggle_pause()
+    :pause => masthead.pause_or_resume()
     :hurry => session.toggle_hurry()
     :help => sheets.show(:help)
   }

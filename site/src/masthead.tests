@@ -1,6 +1,9 @@
+import json
 import test_tabs { BrowserTab, css, open_tab, wait }
-import ./page_helpers { choose, hold_at, open_cloth_a, placements, text_of }
-import ./rules/helpers { planned }
+import ./page_helpers { choose, hold_at, open_cloth_a, open_paused, placements, text_of }
+import ./rules/figure { Figure }
+import ./rules/helpers { finished, game_of, planned }
+import ./rules/hoop { Save }
 
 with test_tabs
 
@@ -81,4 +84,56 @@ test "New cloth in the saved tab leaves the sampler that another tab couldn't sa
   choose(first, :heart)
   first.click("Stitch here")
   expect has_finished(second, 1) and has_finished(first, 11)
+}
+
+const hen = finished(:hen, 0, 0)
+const heart = finished(:heart, 20, 0)
+const poppy = finished(:poppy, 40, 0)
+
+// Saves a sampler as another tab would. The cloth that `open_paused` opens has the name "".
+fn save_elsewhere(tab: BrowserTab, cloth: Str, figures: List<Figure>, is_heard: Bool = true) {
+  elsewhere = Save { game: game_of(figures), tab: "elsewhere", cloth }
+  tab.store(:local, "sampler", json.encode(elsewhere), is_heard: is_heard)
+}
+
+test "New cloth names the saved sampler just if that would go too, even if this tab hasn't heard of it" {
+  set_time_limit(120s)
+  (cloth, figures, would_go): (Text, List<Figure>, Bool) = each(
+    ("", [heart, poppy, planned(:sheep, 60, 0)], true),
+    ("", [hen, heart], true),
+    ("another", [heart, poppy], false),
+  )
+  tab = open_paused([hen])
+  save_elsewhere(tab, cloth, figures, is_heard: false)
+  tab.click("New cloth")
+  expect tab.has_text(css("dialog"), "the other tab's, with 2 finished figures") == would_go
+  tab.click("Start again")
+  expect placements(tab).size == if would_go { 0 } else { 2 }
+}
+
+test "New cloth asks again if another tab changes what would be lost while it's asking" {
+  set_time_limit(120s)
+  (figures, cloth, question): (List<Figure>, Text, Text) = each(
+    ([heart, poppy], "", "This sampler and the other tab's, with 2 finished figures"),
+    ([hen, heart], "another", "This sampler will be gone"),
+  )
+  tab = open_paused([hen])
+  tab.click("New cloth")
+  save_elsewhere(tab, cloth, figures)
+  tab.click("Start again")
+  wait(1s)
+  expect placements(tab).size == 2 and tab.has_text(css("dialog"), question)
+  tab.click("Start again")
+  expect placements(tab).is_empty()
+}
+
+test "Keep this one gives up a sampler that has grown behind the question, but not another cloth" {
+  set_time_limit(120s)
+  cloth = each("", "another")
+  tab = open_paused([hen])
+  save_elsewhere(tab, "", [heart])
+  tab.press("p")
+  save_elsewhere(tab, cloth, [heart, poppy])
+  tab.click("Keep this one")
+  expect placements(tab).size == if cloth == "" { 1 } else { 2 }
 }

@@ -36,6 +36,7 @@ live spare =
 
 var hoop = Hoop(@saved.value)
 pub live game = @hoop.game
+pub live cloth = @hoop.cloth
 pub var is_paused = false
 pub var is_hurried = false
 
@@ -53,6 +54,16 @@ pub live under_needle = @game.sampler.next_figure().map(at => @figures[at])
 
 // The slot's own value may be behind, since it stops hearing other tabs once a save has failed.
 pub fn newest_save() -> Save? { json.try_decode<Save>(try Storage.get(:local, save_key)) }
+
+// The saved sampler, if another tab has finished a figure on this same cloth that this one lacks.
+pub fn other_on_this_cloth() -> Save? {
+  other = try newest_save()
+  if other.cloth == @cloth and not @hoop.to_save(@this_tab).may_replace(other) {
+    other
+  } else {
+    none
+  }
+}
 
 // A tab that has finished more than the other saves its own game back, and the other follows that.
 fn hear_other_tab() {
@@ -101,10 +112,11 @@ pub fn toggle_pause() {
 pub fn toggle_hurry() { @is_hurried = not @is_hurried }
 
 // A cloth that's given up has to leave the spare copy too, or it could come back.
-pub fn start_again() {
+pub fn start_again(along_with: Save?) {
   claim after Hoop.start_again(_, _) returned _ { save_for_good called }
 
   @hoop.start_again(page.uuid())
+  if along_with is some(other) { @hoop.keep_instead_of(other, page.uuid()) }
   @cheers = []
   @is_paused = false
   save_for_good()

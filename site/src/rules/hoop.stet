@@ -5,49 +5,81 @@ import ./figure { Figure, Placement }
 import ./game { Game, News, Refusal }
 import ./sampler { Sampler, keeps_finished }
 
+// A sampler that the player has said yes to losing. Its cloth's name wouldn't be enough, since two
+// tabs can begin with one cloth and finish different figures on it.
+pub data Discard { cloth: Text, finished: List<Figure> }
+
+Discard is Json
+
 // A save names its tab, so that other tabs hear of it even if the game hasn't changed. It also
-// names its cloth, and those that the player gave up for it. That's how another tab tells a new
+// names its cloth, and the samplers that were given up for it. That's how another tab tells a new
 // cloth that was asked for from one that was started because the save had gone missing.
-pub data Save { game: Game, tab: Text = "", cloth: Text = "", given_up: List<Text> = [] }
+pub data Save {
+  game: Game,
+  tab: Text = "",
+  cloth: Text = "",
+  discards: List<Discard> = [],
+  // Older saves have just the names of the cloths that were given up. Nothing adds to these.
+  given_up: List<Text> = [],
+}
+
 Save is Json
 
-// Whether this save has all of another's finished figures, or the player gave up that one's cloth.
-pub fn Save.may_replace(self, other: Save) -> Bool {
-  claim result == (keeps_finished(other.game.sampler, @game.sampler) or @given_up.has(other.cloth))
+pub fn Save.finished(self) -> List<Figure> {
+  @game.sampler.figures.filter(figure => figure.is_finished())
+}
 
-  ours = @game.sampler.figures
-  other.game.sampler.figures.all(figure => not figure.is_finished() or ours.has(figure))
-    or @given_up.has(other.cloth)
+fn Save.is_among(self, figures: [Figure]) -> Bool {
+  @game.sampler.figures.all(figure => not figure.is_finished() or figures.has(figure))
+}
+
+// Whether the player gave up another save's sampler, with every figure that's finished in it.
+pub fn Save.has_given_up(self, other: Save) -> Bool {
+  @given_up.has(other.cloth)
+    or @discards.any(discard => discard.cloth == other.cloth and other.is_among(discard.finished))
+}
+
+pub fn Save.may_replace(self, other: Save) -> Bool {
+  claim result == (keeps_finished(other.game.sampler, @game.sampler) or @has_given_up(other))
+
+  other.is_among(@game.sampler.figures) or @has_given_up(other)
 }
 
 pub data WouldLoseFigures {}
 
-pub type Hoop { pub readonly game: Game, cloth: Text, given_up: List<Text> }
+pub type Hoop {
+  pub readonly game: Game,
+  pub readonly cloth: Text,
+  discards: List<Discard>,
+  given_up: List<Text>,
+}
   claim every method except [start_again, keep_instead_of, follow] {
     keeps_finished(old @game.sampler, @game.sampler)
       and @cloth == old @cloth
+      and identical(@discards, old @discards)
       and @given_up == old @given_up
   }
-  // Whatever happens, a finished figure is lost only with a cloth that the player has given up.
+  // Whatever happens, a finished figure is lost only with a sampler that the player has given up.
   claim every method {
-    keeps_finished(old @game.sampler, @game.sampler) or @given_up.has(old @cloth)
+    keeps_finished(old @game.sampler, @game.sampler) or @to_save("").has_given_up(old @to_save(""))
   }
 
 pub fn Hoop.new(take save: Save) -> Hoop {
   claim identical(result.to_save(save.tab), save)
 
-  Hoop { game: save.game, cloth: save.cloth, given_up: save.given_up }
+  Hoop { game: save.game, cloth: save.cloth, discards: save.discards, given_up: save.given_up }
 }
 
 pub fn Hoop.to_save(self, tab: Str) -> Save {
-  Save { game: @game, tab, cloth: @cloth, given_up: @given_up }
+  Save { game: @game, tab, cloth: @cloth, discards: @discards, given_up: @given_up }
 }
 
-// Writes this game over what's saved, unless that would lose a finished figure from a cloth that
+// Writes this game over what's saved, unless that would lose a finished figure from a sampler that
 // wasn't given up.
 pub fn Hoop.write_over(self, edit save: Save, tab: Str) {
   claim succeeds
-    == (keeps_finished(old save.game.sampler, @game.sampler) or @given_up.has(old save.cloth))
+    == (keeps_finished(old save.game.sampler, @game.sampler)
+      or @to_save(tab).has_given_up(old save))
   claim if succeeds { identical(save, @to_save(tab)) } else { identical(save, old save) }
 
   ours = @to_save(tab)
@@ -111,12 +143,20 @@ spec fn gives_up_only(asked_about: Sampler, before: Save, after: Save) -> Bool {
   }
 }
 
+fn discard_of(save: Save) -> Discard {
+  claim result.cloth == save.cloth and save.is_among(result.finished)
+  claim every figure in result.finished { save.game.sampler.figures.has(figure) }
+
+  Discard { cloth: save.cloth, finished: save.finished() }
+}
+
 // Gives up this cloth for a bare one, whose name no other cloth may have.
 pub fn Hoop.start_again(edit self, cloth: Str) {
-  claim @cloth == cloth and @given_up == old @given_up + [old @cloth]
+  claim @cloth == cloth and @given_up == old @given_up
+  claim @discards == old @discards + [discard_of(old @to_save(""))]
   claim gives_up_only(old @game.sampler, old @to_save(""), @to_save(""))
 
-  @given_up.push(@cloth)
+  @discards.push(discard_of(@to_save("")))
   @cloth = cloth
   @game = Game()
 }
@@ -125,21 +165,29 @@ pub fn Hoop.start_again(edit self, cloth: Str) {
 // takes a new name.
 pub fn Hoop.keep_instead_of(edit self, save: Save, cloth: Str) {
   claim identical(@game, old @game)
-  claim @cloth == cloth and @given_up == old @given_up + [save.cloth]
+  claim @cloth == cloth and @given_up == old @given_up
+  claim @discards == old @discards + [discard_of(save)] and @to_save("").has_given_up(save)
   claim gives_up_only(save.game.sampler, old @to_save(""), @to_save(""))
 
-  @given_up.push(save.cloth)
+  @discards.push(discard_of(save))
   @cloth = cloth
 }
 
 // Takes up the game that another tab has saved. It returns false if that would lose a finished
-// figure from a cloth that wasn't given up.
+// figure from a sampler that wasn't given up.
 pub fn Hoop.follow(edit self, save: Save) -> Bool {
   claim result
-    == (keeps_finished(old @game.sampler, save.game.sampler) or save.given_up.has(old @cloth))
+    == (keeps_finished(old @game.sampler, save.game.sampler)
+      or save.has_given_up(old @to_save(save.tab)))
   claim if result { identical(@to_save(save.tab), save) } else { identical(self, old self) }
 
   if not save.may_replace(@to_save(save.tab)) { return false }
-  self = Hoop { game: save.game, cloth: save.cloth, given_up: save.given_up }
+  self = Hoop {
+    game: save.game,
+    cloth: save.cloth,
+    discards: save.discards,
+    given_up: save.given_up,
+  }
+
   true
 }

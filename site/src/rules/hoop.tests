@@ -56,6 +56,13 @@ test "a save from before cloths had names is read, and can be given up" {
   expect one.follow(other.to_save(""))
 }
 
+test "a cloth that an older save gave up by name stays given up" {
+  old_save = json.fill(`{"game": ?, "cloth": "second", "given_up": ["first"]}`, game_of([]))
+  var hoop = Hoop(json.decode<Save>(old_save)), other = hoop_of("first", [hen])
+  hoop.start_again("third")
+  expect other.follow(hoop.to_save(""))
+}
+
 const sample: [u8] = embed "sample_save.json"
 
 // A save is checked against the drawings as it's read, so recoloring one cross would make every

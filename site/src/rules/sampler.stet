@@ -56,9 +56,15 @@ pub spec fn keeps_needle(before: Sampler, after: Sampler) -> Bool {
 
 // A bare cloth, with just the floss for one of each starter.
 pub fn Sampler.new() -> Sampler {
+  claim result.figures.is_empty()
+
   var sampler = Sampler { figures: [], needle: none, spools: Map(), supplied: Map() }
   for pattern in starters {
-    for color in Color.all { sampler.add_floss(color, pattern.chart().lengths(color)) }
+    invariant sampler.figures.is_empty()
+    for color in Color.all {
+      invariant sampler.figures.is_empty()
+      sampler.add_floss(color, pattern.chart().lengths(color))
+    }
   }
 
   sampler
