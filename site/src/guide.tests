@@ -1,7 +1,7 @@
 import test_tabs { BrowserTab, css, open_blank_tab, wait }
 import ./page_helpers {
-  choose, click_square, middle_of, open_game, open_paused, placements, point_at_square, saved_game,
-  text_of,
+  choose, click_square, middle_of, open_cloth_a, open_game, open_paused, placements,
+  point_at_square, saved_game, shows_guide, shows_plot, text_of, window_of,
 }
 import ./rules/figure { Figure, Placement }
 import ./rules/patterns { Pattern }
@@ -141,4 +141,16 @@ test "a figure can be moved on a cloth that has no room for another like it" {
   expect outlook_at(tab, :peacock, 66, 20).starts_with("Choose a place for the peacock.")
   tab.click("Move here")
   expect placements(tab).last() == planned(:peacock, 66, 20).placement
+}
+
+test "in a short window, the hen and the peacock's warning are both on the screen before any click" {
+  set_time_limit(120s)
+  (width, height) = each((960, 500), (844, 340), (320, 320))
+  tab = open_cloth_a()
+  tab.resize(width, height)
+  choose(tab, :hen)
+  point_at_square(tab, 80, 47)
+  expect text_of(tab, "#guide") == "This leaves no room for the peacock."
+  window = window_of(width, height)
+  expect shows_guide(tab, window) and shows_plot(tab, planned(:hen, 75, 42).plot(), window)
 }

@@ -1,5 +1,5 @@
 import json
-import test_tabs { BrowserTab, TestColor, css, open_blank_tab }
+import test_tabs { BoundingBox, BrowserTab, TestColor, css, open_blank_tab }
 import ./paint/keepsake { border, picture_width }
 import ./rules/figure { Figure, Placement }
 import ./rules/game { Game }
@@ -37,6 +37,43 @@ pub fn middle_of(tab: BrowserTab, column: Int, row: Int) -> (F64, F64) {
   side = tab.bounding_box(css("#cloth")).width / F64(cloth_width)
   ((F64(column) + 0.5) * side, (F64(row) + 0.5) * side)
 }
+
+// Where a plot is drawn, whether or not that's on the screen.
+pub fn box_of(tab: BrowserTab, plot: Plot) -> BoundingBox {
+  cloth = tab.bounding_box(css("#cloth"))
+  side = cloth.width / F64(cloth_width)
+  BoundingBox {
+    x: cloth.x + F64(plot.left) * side,
+    y: cloth.y + F64(plot.top) * side,
+    width: F64(plot.width) * side,
+    height: F64(plot.height) * side,
+  }
+}
+
+pub fn window_of(width: Int, height: Int) -> BoundingBox {
+  BoundingBox { x: 0.0, y: 0.0, width: F64(width), height: F64(height) }
+}
+
+// The page scrolls by whole pixels, so this allows for less than one.
+pub fn is_inside(inner: BoundingBox, outer: BoundingBox) -> Bool {
+  inner.x > outer.x - 1.0
+    and inner.y > outer.y - 1.0
+    and inner.x + inner.width < outer.x + outer.width + 1.0
+    and inner.y + inner.height < outer.y + outer.height + 1.0
+}
+
+// Whether the guide's line and its buttons are all in the window.
+pub fn shows_guide(tab: BrowserTab, window: BoundingBox) -> Bool {
+  tab.bounding_boxes(css("#guide, .choices button")).all(box => is_inside(box, window))
+}
+
+// Whether all of a plot is in the window, and clear of the guide.
+pub fn shows_plot(tab: BrowserTab, plot: Plot, window: BoundingBox) -> Bool {
+  box = box_of(tab, plot)
+  is_inside(box, window) and not box.overlaps(tab.bounding_box(css(".guide")))
+}
+
+pub fn scroll_page(tab: BrowserTab, down: F64) { tab.scroll_by(css("html"), 0.0, down) }
 
 pub fn point_at_square(tab: BrowserTab, column: Int, row: Int) {
   (x, y) = middle_of(tab, column, row)
