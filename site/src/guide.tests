@@ -1,10 +1,11 @@
 import test_tabs { BrowserTab, css, open_blank_tab, wait }
 import ./page_helpers {
   choose, click_square, middle_of, open_cloth_a, open_game, open_paused, placements,
-  point_at_square, saved_game, shows_guide, shows_plot, text_of, window_of,
+  point_at_square, saved_game, is_inside, scroll_page, shows_guide, shows_plot, text_of, window_of,
 }
 import ./rules/figure { Figure, Placement }
 import ./rules/patterns { Pattern }
+import ./rules/plot { whole_cloth }
 import ./rules/helpers { cloth_a, finished, planned }
 
 with test_tabs
@@ -153,4 +154,57 @@ test "in a short window, the hen and the peacock's warning are both on the scree
   expect text_of(tab, "#guide") == "This leaves no room for the peacock."
   window = window_of(width, height)
   expect shows_guide(tab, window) and shows_plot(tab, planned(:hen, 75, 42).plot(), window)
+}
+
+// The least window that's allowed, and the shortest on either side of each change of layout.
+const short_windows: List<(Int, Int)> = [
+  (320, 320), (639, 320), (640, 320), (991, 320), (992, 320), (1199, 320), (1200, 320), (1248, 320),
+]
+
+// On a bare cloth, the peacock's lock is the longest thing that the guide says.
+test "however the page is scrolled, the whole guide shows for as long as any of the cloth does" {
+  set_time_limit(120s)
+  (width, height) = each(short_windows)
+  window = window_of(width, height)
+  tab = open_paused([])
+  tab.resize(width, height)
+  choose(tab, :peacock)
+  scroll_page(tab, -1000.0)
+  for _ in 0..8 {
+    (guide, cloth) = (tab.bounding_box(css(".guide")), tab.bounding_box(css("#cloth")))
+    if cloth.y + cloth.height > max(0.0, guide.y + guide.height) {
+      expect shows_guide(tab, window)
+      parts = tab.bounding_boxes(css("#guide span, .stand button"))
+      for at, part in parts {
+        expect is_inside(part, guide) and not parts[..at].any(other => other.overlaps(part))
+      }
+    }
+
+    scroll_page(tab, 53.0)
+  }
+}
+
+type Picking = by_card | by_chooser | by_move | by_mirror
+
+test "however a figure comes to hand, the guide and every square are then on the screen together" {
+  set_time_limit(120s)
+  picking = each(Picking.all)
+  tab = open_paused([planned(:heart, 45, 18)])
+  for (width, height) in [(320, 320), (844, 340), (1200, 320)] {
+    tab.resize(width, height)
+    match picking {
+      :by_card => choose(tab, :sheep)
+      :by_chooser => for button in ["Border", "Pick it up"] { tab.click(button) }
+      :by_move => tab.click("Move the heart")
+      :by_mirror => {
+        choose(tab, :sheep)
+        scroll_page(tab, 150.0)
+        tab.click("Mirror")
+      }
+    }
+
+    window = window_of(width, height)
+    expect shows_guide(tab, window) and shows_plot(tab, whole_cloth, window)
+    tab.press("escape")
+  }
 }
