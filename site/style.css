@@ -8,9 +8,11 @@
   --font-size: 16px;
   --radius: 6px;
 
-  --guide-height: 2.7rem;
+  --guide-height: 3.5rem;
 
   --felt: #263d38;
+  /* It's fixed to the window, so the guide can have it too with no seam. */
+  --lit-felt: radial-gradient(ellipse at 35% 40%, #31504a, var(--felt) 75%) fixed var(--felt);
   --on-felt: #f4ead3;
   --paper: #faf4e6;
   --linen: #dccaa6;
@@ -34,7 +36,7 @@ body {
   height: 100dvh;
   min-height: 37rem;
   padding: 0.6rem 1.25rem 1rem;
-  background: radial-gradient(ellipse at 35% 40%, #31504a, var(--felt) 75%);
+  background: var(--lit-felt);
   color: var(--ink);
 }
 
@@ -51,10 +53,8 @@ body {
 }
 
 .stand {
-  position: relative;
-  display: grid;
-  grid-template-columns: minmax(0, 1fr);
-  gap: 0.4rem;
+  container-type: inline-size;
+  margin-top: -0.4rem;
 }
 
 .sidebar {
@@ -119,13 +119,13 @@ body {
 /* Here the guide's buttons go below its words, which may take two lines, or three on a phone. */
 @media (width < 75rem) {
   :root {
-    --guide-height: 4.6rem;
+    --guide-height: 5.4rem;
   }
 }
 
 @media (width < 40rem) {
   :root {
-    --guide-height: 5.7rem;
+    --guide-height: 6.5rem;
   }
 }
 

@@ -38,7 +38,7 @@ view Page() {
   <div class="app light" on.keydown={keys.press(event)} on.keyup={keys.release(event)}>
     <Masthead/>
     <main class="worktable">
-      <div class="stand">
+      <div id="stand" class="stand">
         <Guide/>
         <Cloth/>
       </div>

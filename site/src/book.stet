@@ -1,5 +1,6 @@
 // The pattern book, with a card for each pattern, and one for each kind of ornament.
 import icons { Icon }
+import ./frame
 import ./guide
 import ./hand
 import ./rules/border { Border }
@@ -58,7 +59,7 @@ view Card(pattern: Pattern) {
   fn choose() {
     if @is_held { return hand.put_back() }
     hand.pick_up(@motif)
-    Window.focus("cloth")
+    frame.focus()
   }
 
   <button

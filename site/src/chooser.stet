@@ -1,6 +1,7 @@
 // The dialog in which an ornament is chosen. Its children are the fields for the ornament's shape.
 import icons { Icon }
 import widgets/dialog
+import ./frame
 import ./hand
 import ./rules/motif { Motif }
 import ./rules/ornament { Ornament, Shape }
@@ -21,7 +22,7 @@ pub view Chooser(title: Str, choice: Choice, edit color: Color, children: view()
   fn pick_up() {
     hand.pick_up(@motif else return)
     on.close()
-    Window.focus("cloth")
+    frame.focus()
   }
 
   <dialog.Dialog class="chooser" aria-label={title} on.close={on.close()}>

@@ -11,6 +11,13 @@ pub fn shows(placement: Placement) -> Bool { @in_view.has(placement.plot().middl
 
 pub fn pan_to(placement: Placement) { @zoom = panned_to(@zoom, placement.plot()) }
 
+// Gives the cloth the keys. The browser would scroll to just the cloth, with its top behind the
+// guide.
+pub fn focus() {
+  Window.focus("cloth")
+  Window.scroll_into_view("stand")
+}
+
 pub view Frame(children: view()) {
   <Zoomable label="Embroidery frame" zoom={edit @zoom} most={4.0}>children()</Zoomable>
 }

@@ -1,11 +1,16 @@
-/* Its height is fixed, so that the cloth doesn't move under the pointer. The padding is where the
-   frame's zoom buttons go. */
+/* It stays at the top of the window until the cloth has gone behind it. It has room for a long
+   line, so that the cloth doesn't move under the pointer, and grows only if that isn't enough.
+   The padding on the right is where the frame's zoom buttons go. */
 .guide {
+  position: sticky;
+  top: 0;
+  z-index: 1;
   display: flex;
   align-items: center;
   gap: 0.8rem;
-  height: var(--guide-height);
+  min-height: var(--guide-height);
   padding-right: 7.4rem;
+  background: var(--lit-felt);
   color: var(--on-felt);
 }
 
@@ -33,7 +38,12 @@ p {
     flex-direction: column;
     align-items: start;
     gap: 0;
-    padding: 0 0 0.35rem;
+    padding: 0.4rem 0 0.5rem;
+  }
+
+  .choices {
+    align-items: center;
+    min-height: 2.25rem;
   }
 
   p {

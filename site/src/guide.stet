@@ -1,6 +1,7 @@
 // The line above the cloth. It gives advice, or the choices for the pattern in the player's hand.
 import icons { Icon }
 import ./advice { advice_for, forecasts }
+import ./frame
 import ./hand
 import ./rules/figure { Placement }
 import ./rules/room { first_room }
@@ -45,7 +46,7 @@ pub view Guide() {
 // The focus goes back to the cloth, so that the arrows and Enter still place the pattern.
 fn mirror() {
   hand.mirror()
-  Window.focus("cloth")
+  frame.focus()
 }
 
 view Outlook(placement: Placement) {

@@ -52,3 +52,10 @@ button:focus-visible {
     white-space: nowrap;
   }
 }
+
+/* With a scroll bar beside them, the buttons would let the page slide the guide off to the left. */
+@media (width < 22rem) {
+  button {
+    padding-inline: 0.35rem;
+  }
+}

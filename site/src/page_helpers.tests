@@ -73,7 +73,8 @@ pub fn shows_plot(tab: BrowserTab, plot: Plot, window: BoundingBox) -> Bool {
   is_inside(box, window) and not box.overlaps(tab.bounding_box(css(".guide")))
 }
 
-pub fn scroll_page(tab: BrowserTab, down: F64) { tab.scroll_by(css("html"), 0.0, down) }
+// The wheel is turned over the guide, since over the cloth the mouse would take a figure along.
+pub fn scroll_page(tab: BrowserTab, down: F64) { tab.scroll_by(css(".guide"), 0.0, down) }
 
 pub fn point_at_square(tab: BrowserTab, column: Int, row: Int) {
   (x, y) = middle_of(tab, column, row)

@@ -1,5 +1,6 @@
 // The figures that are still to be stitched, in the order that they were placed.
 import icons { Icon }
+import ./frame
 import ./hand
 import ./rules/figure { Figure }
 import ./session
@@ -28,11 +29,9 @@ view Row(figure: Figure) {
   live is_out = session.game.sampler.floss(@color) == 0
   live has_needle = session.under_needle?.placement == figure.placement
 
-  // On a phone the queue is far below the cloth, and the guide's buttons are above that.
   fn pick_up() {
     hand.pick_up_queued(figure.placement)
-    Window.focus("cloth")
-    Window.scroll_into_view("guide")
+    frame.focus()
   }
 
   <li>
