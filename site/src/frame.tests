@@ -1,10 +1,11 @@
 import random { Rng }
 import test_tabs { BrowserTab, css, open_blank_tab, wait }
 import ./page_helpers {
-  choose, middle_of, open_cloth_a, open_game, placements, start_game, text_of,
+  box_of, choose, middle_of, open_cloth_a, open_game, open_paused, placements, scroll_page,
+  shows_guide, shows_plot, start_game, text_of, window_of,
 }
 import ./rules/figure { Placement }
-import ./rules/helpers { planned }
+import ./rules/helpers { cloth_a, planned }
 import ./rules/patterns { starters }
 import ./rules/plot { Square }
 
@@ -253,4 +254,51 @@ test "Move pans a zoomed cloth to the figure's own place" {
   expect not sight_of(tab).shows(heart.placement)
   tab.click("Move the heart")
   expect sight_of(tab).shows(heart.placement)
+}
+
+test "on a phone held sideways, a heart that's scrolled away is brought back, and then put down" {
+  set_time_limit(120s)
+  is_move = each(false, true)
+  (button, queue) = if is_move {
+    ("Move here", [planned(:heart, 45, 18)][..])
+  } else {
+    ("Stitch here", [])
+  }
+
+  (heart, window) = (planned(:heart, 57, 54), window_of(844, 340))
+  tab = open_blank_tab()
+  tab.add_touch_screen()
+  tab.resize(844, 340)
+  start_game(tab, cloth_a + queue, [], 500)
+  tab.tap("Pause")
+  tab.tap(if is_move { "Move the heart" } else { css("#card-heart") })
+  (x, y) = middle_of(tab, 60, 58)
+  tab.finger_down(css("#cloth"), x, y)
+  tab.finger_up()
+  wait(1s)
+  expect shows_plot(tab, heart.plot(), window) and shows_guide(tab, window)
+
+  scroll_page(tab, -1000.0)
+  expect not box_of(tab, heart.plot()).overlaps(window)
+  tab.tap(button)
+  expect placements(tab)[10..] == queue.map(figure => figure.placement)
+  expect text_of(tab, "#purse") == "500 pennies" and shows_plot(tab, heart.plot(), window)
+  wait(1s)
+  tab.tap(button)
+  expect placements(tab)[10..] == [heart.placement]
+  expect text_of(tab, "#purse") == if is_move { "500 pennies" } else { "480 pennies" }
+}
+
+test "with the page scrolled down to the queue, Enter brings back the heart, and then buys it" {
+  (heart, window) = (planned(:heart, 0, 0), window_of(683, 650))
+  tab = open_paused(cloth_a + [planned(:heart, 45, 18)], pennies: 500)
+  tab.resize(683, 650)
+  choose(tab, :heart)
+  scroll_page(tab, 2000.0)
+  expect not box_of(tab, heart.plot()).overlaps(window)
+  tab.press("enter")
+  expect placements(tab).size == 11
+  expect shows_plot(tab, heart.plot(), window) and shows_guide(tab, window)
+  tab.press("enter")
+  expect placements(tab)[11..] == [heart.placement] and text_of(tab, "#purse") == "470 pennies"
 }
