@@ -1,5 +1,5 @@
 import random { Rng }
-import test_tabs { BrowserTab, css, open_blank_tab, wait }
+import test_tabs { BoundingBox, BrowserTab, css, open_blank_tab, wait }
 import ./page_helpers {
   box_of, choose, middle_of, open_cloth_a, open_game, open_paused, placements, scroll_page,
   shows_guide, shows_plot, start_game, text_of, window_of,
@@ -7,7 +7,7 @@ import ./page_helpers {
 import ./rules/figure { Placement }
 import ./rules/helpers { cloth_a, planned }
 import ./rules/patterns { starters }
-import ./rules/plot { Square }
+import ./rules/plot { Plot, Square }
 
 with test_tabs
 
@@ -301,4 +301,55 @@ test "with the page scrolled down to the queue, Enter brings back the heart, and
   expect shows_plot(tab, heart.plot(), window) and shows_guide(tab, window)
   tab.press("enter")
   expect placements(tab)[11..] == [heart.placement] and text_of(tab, "#purse") == "470 pennies"
+}
+
+// The ticket's rule, from the browser's own boxes: some of a square is on the screen, inside the
+// frame and not behind the guide.
+fn can_see(tab: BrowserTab, square: BoundingBox, window: BoundingBox) -> Bool {
+  (guide, frame) = (tab.bounding_box(css(".guide")), tab.bounding_box(css(".zoomable-frame")))
+  top = max(max(square.y, frame.y), max(0.0, guide.y + guide.height))
+  bottom = min(min(square.y + square.height, frame.y + frame.height), window.height)
+  top < bottom and square.overlaps(frame)
+}
+
+test "however the page is scrolled, Enter puts a figure down just if it's seen, and else shows it" {
+  set_time_limit(120s)
+  (width, height, zooms) = each((320, 320, 0), (844, 340, 0), (844, 340, 2), (1200, 320, 1))
+  window = window_of(width, height)
+  heart = planned(:heart, 45, 54)
+  middle = Plot { left: 48, top: 57, width: 1, height: 1 }
+  tab = open_paused([heart])
+  tab.resize(width, height)
+  zoom_in(tab, zooms)
+  var seen = Set<Bool>()
+  for (is_behind_guide, pixels) in [(true, -1.0), (true, 1.0), (false, 1.0), (false, -1.0)] {
+    // The move is a turn on the spot, so the heart's facing says whether it was put down.
+    before = placements(tab)
+    tab.click("Move the heart")
+    tab.press("m")
+    wait(1s)
+
+    // The square ends up just short of an edge, or just past it.
+    (square, guide) = (box_of(tab, middle), tab.bounding_box(css(".guide")))
+    scroll_page(
+      tab,
+      pixels
+        + if is_behind_guide {
+          square.y + square.height - guide.height
+        } else {
+          square.y - window.height
+        },
+    )
+    is_seen = can_see(tab, box_of(tab, middle), window)
+    seen.add(is_seen)
+    tab.press("enter")
+    expect (placements(tab) != before) == is_seen
+    if not is_seen {
+      expect can_see(tab, box_of(tab, middle), window) and shows_guide(tab, window)
+      tab.press("enter")
+      expect placements(tab) != before
+    }
+  }
+
+  expect seen.size == 2
 }
