@@ -353,3 +353,33 @@ test "however the page is scrolled, Enter puts a figure down just if it's seen, 
 
   expect seen.size == 2
 }
+
+test "Stitch here brings back a pattern that can't be bought from behind the guide" {
+  tab = open_paused([])
+  tab.resize(844, 340)
+  choose(tab, :sheep)
+  expect tab.is_disabled("Stitch here")
+  scroll_page(tab, 100.0)
+  tab.click("Stitch here")
+  expect shows_plot(tab, planned(:sheep, 0, 0).plot(), window_of(844, 340))
+  expect tab.is_disabled("Stitch here")
+}
+
+test "a click on the edge of a figure whose middle is behind the guide only brings it into view" {
+  tab = open_paused([], pennies: 60)
+  tab.resize(844, 340)
+  choose(tab, :sheep)
+  scroll_page(
+    tab,
+    box_of(tab, Plot { left: 0, top: 58, width: 1, height: 1 }).y
+      - tab.bounding_box(css(".guide")).height,
+  )
+
+  // Pointing at the cloth itself would scroll it into view.
+  square = box_of(tab, Plot { left: 50, top: 59, width: 1, height: 1 })
+  tab.point_at(css("html"), square.x + 1.0, square.y + 1.0 - tab.bounding_box(css("html")).y)
+  tab.pointer_down()
+  tab.pointer_up()
+  expect placements(tab).is_empty()
+  expect shows_plot(tab, planned(:sheep, 43, 50).plot(), window_of(844, 340))
+}

@@ -40,12 +40,13 @@ pub live refusal: Refusal? = match (@origin, @held) {
   (some(from), some(to)) => if session.game.sampler.can_move(from, to) { none } else { :no_room }
 }
 
-pub live is_out_of_view = @held is some(placement) and not frame.shows(placement)
+pub live is_out_of_view =
+  @held is some(placement) and not frame.in_view.has(placement.plot().middle())
 
 // The view moves only if it has no free place for the pattern.
 pub fn pick_up(motif: Motif) {
   @origin = none
-  @held = first_room(session.plots, motif, within: frame.in_view)
+  @held = first_room(session.plots, motif, within: frame.in_frame)
     else first_room(session.plots, motif)
     else Placement { motif, left: 0, top: 0 }
   bring_into_view()
@@ -58,7 +59,7 @@ pub fn pick_up_queued(placement: Placement) {
 }
 
 pub fn bring_into_view() {
-  if @held is some(placement) { frame.pan_to(placement) }
+  if @held is some(placement) { frame.show(placement) }
 }
 
 pub fn put_back() {
@@ -110,8 +111,9 @@ pub fn put_down() {
   claim if old @origin is not none { Hoop.buy never called }
 
   placement = @held else return
+  old_place = @origin
   if not frame.shows(placement) { return bring_into_view() }
-  refused: Refusal? = match @origin {
+  refused: Refusal? = match old_place {
     none => session.buy(placement)
     some(from) => if session.move(from, placement) { none } else { :no_room }
   }

@@ -1,4 +1,5 @@
-// The part of a zoomed cloth that's in its frame.
+// The part of the cloth that the player can see, however it's zoomed and the page is scrolled.
+import page { Rect }
 import extra/zoomable/zoom { Extent, Zoom, point_at }
 import ./patterns { Pattern }
 import ./plot { Plot, Square, cloth_height, cloth_width }
@@ -7,19 +8,38 @@ import ./room { centered }
 // Rounding can leave this much of a square in the frame, which is far less than a pixel.
 const sliver = 0.001
 
-// The squares that show, in whole or in part.
-pub fn squares_in_view(zoom: Zoom) -> Plot {
-  (left, right) = span_in_view(zoom.x, zoom.scale, cloth_width)
-  (top, bottom) = span_in_view(zoom.y, zoom.scale, cloth_height)
+// A part of the frame, by its edges, as shares of the frame's width and height.
+pub data Opening { left: F64, top: F64, right: F64, bottom: F64 }
+
+const whole_frame = Opening { left: 0.0, top: 0.0, right: 1.0, bottom: 1.0 }
+
+pub const closed = Opening { left: 0.0, top: 0.0, right: 0.0, bottom: 0.0 }
+
+// The part of the frame that's on the screen, and below the guide.
+pub fn opening_of(frame: Rect, guide: Rect, screen: Rect) -> Opening {
+  Opening {
+    left: max(0.0, (screen.x - frame.x) / frame.width),
+    top: max(0.0, (max(screen.y, guide.y + guide.height) - frame.y) / frame.height),
+    right: min(1.0, (screen.x + screen.width - frame.x) / frame.width),
+    bottom: min(1.0, (screen.y + screen.height - frame.y) / frame.height),
+  }
+}
+
+// The squares that show through an opening, in whole or in part.
+pub fn squares_in_view(zoom: Zoom, opening: Opening = whole_frame) -> Plot {
+  (left, right) = span_in_view(opening.left, opening.right, zoom.x, zoom.scale, cloth_width)
+  (top, bottom) = span_in_view(opening.top, opening.bottom, zoom.y, zoom.scale, cloth_height)
   Plot { left, top, width: right - left, height: bottom - top }
 }
 
-fn span_in_view(middle: F64, scale: F64, squares: Int) -> (Int, Int) {
+fn span_in_view(from: F64, to: F64, middle: F64, scale: F64, squares: Int) -> (Int, Int) {
+  if from >= to { return (0, 0) }
+
   // The frame is the size of the unzoomed cloth, so both can be measured in squares.
   length = F64(squares)
   extent = Extent(length, length)
-  start = point_at(0.0, middle, scale, extent) * length + sliver
-  end = point_at(length, middle, scale, extent) * length - sliver
+  start = point_at(from * length, middle, scale, extent) * length + sliver
+  end = point_at(to * length, middle, scale, extent) * length - sliver
   (start.floor().to_int_clamped(0, squares), end.ceil().to_int_clamped(0, squares))
 }
 
@@ -47,6 +67,24 @@ test squares_in_view {
   Zoom(scale: 2.0)                     => Plot { left: 24, top: 15, width: 48, height: 30 }
   Zoom(scale: 4.0)                     => Plot { left: 36, top: 22, width: 24, height: 16 }
   Zoom(scale: 4.0, x: 0.125, y: 0.875) => Plot { left: 0, top: 45, width: 24, height: 15 }
+}
+
+// The frame has 10 pixels to a square, and the guide is 100 high, at the top of the screen.
+fn seen_at(top: F64, zoom: Zoom = Zoom()) -> Plot {
+  screen = Rect { x: 0.0, y: 0.0, width: 1000.0, height: 400.0 }
+  frame = Rect { x: 20.0, y: top, width: 960.0, height: 600.0 }
+  squares_in_view(zoom, opening: opening_of(frame, Rect { ..screen, height: 100.0 }, screen))
+}
+
+test "a row that's behind the guide or off the screen isn't in view, unless some of it shows" {
+  expect seen_at(100.0) == Plot { left: 0, top: 0, width: 96, height: 30 }
+  expect seen_at(91.0) == Plot { left: 0, top: 0, width: 96, height: 31 }
+  expect seen_at(90.0) == Plot { left: 0, top: 1, width: 96, height: 30 }
+  expect seen_at(-499.0) == Plot { left: 0, top: 59, width: 96, height: 1 }
+  expect seen_at(60.0, zoom: Zoom(scale: 2.0)) == Plot { left: 24, top: 17, width: 48, height: 15 }
+  for top in [-900.0, -500.0, 400.0, 900.0] {
+    expect seen_at(top).height == 0 and seen_at(top, zoom: Zoom(scale: 4.0)).height == 0
+  }
 }
 
 test "panning brings any pattern's middle into view at the same zoom, and keeps the frame full" (
