@@ -43,9 +43,7 @@ export async function onClothA(device, play) {
     await tab.send("Page.addScriptToEvaluateOnNewDocument", {
       source: `localStorage.sampler ??= ${JSON.stringify(clothA)}`,
     })
-    await tab.send("Page.navigate", { url: `http://127.0.0.1:${server.address().port}/index.html` })
-    await until("the page opened", () => tab.run(() => !!document.querySelector("#cloth")))
-    await tab.press("Pause")
+    await tab.open(`http://127.0.0.1:${server.address().port}/index.html`)
     await play(tab)
   } finally {
     send("Browser.close")
@@ -83,6 +81,16 @@ class Tab {
   constructor(send, sessionId) {
     this.sendToBrowser = send
     this.send = (method, params) => send(method, params, sessionId)
+  }
+
+  async open(url) {
+    await this.send("Page.navigate", { url })
+    await until("the page opened", () => this.run(() => !!document.querySelector("#cloth")))
+    await this.press("Pause")
+  }
+
+  async reload() {
+    await this.open(await this.run(() => location.href))
   }
 
   // Calls a function in the page.
