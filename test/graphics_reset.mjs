@@ -58,3 +58,24 @@ await onClothA(laptop, async tab => {
   await tab.reload()
   assert.equal(stitched, await drawn(tab, "#cloth"), "the needle has left a smear")
 })
+
+// Between them, these use every kind of stamp: the linen, crosses, patterns and ornaments.
+const scenes = {
+  "a figure that's partly stitched": ["Poppy", "Stitch here", "Resume", "Pause"],
+  "a mirrored pattern in the hand": ["Hen", "Mirror"],
+  "an ornament in the hand": ["Border", "Pick it up"],
+  "an ornament in an open picture": ["Border", "Pick it up", "Stitch here", "Resume", "Pause", "Save picture"],
+}
+
+for (const [scene, buttons] of Object.entries(scenes)) {
+  await onClothA(laptop, async tab => {
+    for (const button of buttons) await tab.press(button)
+    const everyCanvas = async () =>
+      digest(await tab.run(() => [...document.querySelectorAll("canvas")].map(one => one.toDataURL()).join()))
+    const before = await everyCanvas()
+    for (const reset of ["first", "second"]) {
+      await resetGraphics(tab)
+      assert.equal(await everyCanvas(), before, `${scene} has changed at the ${reset} reset`)
+    }
+  })
+}
