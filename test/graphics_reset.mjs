@@ -79,3 +79,13 @@ for (const [scene, buttons] of Object.entries(scenes)) {
     }
   })
 }
+
+// Until the browser can draw again, Download says that it can't, and offers no blank picture.
+await onClothA(laptop, async tab => {
+  await tab.press("Save picture")
+  await tab.run(() => {
+    document.querySelector("#keepsake").oncontextlost = () => document.querySelector("dialog form").requestSubmit()
+  })
+  await resetGraphics(tab)
+  assert.match(await tab.run(() => document.body.innerText), /This browser couldn't make the picture/)
+})

@@ -6,6 +6,7 @@ import widgets/dialog
 import widgets/toasts
 import ./paint/keepsake { Label, paint_keepsake, picture_height, picture_width }
 import ./paint/stitches { Stamps }
+import ./paint/surface
 import ./rules/figure { Figure }
 import ./rules/shop { has_finished }
 import ./session
@@ -36,7 +37,7 @@ pub view Framing(on.close) {
   }
 
   task repaint {
-    restart on @figures, @label
+    restart on @figures, @label, surface.restorations
 
     await next_draw()
     pen = document.element("canvas#keepsake").get_context("2d") else return
@@ -71,7 +72,7 @@ pub view Framing(on.close) {
 
 fn download() {
   canvas = document.element("canvas#keepsake")
-  if await canvas.blob("image/png") is some(picture) {
+  if not surface.is_wiped(canvas) and await canvas.blob("image/png") is some(picture) {
     Files.download(File([picture], "living-sampler.png", type: "image/png"))
   } else {
     toasts.show("This browser couldn't make the picture.", kind: :error)

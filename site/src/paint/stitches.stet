@@ -19,10 +19,17 @@ pub type Stamps {
   crosses: List<HTMLCanvasElement>,
   figures: Map<(Pattern, Bool), Layers>,
   ornaments: Map<(Shape, Color), HTMLCanvasElement> = Map(),
+  restorations: Int,
 }
 
 pub fn Stamps.new() -> Stamps {
-  var stamps = Stamps { linen: linen(), crosses: Color.all.map(cross_stamp), figures: Map() }
+  var stamps = Stamps {
+    linen: linen(),
+    crosses: Color.all.map(cross_stamp),
+    figures: Map(),
+    restorations: surface.restorations,
+  }
+
   for pattern in Pattern.all {
     for is_mirrored in [false, true] {
       placement = Placement { motif: :pattern(pattern), left: 0, top: 0, is_mirrored }
@@ -37,7 +44,9 @@ pub fn Stamps.new() -> Stamps {
 }
 
 // Ornaments are too many to paint ahead. This keeps stamps for just those that are about to show.
+// It also paints all the stamps again if the browser has wiped them.
 pub fn Stamps.stock(edit self, ornaments: [Ornament]) {
+  if @restorations != surface.restorations { self = Stamps() }
   var stocked = Map<(Shape, Color), HTMLCanvasElement>()
   for ornament in ornaments {
     key = (ornament.shape, ornament.color)
