@@ -57,6 +57,10 @@ body {
   margin-top: -0.4rem;
 }
 
+.stand:has(> .pinned) {
+  padding-top: var(--guide-height);
+}
+
 .sidebar {
   grid-area: sidebar;
   display: flex;

@@ -11,7 +11,7 @@ pub view Cloth() {
   live finished = session.figures.count(figure => figure.is_finished())
 
   <div class="frame">
-    <Frame>
+    <Frame held={hand.held?.plot().middle()}>
       // allow(a11y): The arrows and Enter do all that a click does.
       <canvas
         id="cloth"

@@ -14,6 +14,14 @@
   color: var(--on-felt);
 }
 
+.guide.pinned {
+  position: fixed;
+  inset: 0 0 auto;
+  z-index: 2;
+  padding-inline: 0.5rem;
+  transform-origin: 0 0;
+}
+
 p {
   flex: 1;
   font-size: 1rem;

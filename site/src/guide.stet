@@ -11,7 +11,15 @@ import ./words
 pub live next_step = advice_for(session.figures)
 
 pub view Guide() {
-  <div class="guide">
+  // On a magnified page, it keeps its usual size at the top of the screen while a figure is held.
+  live is_pinned = hand.held is not none and frame.is_magnified
+
+  <div
+    class="guide"
+    class.pinned={@is_pinned}
+    style.translate={if @is_pinned { "{frame.screen.x}px {frame.screen.y}px" } else { "none" }}
+    style.scale={if @is_pinned { 1.0 / frame.magnification } else { 1.0 }}
+  >
     <p id="guide" role="status">
       if hand.held is some(placement) {
         <Outlook placement={placement}/>

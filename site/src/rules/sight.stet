@@ -1,6 +1,6 @@
 // The part of the cloth that the player can see, however it's zoomed and the page is scrolled.
 import page { Rect }
-import extra/zoomable/zoom { Extent, Zoom, point_at }
+import extra/zoomable/zoom { Extent, Zoom, drawn_at, point_at }
 import ./patterns { Pattern }
 import ./plot { Plot, Square, cloth_height, cloth_width }
 import ./room { centered }
@@ -41,6 +41,14 @@ fn span_in_view(from: F64, to: F64, middle: F64, scale: F64, squares: Int) -> (I
   start = point_at(from * length, middle, scale, extent) * length + sliver
   end = point_at(to * length, middle, scale, extent) * length - sliver
   (start.floor().to_int_clamped(0, squares), end.ceil().to_int_clamped(0, squares))
+}
+
+// Where the middle of a square is drawn, as shares of the frame's width and height.
+pub fn place_in_frame(zoom: Zoom, square: Square) -> (F64, F64) {
+  whole = Extent(1.0, 1.0)
+  across = drawn_at((F64(square.column) + 0.5) / F64(cloth_width), zoom.x, zoom.scale, whole)
+  down = drawn_at((F64(square.row) + 0.5) / F64(cloth_height), zoom.y, zoom.scale, whole)
+  (across, down)
 }
 
 // Pans no further than it takes to show all of a plot, or to fill the frame with one that's larger.
