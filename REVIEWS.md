@@ -1,5 +1,7 @@
 # Reviews
 
+Bugs 1 to 5 below have been fixed. Bug 6 stays, and is among README.md's limits.
+
 ## 2027-01-09, at c30cd65
 
 Three bugs were found, and none is in SPEC.md's rules about floss, overlap, production or the needle.
