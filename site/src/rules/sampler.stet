@@ -60,13 +60,7 @@ pub fn Sampler.new() -> Sampler {
 
   var sampler = Sampler { figures: [], needle: none, spools: Map(), supplied: Map() }
   for pattern in starters {
-    invariant sampler.figures.is_empty()
-
-    for color in Color.all {
-      invariant sampler.figures.is_empty()
-
-      sampler.add_floss(color, pattern.chart().lengths(color))
-    }
+    for color in Color.all { sampler.add_floss(color, pattern.chart().lengths(color)) }
   }
 
   sampler
