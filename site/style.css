@@ -54,9 +54,12 @@ body {
 
 .stand {
   container-type: inline-size;
-  margin-top: -0.4rem;
+
+  /* The guide has space of its own above its words, for when it's at the top of the screen. */
+  margin-top: -0.41rem;
 }
 
+/* This keeps the guide's place while it's pinned to a magnified screen. */
 .stand:has(> .pinned) {
   padding-top: var(--guide-height);
 }

@@ -17,6 +17,8 @@ pub const commands: List<Command<Shortcut>> = [
 
 var listener = shortcuts.Listener()
 
+// This is apart from `press` so that the claim about giving up a sampler needs no proof of the
+// keys.
 fn shortcut_for(event: KeyEvent) -> Shortcut? { @listener.press(event, commands) }
 
 pub fn press(event: KeyEvent) {
