@@ -1,4 +1,6 @@
-import ./rules/helpers { bordered, cloth_a, finished, lettered, planned, queued, stitched }
+import ./rules/helpers {
+  bordered, cloth_a, finished, finished_ornament, lettered, planned, planned_ornament,
+}
 import ./rules/neighbors { mood_of }
 import ./rules/threads { recipe }
 
@@ -23,7 +25,10 @@ test "on any cloth with a peacock under way, the advice sells nothing and agrees
   at: u8,
 ) {
   var figures = others.filter(figure => figure.pattern() != :peacock or not figure.is_finished())
-  if has_lettering { figures.push(stitched(lettered("FOX", :small, :red), 40, 0)) }
+  if has_lettering {
+    figures.push(finished_ornament(lettered("FOX", :small, :red), 40, 0))
+  }
+
   figures.insert(Int(at) % (figures.size + 1), planned(:peacock, 0, 0))
   advice = advice_for(figures)
   named = Pattern.all.filter(
@@ -58,14 +63,14 @@ test "ornaments are suggested only once the peacock is finished or has no room" 
   }
 
   expect not suggests_ornaments(figures) and suggests_ornaments([finished(:peacock, 0, 0)])
-  bands = [18, 39].map(top => queued(bordered(:vine, 96, :across, :green), 0, top))
+  bands = [18, 39].map(top => planned_ornament(bordered(:vine, 96, :across, :green), 0, top))
   expect suggests_ornaments(figures[..figures.size - 1] + bands)
 }
 
 test "an ornament isn't foreseen to help, frighten or be helped by anything" {
   neighbors =
     Pattern.all.filter(pattern => pattern != :peacock).map(pattern => finished(pattern, 0, 5))
-  expect foreseen(neighbors, queued(lettered("FOX", :small, :red), 0, 0)).is_empty()
+  expect foreseen(neighbors, planned_ornament(lettered("FOX", :small, :red), 0, 0)).is_empty()
 }
 
 test "a forecast counts neighbors that aren't finished yet, and puts harm before help" {

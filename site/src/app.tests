@@ -4,7 +4,7 @@ import ./page_helpers {
   small_the, text_of,
 }
 import ./rules/figure { Figure }
-import ./rules/helpers { bordered, finished, lettered, stitched }
+import ./rules/helpers { bordered, finished, finished_ornament, lettered }
 import ./rules/patterns { Pattern }
 import ./rules/plot { Plot }
 
@@ -30,8 +30,8 @@ test "a new player stitches the five starters, and then a hen from floss that th
 
 test "lettering and a border are bought and finished, outlast an erased save, and are in the picture" {
   set_time_limit(120s)
-  the = stitched(lettered("THE", :small, :red), 45, 20)
-  zigzag = stitched(bordered(:zigzag, 96, :across, :green), 0, 57)
+  the = finished_ornament(lettered("THE", :small, :red), 45, 20)
+  zigzag = finished_ornament(bordered(:zigzag, 96, :across, :green), 0, 57)
   tab = open_cloth_a(floss: [(:red, 29), (:green, 96)])
   tab.click("Lettering")
   tab.type("Your line", "the")

@@ -1,6 +1,6 @@
 import test_tabs { BrowserTab, css, wait }
 import ./page_helpers { hold_at, open_cloth_a, placements, text_of }
-import ./rules/helpers { bordered, queued }
+import ./rules/helpers { bordered, planned_ornament }
 
 with test_tabs
 
@@ -21,13 +21,13 @@ test "a zigzag is priced by its length, warned of like any pattern, and bought w
     (12, "It would overlap another figure there."),
     (93, "Choose a place for the zigzag border. Once finished, it stays for good."),
   ] {
-    hold_at(tab, queued(zigzag, left, 0))
+    hold_at(tab, planned_ornament(zigzag, left, 0))
     expect text_of(tab, "#guide") == outlook and tab.is_disabled("Stitch here") == (left == 12)
   }
 
   tab.pointer_down()
   tab.pointer_up()
-  expect placements(tab).last() == queued(zigzag, 93, 0).placement
+  expect placements(tab).last() == planned_ornament(zigzag, 93, 0).placement
   expect text_of(tab, "#purse") == "380 pennies"
 }
 

@@ -1,6 +1,6 @@
 import test_tabs { BrowserTab, css, open_blank_tab, open_tab, wait }
 import ./page_helpers { choose_color, middle_of, open_game, placements, start_game, text_of }
-import ./rules/helpers { bordered, cloth_a, finished, lettered, queued }
+import ./rules/helpers { bordered, cloth_a, finished, lettered, planned_ornament }
 
 with test_tabs
 
@@ -72,7 +72,7 @@ test "on the narrowest phone, both kinds of ornament are chosen and placed by to
   tab.type("Length in squares", "96")
   tap_and_stitch(tab, 10, 59)
   expect placements(tab)[10..] == [
-    queued(lettered("THE", :small, :red), 45, 20).placement,
-    queued(bordered(:zigzag, 96, :across, :green), 0, 57).placement,
+    planned_ornament(lettered("THE", :small, :red), 45, 20).placement,
+    planned_ornament(bordered(:zigzag, 96, :across, :green), 0, 57).placement,
   ]
 }

@@ -6,7 +6,7 @@ import ./page_helpers {
   rows_shown, saved_game, shows_cross, small_the, text_of,
 }
 import ./rules/figure { Figure, Placement }
-import ./rules/helpers { finished, game_of, lettered, planned, queued, stitched }
+import ./rules/helpers { finished, finished_ornament, game_of, lettered, planned, planned_ornament }
 import ./rules/hoop { Save }
 
 with test_tabs
@@ -56,8 +56,8 @@ test "a figure that lacks one stitch doesn't move" {
 
 test "lettering shows its crosses in its own color, and holds still once it's finished" {
   set_time_limit(120s)
-  done = stitched(lettered("THE", :small, :red), 45, 20)
-  begun = Figure { ..queued(lettered("THE", :small, :blue), 45, 30), stitched: 7 }
+  done = finished_ornament(lettered("THE", :small, :red), 45, 20)
+  begun = Figure { ..planned_ornament(lettered("THE", :small, :blue), 45, 30), stitched: 7 }
   tab = open_game([done, begun])
   expect rows_shown(tab, begun.plot(), :blue) == small_the.map(row => row[..3] + "........")
   for _ in 0..2 {

@@ -303,8 +303,8 @@ test "with the page scrolled down to the queue, Enter brings back the heart, and
   expect placements(tab)[11..] == [heart.placement] and text_of(tab, "#purse") == "470 pennies"
 }
 
-// The ticket's rule, from the browser's own boxes: some of a square is on the screen, inside the
-// frame and not behind the guide.
+// A plain model of "in view", from the browser's own boxes: some of a square is on the screen,
+// inside the frame and not behind the guide.
 fn can_see(tab: BrowserTab, square: BoundingBox, window: BoundingBox) -> Bool {
   (guide, frame) = (tab.bounding_box(css(".guide")), tab.bounding_box(css(".zoomable-frame")))
   top = max(max(square.y, frame.y), max(0.0, guide.y + guide.height))

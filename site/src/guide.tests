@@ -1,7 +1,7 @@
 import test_tabs { BrowserTab, css, open_blank_tab, wait }
 import ./page_helpers {
-  choose, click_square, middle_of, open_cloth_a, open_game, open_paused, placements,
-  point_at_square, saved_game, is_inside, scroll_page, shows_guide, shows_plot, text_of, window_of,
+  choose, click_square, is_inside, middle_of, open_cloth_a, open_game, open_paused, placements,
+  point_at_square, saved_game, scroll_page, shows_guide, shows_plot, text_of, window_of,
 }
 import ./rules/figure { Figure, Placement }
 import ./rules/patterns { Pattern }

@@ -5,7 +5,7 @@ import ./page_helpers {
   saved_game, text_of,
 }
 import ./rules/figure { Figure }
-import ./rules/helpers { cloth_a, finished, game_of, lettered, planned, queued }
+import ./rules/helpers { cloth_a, finished, game_of, lettered, planned, planned_ornament }
 import ./rules/hoop { Save }
 import ./rules/plot { Plot }
 
@@ -76,7 +76,7 @@ test "on a zoomed cloth, a drag pans without buying, and a click lands on the sq
 }
 
 fn red_the(left: Int, top: Int, stitched: Size) -> Figure {
-  Figure { ..queued(lettered("THE", :large, :red), left, top), paid: 94, stitched }
+  Figure { ..planned_ornament(lettered("THE", :large, :red), left, top), paid: 94, stitched }
 }
 
 const move_the = "Move the lettering “THE”"

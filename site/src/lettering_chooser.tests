@@ -2,7 +2,7 @@ import test_tabs { BrowserTab, css, wait }
 import ./page_helpers {
   choose, choose_color, hold_at, open_cloth_a, open_game, placements, rows_shown, text_of,
 }
-import ./rules/helpers { cloth_a, lettered, planned, queued }
+import ./rules/helpers { cloth_a, lettered, planned, planned_ornament }
 
 with test_tabs
 
@@ -24,7 +24,7 @@ test "a line is typed key by key, bought unmirrored, and stitched as it was show
   tab.click("Pick it up")
   expect tab.is_focused(css("#cloth")) and not tab.is_visible("Mirror")
   for key in ["m", "enter"] { tab.press(key) }
-  the = queued(lettered("THE", :large, :red), 0, 0)
+  the = planned_ornament(lettered("THE", :large, :red), 0, 0)
   expect placements(tab).last() == the.placement
   expect text_of(tab, "#purse") == "406 pennies" and text_of(tab, "#card-hen .price") == "32"
   tab.click("Lettering")
@@ -130,7 +130,7 @@ test "lettering is warned of if it crowds out the peacock's suppliers, and then 
   tab.click("Lettering")
   tab.type("Your line", "THE")
   tab.click("Pick it up")
-  hold_at(tab, queued(lettered("THE", :large, :red), 22, 44))
+  hold_at(tab, planned_ornament(lettered("THE", :large, :red), 22, 44))
   expect text_of(tab, "#guide")
     == "This leaves no room for both the peacock and the figures that it needs."
   tab.press("enter")

@@ -9,7 +9,7 @@ with test_tabs
 
 const both_will_go = "This sampler and the other tab's, with 11 finished figures, will both be gone for good. To keep either, save its picture first."
 
-fn has_finished(tab: BrowserTab, count: Int) -> Bool {
+fn shows_finished(tab: BrowserTab, count: Int) -> Bool {
   tab.is_visible("The cloth, with {count.with_noun("finished figure", "finished figures")}")
 }
 
@@ -32,7 +32,7 @@ fn open_two_samplers() -> (BrowserTab, BrowserTab) {
   wait(3500ms)
   first.click("Resume")
   expect text_of(first, "#guide").starts_with("This sampler isn't saved")
-  expect has_finished(first, 11) and has_finished(second, 11)
+  expect shows_finished(first, 11) and shows_finished(second, 11)
   (first, second)
 }
 
@@ -43,13 +43,13 @@ test "New cloth says so first when another tab's sampler would go too, and Cance
   expect first.is_visible(both_will_go)
   first.click("Cancel")
   wait(500ms)
-  expect has_finished(first, 11) and has_finished(second, 11)
+  expect shows_finished(first, 11) and shows_finished(second, 11)
   expect placements(second)[10..] == [planned(:poppy, 85, 3).placement]
 
   first.click("New cloth")
   first.click("Start again")
   wait(500ms)
-  expect has_finished(first, 0) and has_finished(second, 0)
+  expect shows_finished(first, 0) and shows_finished(second, 0)
   second.reload()
   expect placements(second).is_empty()
 }
@@ -75,7 +75,7 @@ test "New cloth in the saved tab leaves the sampler that another tab couldn't sa
   second.click("New cloth")
   second.click("Start again")
   wait(500ms)
-  expect has_finished(second, 0) and has_finished(first, 11)
+  expect shows_finished(second, 0) and shows_finished(first, 11)
 
   // The first tab looks at the save whenever it's used, and by then can't write over it.
   choose(second, :cornflower)
@@ -83,7 +83,7 @@ test "New cloth in the saved tab leaves the sampler that another tab couldn't sa
   wait(3500ms)
   choose(first, :heart)
   first.click("Stitch here")
-  expect has_finished(second, 1) and has_finished(first, 11)
+  expect shows_finished(second, 1) and shows_finished(first, 11)
 }
 
 const hen = finished(:hen, 0, 0)

@@ -1,6 +1,8 @@
 import test_tabs { css, wait }
 import ./page_helpers { choose, open_game, point_at_square, shows_cross, text_of }
-import ./rules/helpers { bordered, finished, lettered, planned, queued, stitched }
+import ./rules/helpers {
+  bordered, finished, finished_ornament, lettered, planned, planned_ornament,
+}
 
 with test_tabs
 
@@ -57,8 +59,8 @@ test "the keys point at a figure by putting a pattern back over it" {
 
 test "pointing at an ornament tells its words or design, and doesn't call it alive" {
   tab = open_game([
-    stitched(lettered("THE", :large, :red), 0, 0),
-    queued(bordered(:zigzag, 60, :down, :green), 93, 0),
+    finished_ornament(lettered("THE", :large, :red), 0, 0),
+    planned_ornament(bordered(:zigzag, 60, :down, :green), 93, 0),
   ])
   point_at_square(tab, 5, 5)
   expect text_of(tab, ".note h2, #standing, .note li") == "“THE” | finished | 47 red"

@@ -2,7 +2,7 @@ import json
 import test_tabs { css, wait }
 import ./page_helpers { choose, click_square, open_game, saved_game, text_of }
 import ./rules/game { Game }
-import ./rules/helpers { bordered, finished, lettered, planned, queued, sampler_of }
+import ./rules/helpers { bordered, finished, lettered, planned, planned_ornament, sampler_of }
 import ./rules/hoop { Save }
 
 with test_tabs
@@ -81,7 +81,7 @@ test "a double click unpicks only one figure" {
 
 test "lettering that runs out of floss waits for the heart, and is unpicked for all that it took" {
   set_time_limit(120s)
-  the = Figure { ..queued(lettered("THE", :large, :blue), 0, 0), paid: 94 }
+  the = Figure { ..planned_ornament(lettered("THE", :large, :blue), 0, 0), paid: 94 }
   tab = open_game([the, planned(:heart, 30, 0)], floss: [(:blue, 20), (:cream, 1), (:red, 26)])
   expect text_of(tab, ".short") == "27 short" and text_of(tab, "#spool-blue .short") == "27 short"
   wait(10s)
@@ -95,10 +95,10 @@ test "lettering that runs out of floss waits for the heart, and is unpicked for 
 test "the queue tells ornaments apart by their words or design, and has room for the widest" {
   widest = "W".repeat(24)
   tab = open_game([
-    queued(lettered(widest, :small, :violet), 0, 0),
-    queued(lettered("ADA", :large, :red), 0, 10),
-    queued(bordered(:zigzag, 9, :down, :red), 0, 20),
-    queued(bordered(:vine, 9, :down, :red), 9, 20),
+    planned_ornament(lettered(widest, :small, :violet), 0, 0),
+    planned_ornament(lettered("ADA", :large, :red), 0, 10),
+    planned_ornament(bordered(:zigzag, 9, :down, :red), 0, 20),
+    planned_ornament(bordered(:vine, 9, :down, :red), 9, 20),
   ])
   tab.resize(each(320, 1366), 768)
   expect text_of(tab, ".queue b") == "“{widest}” | “ADA” | Zigzag border | Vine border"
@@ -109,7 +109,7 @@ test "the queue tells ornaments apart by their words or design, and has room for
 
 test "a heart that's moved keeps the needle, and is finished before the lettering ahead of it" {
   set_time_limit(120s)
-  the = Figure { ..queued(lettered("THE", :large, :blue), 0, 0), stitched: 20 }
+  the = Figure { ..planned_ornament(lettered("THE", :large, :blue), 0, 0), stitched: 20 }
   var sampler = sampler_of([the, planned(:heart, 20, 0)], floss: [(:cream, 1), (:red, 26)])
   for _ in 0..5 { expect sampler.stitch() == 1 }
   sampler.add_floss(:blue, 27)

@@ -1,7 +1,7 @@
 import json
 import test_tabs { BrowserTab, becomes_true, open_tab, wait }
 import ./page_helpers { choose, open_game, placements, rows_shown, saved_game, small_the, text_of }
-import ./rules/helpers { finished, game_of, lettered, planned, queued, stitched }
+import ./rules/helpers { finished, finished_ornament, game_of, lettered, planned, planned_ornament }
 
 with test_tabs
 
@@ -320,7 +320,7 @@ test "the time that a page spends hidden isn't made up afterward" {
 }
 
 test "a save whose lettering overlaps a figure is refused as unreadable" {
-  tab = open_game([finished(:sheep, 0, 0), stitched(lettered("THE", :small, :red), 14, 0)])
+  tab = open_game([finished(:sheep, 0, 0), finished_ornament(lettered("THE", :small, :red), 14, 0)])
   expect tab.is_visible("The cloth, with 2 finished figures")
   overlapping = (tab.stored(:local, "sampler") else "").replace(`"left":14`, `"left":13`)
   tab.store(:local, "sampler", overlapping, is_heard: false)
@@ -331,13 +331,13 @@ test "a save whose lettering overlaps a figure is refused as unreadable" {
 test "lettering that's finished in one tab shows in the other, and outlasts a crash in both" {
   set_time_limit(120s)
   the = lettered("THE", :small, :red)
-  first = open_game([queued(the, 45, 20)], floss: [(:red, 29)])
+  first = open_game([planned_ornament(the, 45, 20)], floss: [(:red, 29)])
   on_disk = first.stored(:local, "sampler")
   second = open_another_tab()
   wait(6s)
-  expect rows_shown(first, queued(the, 45, 20).plot(), :red) == small_the
+  expect rows_shown(first, planned_ornament(the, 45, 20).plot(), :red) == small_the
   first.close()
   second.store(:local, "sampler", on_disk, is_heard: false)
   second.reload()
-  expect saved_game(second).sampler.figures == [stitched(the, 45, 20)]
+  expect saved_game(second).sampler.figures == [finished_ornament(the, 45, 20)]
 }

@@ -1,6 +1,7 @@
 import json
 import ./helpers {
-  bordered, cloth_a, finished, game_of, lettered, planned, queued, sampler_of, stitched,
+  bordered, cloth_a, finished, finished_ornament, game_of, lettered, planned, planned_ornament,
+  sampler_of,
 }
 import ./motif { Motif }
 import ./plot { Square }
@@ -122,7 +123,7 @@ test "a game that was saved waiting, with the needle on a later figure, opens an
 }
 
 test "the needle leaves lettering that runs out of floss, and unpicking it gives everything back" {
-  the = Figure { ..queued(lettered("THE", :large, :blue), 0, 0), paid: 94 }
+  the = Figure { ..planned_ornament(lettered("THE", :large, :blue), 0, 0), paid: 94 }
   var game = game_of([the, planned(:heart, 30, 0)], floss: [(:blue, 20), (:cream, 1), (:red, 26)])
   var served = List<Int>()
   for _ in 0..20 * ticks_a_second {
@@ -136,7 +137,7 @@ test "the needle leaves lettering that runs out of floss, and unpicking it gives
 }
 
 test "the wheels spin an ornament's floss, and once it's finished it can't be unpicked" {
-  border = stitched(bordered(:zigzag, 60, :down, :green), 93, 0)
+  border = finished_ornament(bordered(:zigzag, 60, :down, :green), 93, 0)
   var game = Game(sampler: sampler_of(cloth_a), pennies: 120)
   expect game.buy(Placement { ..border.placement, left: 12 }) == :no_room
   expect game.buy(Placement { ..border.placement, top: 1 }) == :no_room
@@ -148,8 +149,8 @@ test "the wheels spin an ornament's floss, and once it's finished it can't be un
 
 test "finished ornaments make no difference to ten minutes of pennies, goods and floss" {
   ornaments = [
-    stitched(lettered("THE", :small, :red), 45, 20),
-    stitched(bordered(:zigzag, 96, :across, :green), 0, 57),
+    finished_ornament(lettered("THE", :small, :red), 45, 20),
+    finished_ornament(bordered(:zigzag, 96, :across, :green), 0, 57),
   ]
   plain = after(600, game_of(cloth_a, floss: [(:red, 5)]))
   adorned = after(600, game_of(cloth_a + ornaments, floss: [(:red, 5)]))
@@ -158,7 +159,7 @@ test "finished ornaments make no difference to ten minutes of pennies, goods and
 }
 
 test "a figure is moved for free, even onto its own old place, with its crosses, price and turn" {
-  the = Figure { ..queued(lettered("THE", :large, :red), 0, 0), paid: 94, stitched: 11 }
+  the = Figure { ..planned_ornament(lettered("THE", :large, :red), 0, 0), paid: 94, stitched: 11 }
   heart = planned(:heart, 45, 18)
   moved = Figure { ..the, placement: Placement { ..the.placement, left: 1 } }
   var game = game_of(cloth_a + [the, heart], floss: [(:red, 5)], goods: [:wool])
@@ -169,7 +170,7 @@ test "a figure is moved for free, even onto its own old place, with its crosses,
 }
 
 test "a move is refused onto another figure or off the cloth, and only a queued figure has one" {
-  (the, heart) = (queued(lettered("THE", :large, :red), 1, 0), planned(:heart, 45, 18))
+  (the, heart) = (planned_ornament(lettered("THE", :large, :red), 1, 0), planned(:heart, 45, 18))
   before = game_of(cloth_a + [the, heart])
   for (from, to) in [
     (the.placement, Placement { ..the.placement, left: 12, top: 8 }),
@@ -186,7 +187,7 @@ test "a move is refused onto another figure or off the cloth, and only a queued 
 }
 
 test "the needle stays with a figure that's moved, although an earlier one has its color" {
-  the = Figure { ..queued(lettered("THE", :large, :blue), 0, 0), stitched: 20 }
+  the = Figure { ..planned_ornament(lettered("THE", :large, :blue), 0, 0), stitched: 20 }
   var game = game_of([the, planned(:heart, 20, 0)], floss: [(:cream, 1), (:red, 26)])
   while game.sampler.figures[1].stitched < 5 { _ = game.tick() }
   game.sampler.add_floss(:blue, 27)
@@ -196,7 +197,7 @@ test "the needle stays with a figure that's moved, although an earlier one has i
 }
 
 test "crosses that are made before a move go with it, and the needle makes the next one there" {
-  the = queued(lettered("THE", :large, :red), 0, 0)
+  the = planned_ornament(lettered("THE", :large, :red), 0, 0)
   moved = Placement { ..the.placement, left: 45, top: 18 }
   var game = after(2, game_of(cloth_a + [the], floss: [(:red, 100)]))
   expect game.sampler.figures.last() == Figure { ..the, stitched: 12 }

@@ -4,18 +4,36 @@ import ./border { Border, Design, Direction }
 import ./figure { Figure, Placement }
 import ./game { Game }
 import ./lettering { Lettering }
+import ./motif { Motif }
 import ./ornament { Ornament }
 import ./pantry { Pantry }
 import ./patterns { Pattern }
 import ./sampler { Sampler }
 import ./threads { Color, Good }
 
+// A planned figure has no cross yet, and a finished one has them all. Neither was paid for.
 pub fn planned(pattern: Pattern, left: Int, top: Int) -> Figure {
-  Figure { placement: Placement { motif: :pattern(pattern), left, top }, paid: 0 }
+  unstitched(:pattern(pattern), left, top)
+}
+
+pub fn planned_ornament(ornament: Ornament, left: Int, top: Int) -> Figure {
+  unstitched(:ornament(ornament), left, top)
 }
 
 pub fn finished(pattern: Pattern, left: Int, top: Int) -> Figure {
-  Figure { ..planned(pattern, left, top), stitched: pattern.chart().crosses.size }
+  with_every_cross(planned(pattern, left, top))
+}
+
+pub fn finished_ornament(ornament: Ornament, left: Int, top: Int) -> Figure {
+  with_every_cross(planned_ornament(ornament, left, top))
+}
+
+fn unstitched(motif: Motif, left: Int, top: Int) -> Figure {
+  Figure { placement: Placement { motif, left, top }, paid: 0 }
+}
+
+fn with_every_cross(figure: Figure) -> Figure {
+  Figure { ..figure, stitched: figure.chart().crosses.size }
 }
 
 pub fn lettered(line: Str, size: LetterSize, color: Color) -> Ornament {
@@ -24,14 +42,6 @@ pub fn lettered(line: Str, size: LetterSize, color: Color) -> Ornament {
 
 pub fn bordered(design: Design, length: Int, direction: Direction, color: Color) -> Ornament {
   Ornament(:border(Border { design, length, direction }), color)
-}
-
-pub fn queued(ornament: Ornament, left: Int, top: Int) -> Figure {
-  Figure { placement: Placement { motif: :ornament(ornament), left, top }, paid: 0 }
-}
-
-pub fn stitched(ornament: Ornament, left: Int, top: Int) -> Figure {
-  Figure { ..queued(ornament, left, top), stitched: ornament.chart.crosses.size }
 }
 
 // A sampler with these figures, stitched as far as they say, and with just this floss left over.

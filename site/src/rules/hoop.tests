@@ -1,4 +1,6 @@
-import ./helpers { bordered, finished, game_of, lettered, planned, queued, stitched }
+import ./helpers {
+  bordered, finished, finished_ornament, game_of, lettered, planned, planned_ornament,
+}
 import ./ornament { Ornament, Shape }
 import ./patterns { Pattern }
 import ./shop { has_finished }
@@ -76,7 +78,7 @@ test "any ornament is the same after a save, down to each of its crosses" (
   shape: Shape,
   color: Color,
 ) {
-  figure = stitched(Ornament(shape, color), 0, 0)
+  figure = finished_ornament(Ornament(shape, color), 0, 0)
   expect json.decode<Figure>(json.encode(figure)) == figure
 }
 
@@ -84,8 +86,8 @@ test "a save is refused if an ornament overlaps, is mirrored, or couldn't have b
   saved = json.encode(Save {
     game: game_of([
       hen,
-      queued(lettered("THE", :large, :red), 10, 0),
-      queued(bordered(:zigzag, 4, :down, :red), 93, 0),
+      planned_ornament(lettered("THE", :large, :red), 10, 0),
+      planned_ornament(bordered(:zigzag, 4, :down, :red), 93, 0),
     ]),
   })
 
@@ -111,9 +113,9 @@ test "a save is refused if an ornament overlaps, is mirrored, or couldn't have b
 }
 
 test "a tab doesn't follow a save whose finished lettering says something else" {
-  var hoop = hoop_of("first", [stitched(lettered("THE", :small, :red), 0, 0)])
+  var hoop = hoop_of("first", [finished_ornament(lettered("THE", :small, :red), 0, 0)])
   for other in [lettered("TEH", :small, :red), lettered("THE", :small, :blue)] {
-    expect not hoop.follow(hoop_of("first", [stitched(other, 0, 0)]).to_save(""))
+    expect not hoop.follow(hoop_of("first", [finished_ornament(other, 0, 0)]).to_save(""))
   }
 }
 
@@ -125,7 +127,7 @@ test "ornaments are read from a save that's written out by hand" {
     `"color":"gold"},"left":0,"top":5},"paid":0}]`,
   ].join("")
   expect json.decode<List<Figure>>(saved) == [
-    stitched(lettered("THE", :small, :red), 45, 20),
-    queued(bordered(:vine, 9, :down, :gold), 0, 5),
+    finished_ornament(lettered("THE", :small, :red), 45, 20),
+    planned_ornament(bordered(:vine, 9, :down, :gold), 0, 5),
   ]
 }

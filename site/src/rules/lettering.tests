@@ -23,7 +23,7 @@ test "a line of more than 16 large or 24 small characters is refused, and never 
   expect line_of("ABCDEFGHIJKLMNOPQRSTUVW Y", size: :small) fails LineFault.too_long(25)
 }
 
-// A plain model, which goes through the ticket's rule a character at a time.
+// A plain model of README.md's rule for a line of lettering, which goes a character at a time.
 fn plainly_read(typed: Str, longest: Int) -> Text? {
   var line = "", spaces = 0
   for character in typed.chars {

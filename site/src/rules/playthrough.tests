@@ -4,7 +4,7 @@ import json
 import sha256
 import ./figure { Placement }
 import ./game { Game, ticks_a_second }
-import ./helpers { bordered, queued }
+import ./helpers { bordered, planned_ornament }
 import ./patterns { Pattern, starters }
 import ./room { first_room }
 import ./shop { has_finished }
@@ -72,7 +72,7 @@ type Move = buy(Pattern) | adorn(Color, u8) | unpick(u8) | wait(u8)
 test "pennies and starter floss that go on an ornament as soon as they can don't end the game" {
   var game = Game()
   expect play(edit game, [:sheep, :wheel])
-  expect game.buy(queued(bordered(:zigzag, 18, :across, :brown), 0, 57).placement) is none
+  expect game.buy(planned_ornament(bordered(:zigzag, 18, :across, :brown), 0, 57).placement) is none
   expect game.pantry.pennies == 0
   expect play(edit game, [:cornflower, :marigold, :poppy, :hen])
 }
@@ -88,7 +88,7 @@ test "however the opening is played, the queue gets finished and a hen can still
       // An ornament may take any pennies, and any floss that's on sale. It keeps to its own rows.
       :adorn(color, pick) => {
         border = bordered(:zigzag, 4 + Int(pick) % 26, :across, color)
-        _ = game.buy(queued(border, 0, 48 + 3 * (Int(pick) % 4)).placement)
+        _ = game.buy(planned_ornament(border, 0, 48 + 3 * (Int(pick) % 4)).placement)
       }
       :unpick(at) => if game.sampler.figures.get(Int(at) % 4) is some(figure) {
         _ = game.unpick(copy figure.placement)

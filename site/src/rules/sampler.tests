@@ -5,7 +5,7 @@ fn bare_cloth() -> Sampler {
 }
 
 // The figures go side by side, in the order given.
-fn queued(patterns: [Pattern]) -> Sampler {
+fn side_by_side(patterns: [Pattern]) -> Sampler {
   var sampler = bare_cloth()
   for at, pattern in patterns {
     expect sampler.place(Placement { motif: :pattern(pattern), left: at * 15, top: 0 }, 0)
@@ -32,7 +32,7 @@ test "a new basket has exactly the floss for the five starters" {
 }
 
 test "a figure may touch another or the edge, but not cross either" {
-  var sampler = queued([:sheep])
+  var sampler = side_by_side([:sheep])
   expect not sampler.place(Placement { motif: :pattern(:heart), left: 13, top: 9 }, 0)
   expect not sampler.place(Placement { motif: :pattern(:heart), left: 90, top: 54 }, 0)
   expect not sampler.place(Placement { motif: :pattern(:heart), left: 89, top: 55 }, 0)
@@ -42,7 +42,7 @@ test "a figure may touch another or the edge, but not cross either" {
 
 test "when a color runs out, the needle moves to the earliest figure that it can continue" {
   // A sheep starts in cream, and both flowers start in brown.
-  var sampler = queued([:sheep, :marigold, :poppy])
+  var sampler = side_by_side([:sheep, :marigold, :poppy])
   sampler.add_floss(:cream, 2)
   sampler.add_floss(:brown, 3)
   stitch_while_possible(edit sampler)
@@ -50,7 +50,7 @@ test "when a color runs out, the needle moves to the earliest figure that it can
 }
 
 test "the needle stays where it is when an earlier figure gets its color, and goes back later" {
-  var sampler = queued([:sheep, :marigold, :poppy])
+  var sampler = side_by_side([:sheep, :marigold, :poppy])
   sampler.add_floss(:brown, 9)
   expect sampler.stitch() == 1
   sampler.add_floss(:cream, 1)
@@ -60,7 +60,7 @@ test "the needle stays where it is when an earlier figure gets its color, and go
 }
 
 test "placing a pattern doesn't take the needle from its figure" {
-  var sampler = queued([:sheep, :marigold])
+  var sampler = side_by_side([:sheep, :marigold])
   sampler.add_floss(:brown, 9)
   expect sampler.stitch() == 1
   sampler.add_floss(:cream, 1)
@@ -69,7 +69,7 @@ test "placing a pattern doesn't take the needle from its figure" {
 }
 
 test "a spool that's emptied and refilled between two turns is no wait" {
-  var sampler = queued([:sheep, :marigold])
+  var sampler = side_by_side([:sheep, :marigold])
   sampler.add_floss(:brown, 1)
   expect sampler.stitch() == 1
   sampler.add_floss(:cream, 1)
@@ -80,7 +80,7 @@ test "a spool that's emptied and refilled between two turns is no wait" {
 // The needle uses what it can of this floss, and then has a turn with nothing to stitch. A heart
 // takes one cream cross, and then 26 red.
 fn resting(patterns: [Pattern], cream: Size, red: Size = 0) -> Sampler {
-  var sampler = queued(patterns)
+  var sampler = side_by_side(patterns)
   sampler.add_floss(:cream, cream)
   sampler.add_floss(:red, red)
   stitch_while_possible(edit sampler)
@@ -118,7 +118,7 @@ test "after a wait, an unpicked figure's floss goes to the earliest that can use
 }
 
 test "unpicking gives back the floss, and leaves the needle with its own figure" {
-  var sampler = queued([:sheep, :sheep, :poppy])
+  var sampler = side_by_side([:sheep, :sheep, :poppy])
   sampler.add_floss(:cream, 5)
   stitch_while_possible(edit sampler)
   sampler.add_floss(:brown, 2)
@@ -128,7 +128,7 @@ test "unpicking gives back the floss, and leaves the needle with its own figure"
 }
 
 test "a finished figure can't be unpicked" {
-  var sampler = queued([:heart])
+  var sampler = side_by_side([:heart])
   sampler.add_floss(:cream, 1)
   sampler.add_floss(:red, 26)
   stitch_while_possible(edit sampler)

@@ -1,4 +1,6 @@
-import ./helpers { bordered, cloth_a, finished, lettered, planned, queued, stitched }
+import ./helpers {
+  bordered, cloth_a, finished, finished_ornament, lettered, planned, planned_ornament,
+}
 
 fn on_sale(figures: [Figure]) -> List<Pattern> {
   Pattern.all.filter(pattern => is_on_sale(figures, :pattern(pattern)))
@@ -66,7 +68,7 @@ test "an ornament costs 2 pennies a cross, or 10 in teal or gold, and copies add
   expect Color.all.map(color => price_of([], :ornament(lettered("THE", :large, color))))
     == [94, 94, 94, 94, 94, 94, 94, 94, 94, 94, 470, 470]
   the = lettered("THE", :small, :red)
-  figures = cloth_a + [stitched(the, 0, 0), queued(the, 20, 0)]
+  figures = cloth_a + [finished_ornament(the, 0, 0), planned_ornament(the, 20, 0)]
   expect price_of(figures, :ornament(the)) == 58 and price_of(figures, :pattern(:hen)) == 32
   expect price_of(figures, :ornament(bordered(:zigzag, 60, :down, :green))) == 120
   expect price_of(figures, :ornament(bordered(:zigzag, 96, :across, :green))) == 192
