@@ -1,13 +1,11 @@
-import json
 import random
 import test_tabs { BrowserTab, TestColor, css, wait }
 import ./page_helpers {
   choose, hold_at, is_shade, middle_of, open_cloth_a, open_game, open_paused, placements,
-  rows_shown, saved_game, shows_cross, small_the, text_of,
+  rows_shown, save_elsewhere, saved_game, shows_cross, small_the, start_again_elsewhere, text_of,
 }
 import ./rules/figure { Figure, Placement }
 import ./rules/helpers { finished, finished_ornament, game_of, lettered, planned, planned_ornament }
-import ./rules/hoop { Save }
 
 with test_tabs
 
@@ -125,10 +123,7 @@ test "along the top and the right of the cloth, the needle leans away from the e
   (left, top, across, down) = each((0, 0, 5.5, 6.85), (89, 0, 86.5, 6.85), (89, 54, 86.5, 50.15))
   tab = open_game([planned(:heart, left, top)])
   tab.set_reduced_motion(true)
-  tab.store(:local, "sampler", json.encode(Save {
-    game: game_of([planned(:heart, left, top)], floss: [(:cream, 1)]),
-  }))
-
+  save_elsewhere(tab, game_of([planned(:heart, left, top)], floss: [(:cream, 1)]))
   wait(500ms)
   expect is_shade(color_near(tab, across, down), "#e8edf2", within: 24)
 }
@@ -145,12 +140,7 @@ test "a paused tab that follows another's new cloth draws nothing of the old one
   set_time_limit(120s)
   tab = open_game([finished(:hen, 40, 20), planned(:sheep, 10, 30)], floss: [(:cream, 62)])
   wait(1500ms)
-  tab.store(:local, "sampler", json.encode(Save {
-    game: game_of([]),
-    cloth: "new",
-    given_up: [""],
-  }))
-
+  start_again_elsewhere(tab, game_of([]))
   followed = traces(tab)
   tab.reload()
   expect followed == traces(tab)

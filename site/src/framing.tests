@@ -1,9 +1,9 @@
-import json
 import test_tabs { BrowserTab, becomes_true, css, wait }
-import ./page_helpers { is_shade, open_game }
+import ./page_helpers {
+  is_shade, open_game, save_elsewhere, save_spare_elsewhere, start_again_elsewhere,
+}
 import ./paint/keepsake { border }
 import ./rules/helpers { finished, game_of, planned }
-import ./rules/hoop { Save }
 
 with test_tabs
 
@@ -109,15 +109,15 @@ test "however figures come to be finished, an open picture is what a newly opene
   ])
   tab.click("Save picture")
   opened = download_picture(tab)
-  further = json.encode(Save { game: game_of([heart, finished(:heart, 20, 0)]) })
+  further = game_of([heart, finished(:heart, 20, 0)])
 
   // This one has as many figures and crosses as before, so its label is the same.
-  another = Save { game: game_of([finished(:heart, 60, 30)] + queue), cloth: "new", given_up: [""] }
+  another = game_of([finished(:heart, 60, 30)] + queue)
   match finishing {
     :by_the_needle => {}
-    :in_another_tab => tab.store(:local, "sampler", further)
-    :in_the_spare_copy => tab.store(:unsent, "spare", further)
-    :on_another_cloth => tab.store(:local, "sampler", json.encode(another))
+    :in_another_tab => save_elsewhere(tab, further)
+    :in_the_spare_copy => save_spare_elsewhere(tab, further)
+    :on_another_cloth => start_again_elsewhere(tab, another)
   }
 
   wait(6s)

@@ -1,12 +1,10 @@
-import json
-import test_tabs { css, open_tab, wait }
+import test_tabs { css, wait }
 import ./page_helpers {
-  choose, click_square, hold_at, open_game, open_paused, placements, point_at_square, rows_shown,
-  saved_game, text_of,
+  choose, click_square, hold_at, open_another_tab, open_game, open_paused, placements,
+  point_at_square, rows_shown, save_elsewhere, saved_game, text_of,
 }
 import ./rules/figure { Figure }
 import ./rules/helpers { cloth_a, finished, game_of, lettered, planned, planned_ornament }
-import ./rules/hoop { Save }
 import ./rules/plot { Plot }
 
 with test_tabs
@@ -229,8 +227,7 @@ test "when two tabs hold one figure, the first to put it down moves it and empti
   set_time_limit(120s)
   first = open_paused([heart])
   first.click("Move the heart")
-  second = open_tab("/")
-  second.set_frame_rate(4)
+  second = open_another_tab()
   second.click("Move the heart")
   wait(1500ms)
   expect first.is_visible("Move here")
@@ -250,8 +247,7 @@ test "when two tabs hold one figure, the first to put it down moves it and empti
 test "a tab that has missed a figure's last stitch in another can't move it" {
   tab = open_paused([heart])
   tab.click("Move the heart")
-  elsewhere = Save { game: game_of([finished(:heart, 45, 18)]), tab: "elsewhere" }
-  tab.store(:local, "sampler", json.encode(elsewhere), is_heard: false)
+  save_elsewhere(tab, game_of([finished(:heart, 45, 18)]), is_heard: false)
   click_square(tab, 43, 33)
   expect saved_game(tab).sampler.figures == [finished(:heart, 45, 18)]
   expect tab.is_visible("The cloth, with 1 finished figure") and not tab.is_visible("Put back")

@@ -1,9 +1,9 @@
-import json
-import test_tabs { BrowserTab, css, open_tab, wait }
-import ./page_helpers { choose, hold_at, open_cloth_a, open_paused, placements, text_of }
+import test_tabs { BrowserTab, css, wait }
+import ./page_helpers {
+  choose, hold_at, open_another_tab, open_cloth_a, open_paused, placements, save_elsewhere, text_of,
+}
 import ./rules/figure { Figure }
 import ./rules/helpers { finished, game_of, planned }
-import ./rules/hoop { Save }
 
 with test_tabs
 
@@ -24,8 +24,7 @@ fn open_two_samplers() -> (BrowserTab, BrowserTab) {
   first.press("p")
   first.set_storage_full(false)
 
-  second = open_tab("/")
-  second.set_frame_rate(4)
+  second = open_another_tab()
   choose(second, :poppy)
   hold_at(second, planned(:poppy, 85, 3))
   for key in ["enter", "h"] { second.press(key) }
@@ -90,12 +89,6 @@ const hen = finished(:hen, 0, 0)
 const heart = finished(:heart, 20, 0)
 const poppy = finished(:poppy, 40, 0)
 
-// Saves a sampler as another tab would. The cloth that `open_paused` opens has the name "".
-fn save_elsewhere(tab: BrowserTab, cloth: Str, figures: List<Figure>, is_heard: Bool = true) {
-  elsewhere = Save { game: game_of(figures), tab: "elsewhere", cloth }
-  tab.store(:local, "sampler", json.encode(elsewhere), is_heard: is_heard)
-}
-
 test "New cloth names the saved sampler just if that would go too, even if this tab hasn't heard of it" {
   set_time_limit(120s)
   (cloth, figures, would_go): (Text, List<Figure>, Bool) = each(
@@ -104,7 +97,7 @@ test "New cloth names the saved sampler just if that would go too, even if this 
     ("another", [heart, poppy], false),
   )
   tab = open_paused([hen])
-  save_elsewhere(tab, cloth, figures, is_heard: false)
+  save_elsewhere(tab, game_of(figures), cloth: cloth, is_heard: false)
   tab.click("New cloth")
   expect tab.has_text(css("dialog"), "the other tab's, with 2 finished figures") == would_go
   tab.click("Start again")
@@ -119,7 +112,7 @@ test "New cloth asks again if another tab changes what would be lost while it's 
   )
   tab = open_paused([hen])
   tab.click("New cloth")
-  save_elsewhere(tab, cloth, figures)
+  save_elsewhere(tab, game_of(figures), cloth: cloth)
   tab.click("Start again")
   wait(1s)
   expect placements(tab).size == 2 and tab.has_text(css("dialog"), question)
@@ -131,9 +124,9 @@ test "Keep this one gives up a sampler that has grown behind the question, but n
   set_time_limit(120s)
   cloth = each("", "another")
   tab = open_paused([hen])
-  save_elsewhere(tab, "", [heart])
+  save_elsewhere(tab, game_of([heart]))
   tab.press("p")
-  save_elsewhere(tab, cloth, [heart, poppy])
+  save_elsewhere(tab, game_of([heart, poppy]), cloth: cloth)
   tab.click("Keep this one")
   expect placements(tab).size == if cloth == "" { 1 } else { 2 }
 }

@@ -1,13 +1,13 @@
 import json
-import test_tabs { BoundingBox, BrowserTab, TestColor, css, open_blank_tab }
+import test_tabs { BoundingBox, BrowserTab, TestColor, css, open_blank_tab, open_tab }
 import ./paint/keepsake { border, picture_width }
 import ./rules/figure { Figure, Placement }
 import ./rules/game { Game }
 import ./rules/helpers { cloth_a, sampler_of }
+import ./rules/hoop { Hoop, Save }
 import ./rules/patterns { Pattern }
 import ./rules/plot { Plot, cloth_width }
 import ./rules/threads { Color }
-import ./rules/hoop { Save }
 
 // Opens the page on a game that was saved with these figures, this floss and this much money.
 pub fn open_game(
@@ -28,8 +28,35 @@ pub fn start_game(tab: BrowserTab, figures: List<Figure>, floss: [(Color, Int)],
   tab.reload()
 }
 
-pub fn saved_game(tab: BrowserTab) -> Game {
-  json.try_decode<Save>(tab.stored(:local, "sampler") else "")?.game else panic("no game is saved")
+// It shares the first tab's storage.
+pub fn open_another_tab() -> BrowserTab {
+  tab = open_tab("/")
+  tab.set_frame_rate(4)
+  tab
+}
+
+pub fn stored_save(tab: BrowserTab) -> Save {
+  json.try_decode<Save>(tab.stored(:local, "sampler") else "") else panic("no game is saved")
+}
+
+pub fn saved_game(tab: BrowserTab) -> Game { stored_save(tab).game }
+
+// Saves a game as another tab would. The cloth that `open_game` opens has the name "".
+pub fn save_elsewhere(tab: BrowserTab, game: Game, cloth: Str = "", is_heard: Bool = true) {
+  save = Save { game, tab: "elsewhere", cloth }
+  tab.store(:local, "sampler", json.encode(save), is_heard: is_heard)
+}
+
+// Writes the spare copy as another tab would.
+pub fn save_spare_elsewhere(tab: BrowserTab, game: Game, cloth: Str = "") {
+  tab.store(:unsent, "spare", json.encode(Save { game, tab: "elsewhere", cloth }))
+}
+
+// Another tab gives up the saved sampler by New cloth, and saves this game on the new one.
+pub fn start_again_elsewhere(tab: BrowserTab, game: Game) {
+  var hoop = Hoop(stored_save(tab))
+  hoop.start_again("new")
+  tab.store(:local, "sampler", json.encode(Save { ..hoop.to_save("elsewhere"), game }))
 }
 
 // The middle of a square, in the screen's pixels from the corner of the cloth.

@@ -1,9 +1,7 @@
-import json
 import test_tabs { css, wait }
-import ./page_helpers { choose, click_square, open_game, saved_game, text_of }
+import ./page_helpers { choose, click_square, open_game, save_elsewhere, saved_game, text_of }
 import ./rules/game { Game }
 import ./rules/helpers { bordered, finished, lettered, planned, planned_ornament, sampler_of }
-import ./rules/hoop { Save }
 
 with test_tabs
 
@@ -114,7 +112,7 @@ test "a heart that's moved keeps the needle, and is finished before the letterin
   for _ in 0..5 { expect sampler.stitch() == 1 }
   sampler.add_floss(:blue, 27)
   tab = open_game([])
-  tab.store(:local, "sampler", json.encode(Save { game: Game(sampler: sampler) }))
+  save_elsewhere(tab, Game(sampler: sampler))
   tab.click("Move the heart")
   click_square(tab, 43, 33)
   expect text_of(tab, ".state") == "waiting its turn | stitching in red"

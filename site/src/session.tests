@@ -1,6 +1,8 @@
-import json
-import test_tabs { BrowserTab, becomes_true, open_tab, wait }
-import ./page_helpers { choose, open_game, placements, rows_shown, saved_game, small_the, text_of }
+import test_tabs { BrowserTab, becomes_true, wait }
+import ./page_helpers {
+  choose, open_another_tab, open_game, placements, rows_shown, save_elsewhere, save_spare_elsewhere,
+  saved_game, small_the, text_of,
+}
 import ./rules/helpers { finished, finished_ornament, game_of, lettered, planned, planned_ornament }
 
 with test_tabs
@@ -21,8 +23,7 @@ test "only one of two tabs plays at a time, and the other carries on from its st
   set_time_limit(120s)
   first = open_game([planned(:sheep, 0, 0)], floss: [(:cream, 62)])
   wait(2s)
-  second = open_tab("/")
-  second.set_frame_rate(4)
+  second = open_another_tab()
   wait(3s)
   expect first.is_visible("Resume") and second.is_visible("Pause")
 
@@ -63,9 +64,9 @@ test "the cloth in play isn't lost when its save is erased, or there's no room t
   expect saved_game(tab).sampler.figures == [finished(:hen, 0, 0)]
 }
 
-fn open_another_tab() -> BrowserTab {
-  tab = open_tab("/")
-  tab.set_frame_rate(4)
+// Opens a second tab, and gives the first time to hear of it.
+fn join_in_another_tab() -> BrowserTab {
+  tab = open_another_tab()
   wait(500ms)
   tab
 }
@@ -75,7 +76,7 @@ test "a tab that opens on an erased or unreadable save doesn't take away the clo
   first = open_game([finished(:hen, 0, 0)])
   first.click("Pause")
   first.store(:local, "sampler", each(none, some("not a game")))
-  second = open_another_tab()
+  second = join_in_another_tab()
   expect first.is_visible("The cloth, with 1 finished figure")
   expect second.is_visible("The cloth, with 1 finished figure")
 
@@ -94,7 +95,7 @@ test "a figure that couldn't be saved isn't undone by a tab that opens on the ol
   wait(5s)
   first.click("Pause")
   first.set_storage_full(false)
-  second = open_another_tab()
+  second = join_in_another_tab()
   expect second.is_visible("The cloth, with 0 finished figures")
   expect first.is_visible("The cloth, with 1 finished figure")
   first.click("Resume")
@@ -107,21 +108,15 @@ test "a cloth outlasts its tab, although another tab opened on an erased save" {
   first = open_game([finished(:hen, 0, 0)])
   first.click("Pause")
   first.store(:local, "sampler", none)
-  second = open_another_tab()
+  second = join_in_another_tab()
   first.close()
   second.reload()
   expect saved_game(second).sampler.figures == [finished(:hen, 0, 0)]
 }
 
-// Saves a cloth as another tab would, without this one hearing of it.
-fn save_elsewhere(tab: BrowserTab, cloth: Str, figures: List<Figure>) {
-  elsewhere = Save { game: game_of(figures), tab: "elsewhere", cloth }
-  tab.store(:local, "sampler", json.encode(elsewhere), is_heard: false)
-}
-
 test "a tab that has missed another's save takes up its figures, and doesn't save over them" {
   tab = open_game([finished(:hen, 0, 0)])
-  save_elsewhere(tab, "", [finished(:hen, 0, 0), finished(:heart, 20, 0)])
+  save_elsewhere(tab, game_of([finished(:hen, 0, 0), finished(:heart, 20, 0)]), is_heard: false)
   wait(2s)
   expect placements(tab).size == 2 and tab.is_visible("The cloth, with 2 finished figures")
 }
@@ -132,8 +127,9 @@ test "of two cloths with finished figures, Resume gives up the saved one only af
   first.click("Pause")
 
   // It's another cloth, or else this one gone another way.
-  save_elsewhere(first, each("another", ""), [finished(:heart, 20, 0), finished(:poppy, 40, 0)])
-  second = open_another_tab()
+  other = game_of([finished(:heart, 20, 0), finished(:poppy, 40, 0)])
+  save_elsewhere(first, other, cloth: each("another", ""), is_heard: false)
+  second = join_in_another_tab()
   first.click("Resume")
   expect placements(first).size == 2
   first.click("Cancel")
@@ -151,8 +147,8 @@ test "a tab whose cloth isn't saved says so, and saves it once the other cloth i
   set_time_limit(120s)
   first = open_game([finished(:hen, 0, 0), planned(:sheep, 40, 20)])
   first.click("Pause")
-  save_elsewhere(first, "another", [finished(:heart, 20, 0)])
-  second = open_another_tab()
+  save_elsewhere(first, game_of([finished(:heart, 20, 0)]), cloth: "another", is_heard: false)
+  second = join_in_another_tab()
   expect text_of(first, "#guide")
     == "This sampler isn't saved, since another tab has saved a different one. Resume to keep this one."
   first.click("Unpick the sheep")
@@ -171,7 +167,7 @@ test "the browser asks before leaving only if the cloth isn't saved" {
   tab.click("Hurry")
   tab.reload()
   expect tab.browser_messages().is_empty()
-  save_elsewhere(tab, "another", [finished(:heart, 20, 0)])
+  save_elsewhere(tab, game_of([finished(:heart, 20, 0)]), cloth: "another", is_heard: false)
   tab.click("Pause")
   tab.reload()
   expect tab.browser_messages() == ["Leave site?"]
@@ -180,7 +176,7 @@ test "the browser asks before leaving only if the cloth isn't saved" {
 test "a new cloth that's agreed to in one tab replaces the old one in the other" {
   set_time_limit(120s)
   first = open_game([finished(:hen, 0, 0)])
-  second = open_another_tab()
+  second = join_in_another_tab()
   second.click("New cloth")
   second.click("Start again")
   wait(500ms)
@@ -228,7 +224,7 @@ fn finish_a_heart() -> BrowserTab {
 
 test "the spare copy is taken up even if it comes back after the page has opened" {
   tab = open_game([planned(:heart, 0, 0)])
-  tab.store(:unsent, "spare", json.encode(Save { game: game_of([finished(:heart, 0, 0)]) }))
+  save_spare_elsewhere(tab, game_of([finished(:heart, 0, 0)]))
   expect saved_game(tab).sampler.figures == [finished(:heart, 0, 0)] and tab.is_visible("Pause")
 }
 
@@ -245,10 +241,9 @@ test "the spare copy stands in for a save that can't be read, and the player is 
 test "a cloth that's kept in place of another outlasts an erased save, and the other stays gone" {
   set_time_limit(120s)
   tab = finish_a_heart()
-  other =
-    json.encode(Save { game: game_of([finished(:hen, 40, 0)]), tab: "elsewhere", cloth: "another" })
-  tab.store(:local, "sampler", other)
-  tab.store(:unsent, "spare", other)
+  other = game_of([finished(:hen, 40, 0)])
+  save_elsewhere(tab, other, cloth: "another")
+  save_spare_elsewhere(tab, other, cloth: "another")
   tab.click("Resume")
   tab.click("Keep this one")
   tab.store(:local, "sampler", none, is_heard: false)
@@ -292,7 +287,7 @@ test "the spare copy undoes neither a later purchase nor a new cloth" {
 test "a tab goes on playing after it finishes a figure that another tab is following" {
   set_time_limit(120s)
   first = open_game([planned(:heart, 0, 0)], floss: [(:cream, 1), (:red, 26)])
-  second = open_another_tab()
+  second = join_in_another_tab()
   wait(6s)
   expect first.is_visible("The cloth, with 1 finished figure") and second.is_visible("Pause")
 }
@@ -333,7 +328,7 @@ test "lettering that's finished in one tab shows in the other, and outlasts a cr
   the = lettered("THE", :small, :red)
   first = open_game([planned_ornament(the, 45, 20)], floss: [(:red, 29)])
   on_disk = first.stored(:local, "sampler")
-  second = open_another_tab()
+  second = join_in_another_tab()
   wait(6s)
   expect rows_shown(first, planned_ornament(the, 45, 20).plot(), :red) == small_the
   first.close()
