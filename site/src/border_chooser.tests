@@ -1,5 +1,5 @@
 import test_tabs { BrowserTab, css, wait }
-import ./page_helpers { hold_at, open_cloth_a, placements, text_of }
+import ./page_helpers { click_in_place, hold_at, open_cloth_a, placements, text_of }
 import ./rules/helpers { bordered, planned_ornament }
 
 with test_tabs
@@ -25,8 +25,7 @@ test "a zigzag is priced by its length, warned of like any pattern, and bought w
     expect text_of(tab, "#guide") == outlook and tab.is_disabled("Stitch here") == (left == 12)
   }
 
-  tab.pointer_down()
-  tab.pointer_up()
+  click_in_place(tab)
   expect placements(tab).last() == planned_ornament(zigzag, 93, 0).placement
   expect text_of(tab, "#purse") == "380 pennies"
 }

@@ -1,5 +1,7 @@
-import test_tabs { BrowserTab, css, open_blank_tab, open_tab, wait }
-import ./page_helpers { choose_color, middle_of, open_game, placements, start_game, text_of }
+import test_tabs { BrowserTab, css, open_tab, wait }
+import ./page_helpers {
+  choose_color, open_game, open_on_touch_screen, placements, tap_square, text_of,
+}
 import ./rules/helpers { bordered, cloth_a, finished, lettered, planned_ornament }
 
 with test_tabs
@@ -51,19 +53,13 @@ fn tap_and_stitch(tab: BrowserTab, column: Int, row: Int) {
   expect not tab.overflows_horizontally(css("dialog"))
   tab.tap("Pick it up")
   wait(1s)
-  (x, y) = middle_of(tab, column, row)
-  tab.finger_down(css("#cloth"), x, y)
-  tab.finger_up()
-  wait(1s)
+  tap_square(tab, column, row)
   tab.tap("Stitch here")
 }
 
 test "on the narrowest phone, both kinds of ornament are chosen and placed by touch" {
   set_time_limit(120s)
-  tab = open_blank_tab()
-  tab.add_touch_screen()
-  tab.resize(320, 640)
-  start_game(tab, cloth_a, [], 500)
+  tab = open_on_touch_screen(320, 640, cloth_a, pennies: 500)
   tab.tap("Lettering")
   tab.type("Your line", "the")
   tab.tap("Small")

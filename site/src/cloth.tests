@@ -1,8 +1,9 @@
 import random
 import test_tabs { BrowserTab, TestColor, css, wait }
 import ./page_helpers {
-  choose, hold_at, is_shade, middle_of, open_cloth_a, open_game, open_paused, placements,
-  rows_shown, save_elsewhere, saved_game, shows_cross, small_the, start_again_elsewhere, text_of,
+  choose, click_in_place, hold_at, is_shade, middle_of, open_cloth_a, open_game, open_paused,
+  placements, rows_shown, save_elsewhere, saved_game, shows_cross, small_the, start_again_elsewhere,
+  text_of,
 }
 import ./rules/figure { Figure, Placement }
 import ./rules/helpers { finished, finished_ornament, game_of, lettered, planned, planned_ornament }
@@ -165,11 +166,6 @@ test "a figure that's moved and mirrored shows its crosses mirrored, and none at
 fn rest_mouse(tab: BrowserTab, x: F64, y: F64) {
   cloth = tab.bounding_box(css("#cloth"))
   tab.point_at(css("#cloth"), x - cloth.x, y - cloth.y)
-}
-
-fn click_in_place(tab: BrowserTab) {
-  tab.pointer_down()
-  tab.pointer_up()
 }
 
 test "on a dense screen, a click just inside a square's edge buys the heart where it's shown" {

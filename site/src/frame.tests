@@ -1,8 +1,8 @@
 import random { Rng }
-import test_tabs { BoundingBox, BrowserTab, css, open_blank_tab, wait }
+import test_tabs { BoundingBox, BrowserTab, css, wait }
 import ./page_helpers {
-  box_of, choose, middle_of, open_cloth_a, open_game, open_paused, placements, scroll_page,
-  shows_guide, shows_plot, start_game, text_of, window_of,
+  box_of, choose, click_in_place, open_cloth_a, open_game, open_on_touch_screen, open_paused,
+  placements, scroll_page, shows_guide, shows_plot, tap_square, text_of, window_of,
 }
 import ./rules/figure { Placement }
 import ./rules/helpers { cloth_a, planned }
@@ -135,8 +135,7 @@ test "a click buys a pattern on a square that only partly shows" {
   expect 37.4 < sight_of(tab).bottom < 37.6
   frame = css(".zoomable-frame")
   tab.point_at(frame, 400.0, tab.bounding_box(frame).height - 3.0)
-  tab.pointer_down()
-  tab.pointer_up()
+  click_in_place(tab)
   expect placements(tab)[0].plot().middle().row == 37
 }
 
@@ -202,12 +201,8 @@ test "a border that's four frames long is brought back from its far end, and can
 
 // The heart is the last of enough figures that its row is a screen or more below the cloth.
 fn open_phone(width: Int, height: Int) -> BrowserTab {
-  tab = open_blank_tab()
-  tab.add_touch_screen()
-  tab.resize(width, height)
   poppies = List.filled_by(8, at => planned(:poppy, at * 8, 0))
-  start_game(tab, poppies + [planned(:heart, 45, 28)], [], 0)
-  tab
+  open_on_touch_screen(width, height, poppies + [planned(:heart, 45, 28)])
 }
 
 test "on a phone, Move scrolls up to the cloth, a tap chooses the place, and Move here moves it" {
@@ -222,10 +217,7 @@ test "on a phone, Move scrolls up to the cloth, a tap chooses the place, and Mov
     expect box.y > -1.0 and box.y + box.height < F64(height)
   }
 
-  (x, y) = middle_of(tab, 23, 23)
-  tab.finger_down(css("#cloth"), x, y)
-  tab.finger_up()
-  wait(1s)
+  tap_square(tab, 23, 23)
   expect placements(tab).last() == planned(:heart, 45, 28).placement
   tab.tap("Move here")
   expect placements(tab).last() == planned(:heart, 20, 20).placement
@@ -266,16 +258,10 @@ test "on a phone held sideways, a heart that's scrolled away is brought back, an
   }
 
   (heart, window) = (planned(:heart, 57, 54), window_of(844, 340))
-  tab = open_blank_tab()
-  tab.add_touch_screen()
-  tab.resize(844, 340)
-  start_game(tab, cloth_a + queue, [], 500)
+  tab = open_on_touch_screen(844, 340, cloth_a + queue, pennies: 500)
   tab.tap("Pause")
   tab.tap(if is_move { "Move the heart" } else { css("#card-heart") })
-  (x, y) = middle_of(tab, 60, 58)
-  tab.finger_down(css("#cloth"), x, y)
-  tab.finger_up()
-  wait(1s)
+  tap_square(tab, 60, 58)
   expect shows_plot(tab, heart.plot(), window) and shows_guide(tab, window)
 
   scroll_page(tab, -1000.0)
@@ -378,8 +364,7 @@ test "a click on the edge of a figure whose middle is behind the guide only brin
   // Pointing at the cloth itself would scroll it into view.
   square = box_of(tab, Plot { left: 50, top: 59, width: 1, height: 1 })
   tab.point_at(css("html"), square.x + 1.0, square.y + 1.0 - tab.bounding_box(css("html")).y)
-  tab.pointer_down()
-  tab.pointer_up()
+  click_in_place(tab)
   expect placements(tab).is_empty()
   expect shows_plot(tab, planned(:sheep, 43, 50).plot(), window_of(844, 340))
 }

@@ -1,7 +1,8 @@
-import test_tabs { BrowserTab, css, open_blank_tab, wait }
+import test_tabs { BrowserTab, css, wait }
 import ./page_helpers {
-  choose, click_square, is_inside, middle_of, open_cloth_a, open_game, open_paused, placements,
-  point_at_square, saved_game, scroll_page, shows_guide, shows_plot, text_of, window_of,
+  choose, click_square, hold_at, is_inside, open_cloth_a, open_game, open_on_touch_screen,
+  open_paused, placements, point_at_square, saved_game, scroll_page, shows_guide, shows_plot,
+  tap_square, text_of, window_of,
 }
 import ./rules/figure { Figure, Placement }
 import ./rules/patterns { Pattern }
@@ -50,8 +51,7 @@ const no_room_for_both = "This leaves no room for both the peacock and the figur
 
 // What the guide says of a pattern that's held with its top left square here.
 fn outlook_at(tab: BrowserTab, pattern: Pattern, left: Int, top: Int) -> Text {
-  middle = planned(pattern, left, top).plot().middle()
-  point_at_square(tab, middle.column, middle.row)
+  hold_at(tab, planned(pattern, left, top))
   text_of(tab, "#guide")
 }
 
@@ -92,15 +92,9 @@ test "a pattern that's put back costs nothing" {
 }
 
 test "a tap only moves the pattern, and the buttons mirror it and put it down" {
-  tab = open_blank_tab()
-  tab.add_touch_screen()
-  tab.set_frame_rate(4)
-  tab.visit("/")
+  tab = open_on_touch_screen(1280, 800, [], pennies: 60)
   tab.tap(css("#card-sheep"))
-  (x, y) = middle_of(tab, 50, 30)
-  tab.finger_down(css("#cloth"), x, y)
-  tab.finger_up()
-  wait(1s)
+  tap_square(tab, 50, 30)
   expect placements(tab).is_empty()
   tab.tap("Mirror")
   tab.tap("Stitch here")

@@ -1,5 +1,5 @@
 import json
-import test_tabs { BoundingBox, BrowserTab, TestColor, css, open_blank_tab, open_tab }
+import test_tabs { BoundingBox, BrowserTab, TestColor, css, open_blank_tab, open_tab, wait }
 import ./paint/keepsake { border, picture_width }
 import ./rules/figure { Figure, Placement }
 import ./rules/game { Game }
@@ -20,7 +20,20 @@ pub fn open_game(
   tab
 }
 
-pub fn start_game(tab: BrowserTab, figures: List<Figure>, floss: [(Color, Int)], pennies: Size) {
+pub fn open_on_touch_screen(
+  width: Int,
+  height: Int,
+  figures: List<Figure>,
+  pennies: Size = 0,
+) -> BrowserTab {
+  tab = open_blank_tab()
+  tab.add_touch_screen()
+  tab.resize(width, height)
+  start_game(tab, figures, [], pennies)
+  tab
+}
+
+fn start_game(tab: BrowserTab, figures: List<Figure>, floss: [(Color, Int)], pennies: Size) {
   tab.set_frame_rate(4)
   tab.visit("/")
   game = Game(sampler: sampler_of(figures, floss: floss), pennies: pennies)
@@ -108,10 +121,22 @@ pub fn point_at_square(tab: BrowserTab, column: Int, row: Int) {
   tab.point_at(css("#cloth"), x, y)
 }
 
-pub fn click_square(tab: BrowserTab, column: Int, row: Int) {
-  point_at_square(tab, column, row)
+pub fn click_in_place(tab: BrowserTab) {
   tab.pointer_down()
   tab.pointer_up()
+}
+
+pub fn click_square(tab: BrowserTab, column: Int, row: Int) {
+  point_at_square(tab, column, row)
+  click_in_place(tab)
+}
+
+// It waits afterward, or the next tap would be taken for half of a double one.
+pub fn tap_square(tab: BrowserTab, column: Int, row: Int) {
+  (x, y) = middle_of(tab, column, row)
+  tab.finger_down(css("#cloth"), x, y)
+  tab.finger_up()
+  wait(1s)
 }
 
 pub fn choose(tab: BrowserTab, pattern: Pattern) { tab.click(css("#card-{pattern.name}")) }
