@@ -1,7 +1,7 @@
 import test_tabs { css, open_tab, wait }
 import ./page_helpers {
-  choose, click_square, hold_at, open_cloth_a, open_game, placements, rows_pictured, saved_game,
-  small_the, text_of,
+  choose, click_square, hold_at, open_cloth_a, open_game, picture_name, placements, rows_pictured,
+  saved_game, small_the, text_of,
 }
 import ./rules/figure { Figure }
 import ./rules/helpers { bordered, finished, finished_ornament, lettered }
@@ -55,8 +55,7 @@ test "lettering and a border are bought and finished, outlast an erased save, an
   expect tab.count(css(".queue button")) == 0
   tab.click("Save picture")
   wait(1s)
-  expect tab.attribute(css("#keepsake"), "aria-label")
-    == "A Living Sampler: 12 figures · 778 crosses"
+  expect picture_name(tab) == "A Living Sampler: 12 figures · 778 crosses"
   expect rows_pictured(tab, the.plot(), :red) == small_the
   expect rows_pictured(tab, Plot { ..zigzag.plot(), left: 90, width: 6 }, :green)
     == ["..#...", ".#.#.#", "#...#."]

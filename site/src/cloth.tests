@@ -1,9 +1,9 @@
 import random
-import test_tabs { BrowserTab, TestColor, css, wait }
+import test_tabs { BrowserTab, TestColor, css, open_tab, wait }
 import ./page_helpers {
-  choose, click_in_place, hold_at, is_shade, middle_of, open_cloth_a, open_game, open_paused,
-  placements, rows_shown, save_elsewhere, saved_game, shows_cross, small_the, start_again_elsewhere,
-  text_of,
+  choose, click_in_place, color_pictured, hold_at, is_shade, middle_of, open_cloth_a, open_game,
+  open_paused, placements, rows_shown, save_elsewhere, saved_game, shows_cross, small_the,
+  start_again_elsewhere, text_of,
 }
 import ./rules/figure { Figure, Placement }
 import ./rules/helpers { finished, finished_ornament, game_of, lettered, planned, planned_ornament }
@@ -71,12 +71,44 @@ fn color_near(tab: BrowserTab, across: F64, down: F64) -> TestColor {
   tab.color_at(css("#cloth"), across * side, down * side)
 }
 
+// The sketch has a cottage, whose roof has this red cross.
+const sketched_roof = Square { column: 58, row: 48 }
+
+fn is_linen(color: TestColor) -> Bool { is_shade(color, "#dccaa6", within: 24) }
+
+fn shows_sketch(tab: BrowserTab) -> Bool {
+  wait(500ms)
+  (x, y) = middle_of(tab, sketched_roof.column, sketched_roof.row)
+  not is_linen(tab.color_at(css("#cloth"), x, y))
+}
+
+test "a sketch shows just while the cloth and the hand are empty, and is never in the picture" {
+  set_time_limit(120s)
+  tab = open_tab("/")
+  tab.set_frame_rate(4)
+  expect shows_sketch(tab)
+  tab.click("Pause")
+  choose(tab, :sheep)
+  expect not shows_sketch(tab)
+  tab.click("Put back")
+  expect shows_sketch(tab)
+  choose(tab, :sheep)
+  tab.click("Stitch here")
+  expect not shows_sketch(tab)
+  tab.click("Unpick the sheep")
+  expect shows_sketch(tab)
+
+  tab.click("Save picture")
+  wait(1s)
+  expect is_linen(color_pictured(tab, sketched_roof))
+}
+
 test "only a frightened hen has an alarm over her head" {
   tab = open_game([finished(:fox, 30, 20), finished(:hen, 60, 20), finished(:hen, 80, 20)])
   tab.set_reduced_motion(true)
   wait(500ms)
   expect is_shade(color_near(tab, 64.4, 19.3), "#a52a2f", within: 16)
-  expect is_shade(color_near(tab, 84.4, 19.3), "#dccaa6", within: 24)
+  expect is_linen(color_near(tab, 84.4, 19.3))
 }
 
 // Whether the needle's shaft slants up and to the right from the square of a figure's next cross.

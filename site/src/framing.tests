@@ -1,9 +1,10 @@
 import test_tabs { BrowserTab, becomes_true, css, wait }
 import ./page_helpers {
-  is_shade, open_game, save_elsewhere, save_spare_elsewhere, start_again_elsewhere,
+  color_pictured, is_shade, open_game, open_paused, picture_name, save_elsewhere,
+  save_spare_elsewhere, start_again_elsewhere,
 }
-import ./paint/keepsake { border }
 import ./rules/helpers { finished, game_of, planned }
+import ./rules/plot { Square }
 
 with test_tabs
 
@@ -15,9 +16,9 @@ const figures: List<Figure> = [
 test "the picture is signed, counts what's stitched, and downloads as a PNG" {
   tab = open_game(figures)
   tab.click("Save picture")
-  expect tab.attribute(css("#keepsake"), "aria-label") == "A Living Sampler: 1 figure · 31 crosses"
+  expect picture_name(tab) == "A Living Sampler: 1 figure · 31 crosses"
   tab.type("Sign your work", " Ada ")
-  expect tab.attribute(css("#keepsake"), "aria-label") == "Worked by Ada: 1 figure · 31 crosses"
+  expect picture_name(tab) == "Worked by Ada: 1 figure · 31 crosses"
   tab.click("Download")
   expect becomes_true(10s, () => tab.downloads().size == 1)
   file = tab.downloads()[0]
@@ -25,19 +26,27 @@ test "the picture is signed, counts what's stitched, and downloads as a PNG" {
   expect (file.body.be32(16), file.body.be32(20)) == (2160, 1550)
 }
 
+test "a signature outlasts a reload and a new cloth, and one of just spaces is none" {
+  tab = open_paused([finished(:heart, 10, 10)])
+  tab.click("Save picture")
+  tab.type("Sign your work", "Ada")
+  tab.click("Keep stitching")
+  tab.reload()
+  tab.click("Save picture")
+  expect picture_name(tab) == "Worked by Ada: 1 figure · 27 crosses"
+
+  for button in ["Keep stitching", "New cloth", "Start again", "Save picture"] { tab.click(button) }
+  expect picture_name(tab) == "Worked by Ada: 0 figures · 0 crosses"
+  tab.type("Sign your work", "   ")
+  expect picture_name(tab) == "A Living Sampler: 0 figures · 0 crosses"
+}
+
 test "the picture has each stitch in its place, and nothing that's only planned" {
   tab = open_game(figures)
   tab.click("Save picture")
   wait(1s)
-  scale = tab.bounding_box(css("#keepsake")).width / picture_width
-  for (column, row, shade) in [
-    (13.5, 13.5, "#c42b30"), (43.5, 23.5, "#744a2b"), (40.5, 21.5, "#dccaa6"),
-  ] {
-    seen = tab.color_at(
-      css("#keepsake"),
-      (border + column * 20.0) * scale,
-      (border + row * 20.0) * scale,
-    )
+  for (column, row, shade) in [(13, 13, "#c42b30"), (43, 23, "#744a2b"), (40, 21, "#dccaa6")] {
+    seen = color_pictured(tab, Square { column, row })
     expect is_shade(seen, shade, within: if shade == "#dccaa6" { 16 } else { 40 })
   }
 }
@@ -62,10 +71,7 @@ test "the first peacock's last stitch shows the finished sampler, once" {
 // Whether the picture has a peacock's last cross, whose shade is between gold and its bright glint.
 fn pictures_last_cross(tab: BrowserTab, peacock: Figure) -> Bool {
   square = peacock.placement.square_of(peacock.chart().crosses[peacock.size() - 1])
-  scale = tab.bounding_box(css("#keepsake")).width / picture_width
-  x = (border + (F64(square.column) + 0.5) * 20.0) * scale
-  y = (border + (F64(square.row) + 0.5) * 20.0) * scale
-  is_shade(tab.color_at(css("#keepsake"), x, y), "#dbaf45", within: 40)
+  is_shade(color_pictured(tab, square), "#dbaf45", within: 40)
 }
 
 fn download_picture(tab: BrowserTab) -> List<u8> {
@@ -84,7 +90,7 @@ test "an open picture takes in the peacock that's finished behind it, and keeps 
   expect tab.is_visible("Your sampler so far") and not pictures_last_cross(tab, peacock)
   wait(10s)
   expect tab.is_visible("Your sampler is complete") and pictures_last_cross(tab, peacock)
-  expect tab.attribute(css("#keepsake"), "aria-label") == "Worked by Ada: 1 figure · 389 crosses"
+  expect picture_name(tab) == "Worked by Ada: 1 figure · 389 crosses"
   expect tab.value("Sign your work") == "Ada" and tab.is_focused("Sign your work")
 
   downloaded = download_picture(tab)
@@ -131,9 +137,9 @@ test "however figures come to be finished, an open picture is what a newly opene
 test "an open picture holds still between last stitches" {
   tab = open_game([planned(:sheep, 0, 0)], floss: [(:cream, 62)])
   tab.click("Save picture")
-  opened = tab.attribute(css("#keepsake"), "aria-label")
+  opened = picture_name(tab)
   wait(2s)
-  expect tab.attribute(css("#keepsake"), "aria-label") == opened
+  expect picture_name(tab) == opened
 }
 
 test "the finished sampler waits to be shown until a line has been typed" {

@@ -7,7 +7,7 @@ import ./page_helpers {
 import ./rules/figure { Figure, Placement }
 import ./rules/patterns { Pattern }
 import ./rules/plot { whole_cloth }
-import ./rules/helpers { cloth_a, finished, planned }
+import ./rules/helpers { bordered, cloth_a, finished, finished_ornament, planned }
 
 with test_tabs
 
@@ -53,6 +53,28 @@ const no_room_for_both = "This leaves no room for both the peacock and the figur
 fn outlook_at(tab: BrowserTab, pattern: Pattern, left: Int, top: Int) -> Text {
   hold_at(tab, planned(pattern, left, top))
   text_of(tab, "#guide")
+}
+
+test "of several reasons to refuse, the guide gives the lock, then the price, then the overlap" {
+  (pattern, pennies, reason): (Pattern, Size, Text) = each(
+    (:hen, 5, "First finish a spinning wheel, a marigold and a poppy, to supply its colors."),
+    (:cornflower, 5, "You're 1 penny short."),
+    (:cornflower, 6, "It would overlap another figure there."),
+  )
+  tab = open_paused([finished(:sheep, 0, 0)], pennies: pennies)
+  choose(tab, pattern)
+  expect outlook_at(tab, pattern, 0, 0) == reason
+}
+
+test "the guide says that there's no room for an oak, or for that border" {
+  vine = bordered(:vine, 60, :down, :green)
+  tab = open_paused(List.filled_by(8, at => finished_ornament(vine, at * 12, 0)))
+  choose(tab, :oak)
+  expect text_of(tab, "#guide") == "This cloth has no room left for an oak."
+  tab.click("Border")
+  tab.type("Length in squares", "25")
+  tab.click("Pick it up")
+  expect text_of(tab, "#guide") == "This cloth has no room left for that zigzag border."
 }
 
 test "a player is warned once before the peacock and its moth are crowded out, and may go on" {

@@ -4,7 +4,9 @@ import ./page_helpers {
   point_at_square, rows_shown, save_elsewhere, saved_game, text_of,
 }
 import ./rules/figure { Figure }
-import ./rules/helpers { cloth_a, finished, game_of, lettered, planned, planned_ornament }
+import ./rules/helpers {
+  bordered, cloth_a, finished, finished_ornament, game_of, lettered, planned, planned_ornament,
+}
 import ./rules/plot { Plot }
 
 with test_tabs
@@ -194,6 +196,30 @@ test "a figure that's finished in the hand stays at its old place, and no copy i
   tab.press("enter")
   click_square(tab, 3, 3)
   expect saved_game(tab).sampler.figures == cloth_a + [finished(:heart, 45, 18)]
+}
+
+test "an ornament that's finished in the hand stays too, and is named by its kind" {
+  (ornament, stitched, button, told) = each(
+    (
+      lettered("THE", :small, :red),
+      28,
+      move_the,
+      "The lettering is finished, so it stays where it is.",
+    ),
+    (
+      bordered(:vine, 9, :across, :red),
+      14,
+      "Move the vine border",
+      "The vine border is finished, so it stays where it is.",
+    ),
+  )
+  tab = open_paused([Figure { ..planned_ornament(ornament, 45, 20), stitched }], floss: [(:red, 1)])
+  tab.click(button)
+  point_at_square(tab, 20, 40)
+  tab.press("p")
+  wait(750ms)
+  expect tab.is_visible(told) and not tab.is_visible("Put back")
+  expect saved_game(tab).sampler.figures == [finished_ornament(ornament, 45, 20)]
 }
 
 test "unpicking the held figure empties the hand, and gives back what it had before any move" {

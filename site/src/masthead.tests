@@ -1,6 +1,8 @@
+import json
 import test_tabs { BrowserTab, css, wait }
 import ./page_helpers {
-  choose, hold_at, open_another_tab, open_cloth_a, open_paused, placements, save_elsewhere, text_of,
+  choose, hold_at, is_hurried, open_another_tab, open_cloth_a, open_paused, placements,
+  save_elsewhere, text_of,
 }
 import ./rules/figure { Figure }
 import ./rules/helpers { finished, game_of, planned }
@@ -129,4 +131,38 @@ test "Keep this one gives up a sampler that has grown behind the question, but n
   save_elsewhere(tab, game_of([heart, poppy]), cloth: cloth)
   tab.click("Keep this one")
   expect placements(tab).size == if cloth == "" { 1 } else { 2 }
+}
+
+test "Cancel leaves a move in hand, and Start again empties the hand and plays on with Hurry" {
+  tab = open_paused([finished(:sheep, 0, 0), planned(:heart, 45, 18)], pennies: 7)
+  for button in ["Hurry", "Move the heart", "New cloth", "Cancel"] { tab.click(button) }
+  expect tab.is_visible("Resume") and tab.is_visible("Move here")
+
+  for button in ["New cloth", "Start again"] { tab.click(button) }
+  wait(500ms)
+  expect not tab.is_visible("Put back") and tab.count(css(".toast")) == 0
+  expect tab.is_visible("Pause") and is_hurried(tab)
+  expect text_of(tab, "#purse") == "60 pennies"
+  expect text_of(tab, "#guide").starts_with("Start with a sheep")
+}
+
+test "New cloth stores the finished figures that it gives up, beside an older save's names" {
+  tab = open_paused([])
+  game = game_of([hen, planned(:heart, 45, 18)])
+  older = json.fill(`{"game": ?, "cloth": "second", "given_up": ["first"]}`, game)
+  tab.store(:local, "sampler", older, is_heard: false)
+  tab.reload()
+  for button in ["New cloth", "Start again"] { tab.click(button) }
+  tab.reload()
+
+  stored = json.parse(tab.stored(:local, "sampler") else "")
+  expect stored.root().entries().map(entry => entry.name)
+    == ["game", "tab", "cloth", "discards", "given_up"]
+  expect not ["", "first", "second"].has(stored.at("cloth").text())
+  expect stored.at("given_up").json() == `["first"]`
+  expect stored.at("discards").json()
+    == [
+      `[{"cloth":"second","finished":[{"placement":`,
+      `{"pattern":"hen","left":0,"top":0,"is_mirrored":false},"paid":0,"stitched":60}]}]`,
+    ].join("")
 }

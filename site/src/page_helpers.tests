@@ -6,7 +6,7 @@ import ./rules/game { Game }
 import ./rules/helpers { cloth_a, sampler_of }
 import ./rules/hoop { Hoop, Save }
 import ./rules/patterns { Pattern }
-import ./rules/plot { Plot, cloth_width }
+import ./rules/plot { Plot, Square, cloth_width }
 import ./rules/threads { Color }
 
 // Opens the page on a game that was saved with these figures, this floss and this much money.
@@ -170,6 +170,11 @@ pub fn placements(tab: BrowserTab) -> List<Placement> {
 
 pub fn text_of(tab: BrowserTab, selector: Str) -> Text { tab.texts(css(selector)).join(" | ") }
 
+pub fn is_hurried(tab: BrowserTab) -> Bool { tab.attribute("Hurry", "aria-pressed") == "true" }
+
+// The picture's signature and counts, as it's named to a screen reader.
+pub fn picture_name(tab: BrowserTab) -> Text? { tab.attribute(css("#keepsake"), "aria-label") }
+
 // Whether a square has a cross of this color, allowing for the glint on the thread.
 pub fn shows_cross(tab: BrowserTab, column: Int, row: Int, color: Color) -> Bool {
   (x, y) = middle_of(tab, column, row)
@@ -180,6 +185,14 @@ pub fn shows_cross(tab: BrowserTab, column: Int, row: Int, color: Color) -> Bool
 pub fn rows_shown(tab: BrowserTab, plot: Plot, color: Color) -> List<Text> {
   side = tab.bounding_box(css("#cloth")).width / F64(cloth_width)
   rows_on(tab, "#cloth", 0.0, side, plot, color)
+}
+
+// The color in the middle of a square of the open picture.
+pub fn color_pictured(tab: BrowserTab, square: Square) -> TestColor {
+  scale = tab.bounding_box(css("#keepsake")).width / picture_width
+  x = (border + (F64(square.column) + 0.5) * 20.0) * scale
+  y = (border + (F64(square.row) + 0.5) * 20.0) * scale
+  tab.color_at(css("#keepsake"), x, y)
 }
 
 pub fn rows_pictured(tab: BrowserTab, plot: Plot, color: Color) -> List<Text> {

@@ -1,7 +1,7 @@
 import test_tabs { BrowserTab, becomes_true, wait }
 import ./page_helpers {
-  choose, open_another_tab, open_game, placements, rows_shown, save_elsewhere, save_spare_elsewhere,
-  saved_game, small_the, text_of,
+  choose, is_hurried, open_another_tab, open_game, open_paused, placements, rows_shown,
+  save_elsewhere, save_spare_elsewhere, saved_game, small_the, text_of,
 }
 import ./rules/helpers { finished, finished_ornament, game_of, lettered, planned, planned_ornament }
 
@@ -17,6 +17,18 @@ test "the needle stops while the game is paused, and its work outlasts a reload"
   tab.reload()
   tab.click("Pause")
   expect saved_game(tab).sampler.figures[0].stitched == stitched
+}
+
+test "a reload forgets the hand, the pause, Hurry and the zoom" {
+  heart = planned(:heart, 45, 18)
+  tab = open_paused([heart])
+  for button in ["Hurry", "Zoom in", "Move the heart"] { tab.click(button) }
+  tab.press("right")
+  expect tab.is_visible("Put back") and is_hurried(tab) and tab.is_enabled("Zoom out")
+
+  tab.reload()
+  expect placements(tab) == [heart.placement] and not tab.is_visible("Put back")
+  expect tab.is_visible("Pause") and not is_hurried(tab) and tab.is_disabled("Zoom out")
 }
 
 test "only one of two tabs plays at a time, and the other carries on from its stitches" {
