@@ -69,7 +69,7 @@ pub fn save_spare_elsewhere(tab: BrowserTab, game: Game, cloth: Str = "") {
 pub fn start_again_elsewhere(tab: BrowserTab, game: Game) {
   var hoop = Hoop(stored_save(tab))
   hoop.start_again("new")
-  tab.store(:local, "sampler", json.encode(Save { ..hoop.to_save("elsewhere"), game }))
+  tab.store(:local, "sampler", json.encode(Save { ..hoop.work, game, tab: "elsewhere" }))
 }
 
 // The middle of a square, in the screen's pixels from the corner of the cloth.

@@ -35,8 +35,8 @@ live spare =
   storage.slot("spare", Save { game: Game() }, area: :unsent, on.outside_change: recover_figures())
 
 var hoop = Hoop(@saved.value)
-pub live game = @hoop.game
-pub live cloth = @hoop.cloth
+pub live game = @hoop.work.game
+pub live cloth = @hoop.work.cloth
 pub var is_paused = false
 pub var is_hurried = false
 
@@ -58,11 +58,7 @@ pub fn newest_save() -> Save? { json.try_decode<Save>(try Storage.get(:local, sa
 // The saved sampler, if another tab has finished a figure on this same cloth that this one lacks.
 pub fn other_on_this_cloth() -> Save? {
   other = try newest_save()
-  if other.cloth == @cloth and not @hoop.to_save(@this_tab).may_replace(other) {
-    other
-  } else {
-    none
-  }
+  if other.cloth == @cloth and not @hoop.work.may_replace(other) { other } else { none }
 }
 
 // A tab that has finished more than the other saves its own game back, and the other follows that.

@@ -19,97 +19,95 @@ pub data Save {
   tab: Text = "",
   cloth: Text = "",
   discards: List<Discard> = [],
-  // Older saves have just the names of the cloths that were given up. Nothing adds to these.
-  given_up: List<Text> = [],
+  // An older save gave up a whole cloth by its name. These are kept, but nothing adds to them.
+  legacy_discards: List<Text> = [],
 }
 
-Save is Json
+Save is Json { legacy_discards as "given_up" }
 
 pub fn Save.finished(self) -> List<Figure> {
   @game.sampler.figures.filter(figure => figure.is_finished())
 }
 
-fn Save.is_among(self, figures: [Figure]) -> Bool {
+// Whether every figure that's finished in this save is one of these.
+fn Save.has_finished_only(self, figures: [Figure]) -> Bool {
   @game.sampler.figures.all(figure => not figure.is_finished() or figures.has(figure))
 }
 
 // Whether the player gave up another save's sampler, with every figure that's finished in it.
 pub fn Save.has_given_up(self, other: Save) -> Bool {
-  @given_up.has(other.cloth)
-    or @discards.any(discard => discard.cloth == other.cloth and other.is_among(discard.finished))
+  @legacy_discards.has(other.cloth)
+    or @discards.any(
+      discard => discard.cloth == other.cloth and other.has_finished_only(discard.finished)
+    )
 }
 
 pub fn Save.may_replace(self, other: Save) -> Bool {
   claim result == (keeps_finished(other.game.sampler, @game.sampler) or @has_given_up(other))
 
-  other.is_among(@game.sampler.figures) or @has_given_up(other)
+  other.has_finished_only(@game.sampler.figures) or @has_given_up(other)
 }
 
 pub data WouldLoseFigures {}
 
-pub type Hoop {
-  pub readonly game: Game,
-  pub readonly cloth: Text,
-  discards: List<Discard>,
-  given_up: List<Text>,
-}
+// `work` is the game in play, with all that's saved beside it. It still names the tab whose save it
+// was taken from, so it's written through `to_save`.
+pub type Hoop { pub readonly work: Save }
   claim every method except [start_again, keep_instead_of, follow] {
-    keeps_finished(old @game.sampler, @game.sampler)
-      and @cloth == old @cloth
-      and identical(@discards, old @discards)
-      and @given_up == old @given_up
+    keeps_finished(old @work.game.sampler, @work.game.sampler)
+      and identical(@work, Save { ..old @work, game: @work.game })
   }
   // Whatever happens, a finished figure is lost only with a sampler that the player has given up.
   claim every method {
-    keeps_finished(old @game.sampler, @game.sampler) or @to_save("").has_given_up(old @to_save(""))
+    keeps_finished(old @work.game.sampler, @work.game.sampler) or @work.has_given_up(old @work)
   }
 
 pub fn Hoop.new(take save: Save) -> Hoop {
-  claim identical(result.to_save(save.tab), save)
+  claim identical(result.work, save)
 
-  Hoop { game: save.game, cloth: save.cloth, discards: save.discards, given_up: save.given_up }
+  Hoop { work: save }
 }
 
 pub fn Hoop.to_save(self, tab: Str) -> Save {
-  Save { game: @game, tab, cloth: @cloth, discards: @discards, given_up: @given_up }
+  claim result.tab == tab and identical(Save { ..result, tab: @work.tab }, @work)
+
+  Save { ..@work, tab }
 }
 
 // Writes this game over what's saved, unless that would lose a finished figure from a sampler that
 // wasn't given up.
 pub fn Hoop.write_over(self, edit save: Save, tab: Str) {
   claim succeeds
-    == (keeps_finished(old save.game.sampler, @game.sampler)
-      or @to_save(tab).has_given_up(old save))
+    == (keeps_finished(old save.game.sampler, @work.game.sampler) or @work.has_given_up(old save))
   claim if succeeds { identical(save, @to_save(tab)) } else { identical(save, old save) }
 
-  ours = @to_save(tab)
-  if not ours.may_replace(save) { fail WouldLoseFigures {} }
-  save = ours
+  if not @work.may_replace(save) { fail WouldLoseFigures {} }
+  save = @to_save(tab)
 }
 
 // These four do just what the game's own methods do, so its claims hold of them too.
 pub fn Hoop.buy(edit self, placement: Placement) -> Refusal? {
-  claim identical((@game, result), after_buying(old @game, placement))
+  claim identical((@work.game, result), after_buying(old @work.game, placement))
 
-  @game.buy(placement)
+  @work.game.buy(placement)
 }
 
 pub fn Hoop.move(edit self, from: Placement, to: Placement) -> Bool {
-  claim identical((@game, result), after_moving(old @game, from, to))
+  claim identical((@work.game, result), after_moving(old @work.game, from, to))
 
-  @game.move(from, to)
+  @work.game.move(from, to)
 }
 
 pub fn Hoop.unpick(edit self, placement: Placement) -> Figure? {
-  claim identical((@game, result), after_unpicking(old @game, placement))
+  claim identical((@work.game, result), after_unpicking(old @work.game, placement))
 
-  @game.unpick(placement)
+  @work.game.unpick(placement)
 }
 
 pub fn Hoop.tick(edit self) -> News {
-  claim identical((@game, result), after_tick(old @game))
+  claim identical((@work.game, result), after_tick(old @work.game))
 
-  @game.tick()
+  @work.game.tick()
 }
 
 // A claim can't call a method that edits, so these make each call on a copy.
@@ -144,7 +142,7 @@ spec fn gives_up_only(asked_about: Sampler, before: Save, after: Save) -> Bool {
 }
 
 fn discard_of(save: Save) -> Discard {
-  claim result.cloth == save.cloth and save.is_among(result.finished)
+  claim result.cloth == save.cloth and save.has_finished_only(result.finished)
   claim every figure in result.finished { save.game.sampler.figures.has(figure) }
 
   Discard { cloth: save.cloth, finished: save.finished() }
@@ -152,42 +150,35 @@ fn discard_of(save: Save) -> Discard {
 
 // Gives up this cloth for a bare one, whose name no other cloth may have.
 pub fn Hoop.start_again(edit self, cloth: Str) {
-  claim @cloth == cloth and @given_up == old @given_up
-  claim @discards == old @discards + [discard_of(old @to_save(""))]
-  claim gives_up_only(old @game.sampler, old @to_save(""), @to_save(""))
+  claim @work.cloth == cloth and @work.legacy_discards == old @work.legacy_discards
+  claim @work.discards == old @work.discards + [discard_of(old @work)]
+  claim gives_up_only(old @work.game.sampler, old @work, @work)
 
-  @discards.push(discard_of(@to_save("")))
-  @cloth = cloth
-  @game = Game()
+  @work.discards.push(discard_of(@work))
+  @work.cloth = cloth
+  @work.game = Game()
 }
 
 // Gives up a saved cloth for this one. That may be this same cloth gone another way, so this one
 // takes a new name.
 pub fn Hoop.keep_instead_of(edit self, save: Save, cloth: Str) {
-  claim identical(@game, old @game)
-  claim @cloth == cloth and @given_up == old @given_up
-  claim @discards == old @discards + [discard_of(save)] and @to_save("").has_given_up(save)
-  claim gives_up_only(save.game.sampler, old @to_save(""), @to_save(""))
+  claim identical(@work.game, old @work.game)
+  claim @work.cloth == cloth and @work.legacy_discards == old @work.legacy_discards
+  claim @work.discards == old @work.discards + [discard_of(save)] and @work.has_given_up(save)
+  claim gives_up_only(save.game.sampler, old @work, @work)
 
-  @discards.push(discard_of(save))
-  @cloth = cloth
+  @work.discards.push(discard_of(save))
+  @work.cloth = cloth
 }
 
 // Takes up the game that another tab has saved. It returns false if that would lose a finished
 // figure from a sampler that wasn't given up.
 pub fn Hoop.follow(edit self, save: Save) -> Bool {
   claim result
-    == (keeps_finished(old @game.sampler, save.game.sampler)
-      or save.has_given_up(old @to_save(save.tab)))
-  claim if result { identical(@to_save(save.tab), save) } else { identical(self, old self) }
+    == (keeps_finished(old @work.game.sampler, save.game.sampler) or save.has_given_up(old @work))
+  claim if result { identical(@work, save) } else { identical(self, old self) }
 
-  if not save.may_replace(@to_save(save.tab)) { return false }
-  self = Hoop {
-    game: save.game,
-    cloth: save.cloth,
-    discards: save.discards,
-    given_up: save.given_up,
-  }
-
+  if not save.may_replace(@work) { return false }
+  @work = save
   true
 }

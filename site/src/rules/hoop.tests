@@ -15,10 +15,10 @@ fn hoop_of(cloth: Str, figures: List<Figure>) -> Hoop {
 
 test "a tab follows one that has gone further, but not one that's behind or has gone another way" {
   var hoop = hoop_of("first", [hen, planned(:sheep, 40, 0)])
-  expect not hoop.follow(hoop_of("first", [planned(:hen, 0, 0)]).to_save(""))
-  expect not hoop.follow(hoop_of("first", [heart]).to_save(""))
-  expect hoop.follow(hoop_of("first", [hen, heart]).to_save(""))
-  expect hoop.game.sampler.figures == [hen, heart]
+  expect not hoop.follow(hoop_of("first", [planned(:hen, 0, 0)]).work)
+  expect not hoop.follow(hoop_of("first", [heart]).work)
+  expect hoop.follow(hoop_of("first", [hen, heart]).work)
+  expect hoop.work.game.sampler.figures == [hen, heart]
 }
 
 test "a tab that has missed several new cloths follows, if its own was one of those given up" {
@@ -26,8 +26,8 @@ test "a tab that has missed several new cloths follows, if its own was one of th
   other.start_again("second")
   other.start_again("third")
   var same = hoop_of("first", [hen]), unrelated = hoop_of("elsewhere", [hen])
-  expect same.follow(other.to_save("")) and same.game == Game()
-  expect not unrelated.follow(other.to_save("")) and unrelated.game.sampler.figures == [hen]
+  expect same.follow(other.work) and same.work.game == Game()
+  expect not unrelated.follow(other.work) and unrelated.work.game.sampler.figures == [hen]
 }
 
 // A cloth with a finished heart for each bit that's set.
@@ -42,27 +42,27 @@ test "after a yes, another tab on that cloth follows just if it has no figure bu
     hoop.start_again("second")
   } else {
     hoop = hoop_of("first", [hen])
-    hoop.keep_instead_of(hoop_of("first", given_up).to_save(""), "second")
+    hoop.keep_instead_of(hoop_of("first", given_up).work, "second")
   }
 
   var other = hoop_of("first", others)
-  expect other.follow(hoop.to_save("")) == others.all(figure => given_up.has(figure))
+  expect other.follow(hoop.work) == others.all(figure => given_up.has(figure))
 }
 
 test "a save from before cloths had names is read, and can be given up" {
   save = json.decode<Save>(json.fill(`{"game": ?, "tab": "old"}`, game_of([hen])))
   var one = Hoop(save), other = Hoop(save)
-  expect one.game.sampler.figures == [hen]
-  expect not one.follow(hoop_of("fresh", []).to_save(""))
+  expect one.work.game.sampler.figures == [hen]
+  expect not one.follow(hoop_of("fresh", []).work)
   other.start_again("second")
-  expect one.follow(other.to_save(""))
+  expect one.follow(other.work)
 }
 
 test "a cloth that an older save gave up by name stays given up" {
   old_save = json.fill(`{"game": ?, "cloth": "second", "given_up": ["first"]}`, game_of([]))
   var hoop = Hoop(json.decode<Save>(old_save)), other = hoop_of("first", [hen])
   hoop.start_again("third")
-  expect other.follow(hoop.to_save(""))
+  expect other.follow(hoop.work)
 }
 
 const sample: [u8] = embed "sample_save.json"
@@ -115,7 +115,7 @@ test "a save is refused if an ornament overlaps, is mirrored, or couldn't have b
 test "a tab doesn't follow a save whose finished lettering says something else" {
   var hoop = hoop_of("first", [finished_ornament(lettered("THE", :small, :red), 0, 0)])
   for other in [lettered("TEH", :small, :red), lettered("THE", :small, :blue)] {
-    expect not hoop.follow(hoop_of("first", [finished_ornament(other, 0, 0)]).to_save(""))
+    expect not hoop.follow(hoop_of("first", [finished_ornament(other, 0, 0)]).work)
   }
 }
 
