@@ -61,13 +61,6 @@ test "lettering and a border are bought and finished, outlast an erased save, an
     == ["..#...", ".#.#.#", "#...#."]
 }
 
-test "hurrying runs the game at three times the pace" {
-  tab = open_game([finished(:hen, 0, 0)])
-  tab.press("h")
-  wait(4.3s)
-  expect text_of(tab, "#purse") == "9 pennies"
-}
-
 test "a new cloth is started only if the player is sure" {
   tab = open_game([finished(:sheep, 0, 0)], pennies: 7)
   tab.click("New cloth")

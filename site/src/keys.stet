@@ -1,8 +1,8 @@
 // The keyboard's shortcuts. The keys that move a pattern belong to the cloth itself.
 import widgets/shortcuts { Command }
+import ./clock
 import ./hand
 import ./masthead
-import ./session
 import ./sheets
 
 pub type Shortcut = mirror | put_back | pause | hurry | help
@@ -28,7 +28,7 @@ pub fn press(event: KeyEvent) {
     :mirror => hand.mirror()
     :put_back => hand.put_back()
     :pause => masthead.pause_or_resume()
-    :hurry => session.toggle_hurry()
+    :hurry => clock.toggle_hurry()
     :help => sheets.show(:help)
   }
 }

@@ -1,6 +1,7 @@
 // The title, and the buttons that act on the whole game.
 import icons { Icon }
 import widgets/dialog
+import ./clock
 import ./hand
 import ./rules/hoop { Save }
 import ./session
@@ -15,7 +16,7 @@ pub view Masthead() {
         if session.is_paused { "Resume" } else { "Pause" }
       </span>
     </button>
-    <button aria-pressed={session.is_hurried} on.click={session.toggle_hurry()}>
+    <button aria-pressed={clock.is_hurried} on.click={clock.toggle_hurry()}>
       <Icon name={icons.fast_forward}/>
       <span>"Hurry"</span>
     </button>

@@ -1,23 +1,13 @@
-// The game that's being played: its clock, and keeping it in the browser.
+// The game that's being played, and keeping it in the browser.
 import json
 import page
 import router
 import storage
 import widgets/toasts
-import ./paint/cheers { Cheer, Occasion, cheer_seconds }
-import ./rules/figure { Figure, Placement }
+import ./cheering
+import ./rules/figure { Placement }
 import ./rules/game { Game, Refusal, ticks_a_second }
 import ./rules/hoop { Hoop, Save, WouldLoseFigures }
-import ./rules/shop { unlocked_by }
-import ./sheets
-import ./words
-
-const tick_ms = 1000.0 / F64(ticks_a_second)
-
-const hurried_pace = 3.0
-
-// A hidden tab gets no frames, and the game doesn't try to catch up afterward.
-const longest_frame_ms = 500.0
 
 const save_key = "sampler"
 
@@ -38,15 +28,10 @@ var hoop = Hoop(@saved.value)
 pub live game = @hoop.work.game
 pub live cloth = @hoop.work.cloth
 pub var is_paused = false
-pub var is_hurried = false
 
 // Whether this cloth and the saved one each have a finished figure that the other lacks, so that
 // this one isn't saved.
 pub var is_apart = false
-
-// Animations go by this clock, which stops while the game is paused.
-pub var seconds = 0.0
-pub var cheers: List<Cheer> = []
 
 pub live figures = @game.sampler.figures
 pub live plots = @figures.map(figure => figure.plot())
@@ -72,7 +57,7 @@ fn yield_to_other_tab() {
   other = newest_save() else return
   @is_apart = not @hoop.follow(other)
   @is_paused = true
-  @cheers = []
+  cheering.clear()
 }
 
 // Takes up the spare copy, if it has a finished figure that the save has lost.
@@ -105,15 +90,13 @@ pub fn toggle_pause() {
   save()
 }
 
-pub fn toggle_hurry() { @is_hurried = not @is_hurried }
-
 // A cloth that's given up has to leave the spare copy too, or it could come back.
 pub fn start_again(along_with: Save?) {
   claim after Hoop.start_again(_, _) returned _ { save_for_good called }
 
   @hoop.start_again(page.uuid())
   if along_with is some(other) { @hoop.keep_instead_of(other, page.uuid()) }
-  @cheers = []
+  cheering.clear()
   @is_paused = false
   save_for_good()
 }
@@ -161,54 +144,18 @@ task guard_unsaved_cloth {
   await router.ask_before_leaving("This sampler isn't saved. Leave it?")
 }
 
-task keep_time {
-  run while not @is_paused
-
-  var last_frame = await Window.next_frame(), owed_ms = 0.0
-  loop {
-    now = await Window.next_frame()
-    elapsed_ms = min(now - last_frame, longest_frame_ms)
-    last_frame = now
-    @seconds += elapsed_ms / 1000.0
-    expired = @seconds - cheer_seconds
-    @cheers.retain(cheer => cheer.began > expired)
-    owed_ms += if @is_hurried { elapsed_ms * hurried_pace } else { elapsed_ms }
-    while owed_ms >= tick_ms {
-      owed_ms -= tick_ms
-      tick()
-    }
-  }
-}
-
-fn tick() {
+pub fn tick() {
   // Every last stitch is saved for good, however many came before it.
   claim after Hoop.tick(_) returned news {
     if news.stitched is some(figure) and figure.is_finished() { save_for_good called }
   }
 
   news = @hoop.tick()
-  for harvest in news.harvests { cheer_for(harvest.figure, :made(harvest.product)) }
+  for harvest in news.harvests { cheering.show_harvest(harvest) }
   if news.stitched is some(figure) and figure.is_finished() {
-    celebrate(figure)
+    cheering.celebrate(figure, @figures)
     save_for_good()
   } else if @game.ticks % ticks_a_second == 0 {
     save()
   }
-}
-
-// An ornament doesn't come alive, so nothing marks its last stitch.
-fn celebrate(figure: Figure) {
-  if figure.placement.motif is :ornament(_) { return }
-  cheer_for(figure, :finished)
-  is_first =
-    @figures.count(other => other.pattern() == figure.pattern() and other.is_finished()) == 1
-  if is_first and figure.pattern() == :peacock { sheets.show_unasked(:framing) }
-  unlocked = unlocked_by(@figures, figure).map(words.name)
-  if not unlocked.is_empty() { toasts.show("Now on sale: {words.listed(unlocked)}.") }
-}
-
-// A busy figure's newest label takes the place of its last, so that they don't pile up.
-fn cheer_for(figure: Figure, occasion: Occasion) {
-  @cheers.retain(cheer => cheer.plot != figure.plot() or cheer.occasion == :finished)
-  @cheers.push(Cheer { plot: figure.plot(), occasion, began: @seconds })
 }

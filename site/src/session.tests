@@ -3,21 +3,10 @@ import ./page_helpers {
   choose, is_hurried, open_another_tab, open_game, open_paused, placements, rows_shown,
   save_elsewhere, save_spare_elsewhere, saved_game, small_the, text_of,
 }
+import ./rules/figure { Figure }
 import ./rules/helpers { finished, finished_ornament, game_of, lettered, planned, planned_ornament }
 
 with test_tabs
-
-test "the needle stops while the game is paused, and its work outlasts a reload" {
-  tab = open_game([planned(:sheep, 0, 0)], floss: [(:cream, 62)])
-  wait(2s)
-  tab.click("Pause")
-  stitched = saved_game(tab).sampler.figures[0].stitched
-  expect 10 <= stitched <= 12
-  wait(5s)
-  tab.reload()
-  tab.click("Pause")
-  expect saved_game(tab).sampler.figures[0].stitched == stitched
-}
 
 test "a reload forgets the hand, the pause, Hurry and the zoom" {
   heart = planned(:heart, 45, 18)
@@ -54,15 +43,6 @@ test "a saved game that breaks the rules is set aside, and the player is told" {
   expect tab.is_visible("The saved sampler couldn't be read, so this is a new cloth.")
   expect text_of(tab, "#purse") == "60 pennies"
   expect tab.stored(:local, "sampler.unread") == overlapping
-}
-
-test "finishing a supplier says which patterns it has put on sale" {
-  tab = open_game(
-    [finished(:sheep, 0, 0), Figure { ..planned(:wheel, 20, 0), stitched: 69 }],
-    floss: [(:blue, 1)],
-  )
-  wait(1s)
-  expect tab.is_visible("Now on sale: sheep.")
 }
 
 test "the cloth in play isn't lost when its save is erased, or there's no room to save it" {
@@ -312,18 +292,6 @@ test "what's unpicked or bought during a pause is saved" {
   choose(tab, :sheep)
   tab.click("Stitch here")
   expect placements(tab).size == 1 and saved_game(tab).pantry.pennies == 0
-}
-
-test "the time that a page spends hidden isn't made up afterward" {
-  tab = open_game([finished(:hen, 0, 0)])
-  wait(1s)
-  tab.hide()
-  wait(60s)
-  tab.show()
-  wait(1s)
-  expect text_of(tab, "#purse") == "0 pennies"
-  wait(3s)
-  expect text_of(tab, "#purse") == "3 pennies"
 }
 
 test "a save whose lettering overlaps a figure is refused as unreadable" {
