@@ -5,6 +5,7 @@ import widgets/tooltips
 import ./basket { Basket }
 import ./book { Book }
 import ./border_chooser { BorderChooser }
+import ./clock
 import ./cloth { Cloth }
 import ./framing { Framing }
 import ./guide { Guide }
@@ -28,7 +29,7 @@ claim never uses Hoop.follow except [session.yield_to_other_tab, session.recover
 claim never uses Storage.set except [session.save, session.save_for_good, Framing]
 
 // There's just one way to pause or resume, which asks first if that would give up a sampler.
-claim never uses session.toggle_pause except [masthead.pause_or_resume]
+claim never uses session.toggle_pause except [clock.pause_or_resume]
 
 // There's just one way to buy a pattern or move a figure, which claims that it's in view.
 claim never uses Hoop.buy except [hand.put_down]

@@ -1,5 +1,6 @@
-// The game's clock, which turns the browser's frames into ticks.
+// The game's clock, which turns the browser's frames into ticks, and the controls for its pace.
 import ./cheering
+import ./giving_up
 import ./rules/game { ticks_a_second }
 import ./session
 
@@ -14,6 +15,16 @@ pub var is_hurried = false
 
 // Animations go by this clock, which stops while the game is paused.
 pub var seconds = 0.0
+
+pub action pause_or_resume() {
+  skip if running
+
+  if session.is_apart and session.newest_save() is some(other) {
+    await giving_up.offer_to_keep(other)
+  } else {
+    session.toggle_pause()
+  }
+}
 
 pub fn toggle_hurry() { @is_hurried = not @is_hurried }
 

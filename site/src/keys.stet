@@ -2,7 +2,6 @@
 import widgets/shortcuts { Command }
 import ./clock
 import ./hand
-import ./masthead
 import ./sheets
 
 pub type Shortcut = mirror | put_back | pause | hurry | help
@@ -27,7 +26,7 @@ pub fn press(event: KeyEvent) {
   match shortcut {
     :mirror => hand.mirror()
     :put_back => hand.put_back()
-    :pause => masthead.pause_or_resume()
+    :pause => clock.pause_or_resume()
     :hurry => clock.toggle_hurry()
     :help => sheets.show(:help)
   }
