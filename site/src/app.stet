@@ -26,7 +26,7 @@ claim never uses Hoop.new except [session.hoop]
 claim before Hoop.start_again(_, _) { dialog.confirm returned true }
 claim before Hoop.keep_instead_of(_, _, _) { dialog.confirm returned true }
 claim never uses Hoop.follow except [session.yield_to_other_tab, session.recover_figures]
-claim never uses Storage.set except [session.save, session.save_for_good, Framing]
+claim never uses Storage.set except [session.save, session.save_with_spare, Framing]
 
 // There's just one way to pause or resume, which asks first if that would give up a sampler.
 claim never uses session.toggle_pause except [clock.pause_or_resume]
