@@ -1,4 +1,4 @@
-// What the page suggests doing next, and what it foresees for a pattern that's about to be placed.
+// What the page suggests doing next, and what it foresees for a figure that's about to be placed.
 import ./rules/figure { Figure, Placement }
 import ./rules/neighbors { Effect, effect_between, mood_of }
 import ./rules/patterns { Pattern }

@@ -31,7 +31,7 @@ claim never uses Storage.set except [session.save, session.save_with_spare, Fram
 // There's just one way to pause or resume, which asks first if that would give up a sampler.
 claim never uses session.toggle_pause except [clock.pause_or_resume]
 
-// There's just one way to buy a pattern or move a figure, which claims that it's in view.
+// There's just one way to buy or move a figure, which claims that it's in view.
 claim never uses Hoop.buy except [hand.put_down]
 claim never uses Hoop.move except [hand.put_down]
 

@@ -54,7 +54,7 @@ view Card(pattern: Pattern) {
   live price = price_of(session.figures, @motif)
   live is_locked = not is_on_sale(session.figures, @motif)
   live has_room = first_room(session.plots, @motif) is not none
-  live is_held = hand.held?.motif == @motif and hand.origin is none
+  live is_held = hand.to_buy == @motif
 
   fn choose() {
     if @is_held { return hand.put_back() }

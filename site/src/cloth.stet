@@ -39,7 +39,7 @@ fn square_under(event: PointerEvent) -> Square {
   Square { column, row }
 }
 
-// A finger hides what it's on, so a tap only moves the pattern, and a button puts it down.
+// A finger hides what it's on, so a tap only moves the held figure, and a button puts it down.
 fn click(event: PointerEvent) {
   // A figure is put down where it's been shown, so the click that does that never aims it first.
   claim before hand.put_down() { hand.point_at never called }
@@ -47,7 +47,7 @@ fn click(event: PointerEvent) {
   if event.touch { hand.point_at(square_under(event)) } else { hand.put_down() }
 }
 
-// The arrows pan the frame, unless there's a pattern for them to move.
+// The arrows pan the frame, unless there's a figure in hand for them to move.
 fn press(event: KeyEvent) {
   if hand.held is none { return }
   step = if event.shift { 5 } else { 1 }

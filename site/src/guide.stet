@@ -1,10 +1,9 @@
-// The line above the cloth. It gives advice, or the choices for the pattern in the player's hand.
+// The line above the cloth. It gives advice, or the choices for what's in the player's hand.
 import icons { Icon }
 import ./advice { advice_for, forecasts }
 import ./frame
 import ./hand
 import ./rules/figure { Placement }
-import ./rules/room { first_room }
 import ./session
 import ./words
 
@@ -38,7 +37,7 @@ pub view Guide() {
           disabled={hand.refusal is not none and not hand.is_out_of_view}
           on.click={hand.put_down()}
         >
-          if hand.origin is none { "Stitch here" } else { "Move here" }
+          if hand.is_moving { "Move here" } else { "Stitch here" }
         </button>
         if placement.motif is :pattern(_) {
           <button class="small" on.click={mirror()}>
@@ -51,7 +50,7 @@ pub view Guide() {
   </div>
 }
 
-// The focus goes back to the cloth, so that the arrows and Enter still place the pattern.
+// The focus goes back to the cloth, so that the arrows and Enter still steer the held figure.
 fn mirror() {
   hand.mirror()
   frame.focus()
@@ -60,8 +59,7 @@ fn mirror() {
 view Outlook(placement: Placement) {
   live foreseen = forecasts(hand.others, placement)
 
-  // A figure that's being moved always has room, where it lies.
-  if hand.origin is none and first_room(session.plots, placement.motif) is none {
+  if hand.fits_nowhere {
     <span class="bad">"This cloth has no room left for {words.one_of(placement.motif)}."</span>
   } else if hand.refusal is some(reason) {
     <span class="bad">{words.refusal(session.game, placement.motif, reason)}</span>

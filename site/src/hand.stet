@@ -1,4 +1,5 @@
-// The pattern that the player is holding, and where on the cloth they're pointing.
+// What the player is holding, and where on the cloth they're pointing. They may hold a pattern or
+// an ornament that's still to be bought, or a queued figure that's being moved.
 import widgets/toasts
 import ./frame
 import ./rules/figure { Placement }
@@ -10,16 +11,26 @@ import ./rules/room { centered, first_room }
 import ./session
 import ./words
 
-// The held pattern, where it would go. Nothing is paid for it until it's put down.
-pub var held: Placement? = none
+data Grip {
+  // Where it would go. Nothing is paid for or moved until it's put down.
+  placement: Placement,
+  // Where a figure that's being moved lies in the meantime. A purchase has no such place.
+  origin: Placement? = none,
+}
 
-// If what's held is a queued figure that's being moved, this is where it lies in the meantime.
-pub var origin: Placement? = none
+var grip: Grip? = none
 
 // The card in the pattern book that the pointer or the focus is on.
 pub var browsed: Motif? = none
 
 var pointer: Square? = none
+
+pub live held = @grip?.placement
+live origin = @grip?.origin
+pub live is_moving = @origin is not none
+
+// What putting it down would buy, unless it's a move.
+pub live to_buy = if @is_moving { none } else { @held?.motif }
 
 pub live pointed_figure = if @pointer is some(square) {
   session.figures.first_where(figure => figure.plot().has(square))
@@ -37,24 +48,26 @@ pub live others = if @origin is some(origin) {
 pub live refusal: Refusal? = match (@origin, @held) {
   (_, none) => none
   (none, some(placement)) => session.game.refusal(placement)
-  (some(from), some(to)) => if session.game.sampler.can_move(from, to) { none } else { :no_room }
+  (some(from), some(to)) => session.game.move_refusal(from, to)
 }
+
+// A figure that's being moved always has room, where it lies.
+pub live fits_nowhere = @to_buy is some(motif) and first_room(session.plots, motif) is none
 
 pub live is_out_of_view =
   @held is some(placement) and not frame.in_view.has(placement.plot().middle())
 
-// The view moves only if it has no free place for the pattern.
+// The view moves only if it has no free place for the motif.
 pub fn pick_up(motif: Motif) {
-  @origin = none
-  @held = first_room(session.plots, motif, within: frame.in_frame)
+  placement = first_room(session.plots, motif, within: frame.in_frame)
     else first_room(session.plots, motif)
     else Placement { motif, left: 0, top: 0 }
+  @grip = Grip { placement }
   bring_into_view()
 }
 
 pub fn pick_up_queued(placement: Placement) {
-  @origin = placement
-  @held = placement
+  @grip = Grip { placement, origin: placement }
   bring_into_view()
 }
 
@@ -62,10 +75,7 @@ pub fn bring_into_view() {
   if @held is some(placement) { frame.show(placement) }
 }
 
-pub fn put_back() {
-  @origin = none
-  @held = none
-}
+pub fn put_back() { @grip = none }
 
 // The game goes on during a move, so the figure may be finished, unpicked or moved by another tab.
 task let_go {
@@ -85,8 +95,8 @@ pub fn point_away() { @pointer = none }
 pub fn point_at(square: Square) {
   @pointer = square
   @browsed = none
-  if @held is some(placement) {
-    @held = centered(placement.motif, square, is_mirrored: placement.is_mirrored)
+  if edit @grip is some(grip) {
+    grip.placement = centered(grip.placement.motif, square, is_mirrored: grip.placement.is_mirrored)
   }
 }
 
@@ -97,25 +107,25 @@ pub fn nudge(across: Int, down: Int) {
 }
 
 pub fn mirror() {
-  if edit @held is some(placement) and placement.motif is :pattern(_) {
-    placement.is_mirrored = not placement.is_mirrored
+  if edit @grip is some(grip) and grip.placement.motif is :pattern(_) {
+    grip.placement.is_mirrored = not grip.placement.is_mirrored
   }
 }
 
 pub fn put_down() {
-  // No pattern is bought, and no figure is moved, to a place that's out of view.
+  // Nothing is bought or moved to a place that's out of view.
   claim before Hoop.buy(_, bought) { last frame.shows(bought) returned true }
   claim before Hoop.move(_, _, to) { last frame.shows(to) returned true }
 
   // A figure that's being moved is never charged for as a new one.
-  claim if old @origin is not none { Hoop.buy never called }
+  claim if old @grip?.origin is not none { Hoop.buy never called }
 
-  placement = @held else return
-  old_place = @origin
+  placement = @grip?.placement else return
+  old_place = @grip?.origin
   if not frame.shows(placement) { return bring_into_view() }
-  refused: Refusal? = match old_place {
+  refused = match old_place {
     none => session.buy(placement)
-    some(from) => if session.move(from, placement) { none } else { :no_room }
+    some(from) => session.move(from, placement)
   }
 
   if refused is some(reason) {

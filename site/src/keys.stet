@@ -1,4 +1,4 @@
-// The keyboard's shortcuts. The keys that move a pattern belong to the cloth itself.
+// The keyboard's shortcuts. The keys that steer a held figure belong to the cloth itself.
 import widgets/shortcuts { Command }
 import ./clock
 import ./hand
@@ -32,7 +32,7 @@ pub fn press(event: KeyEvent) {
   }
 }
 
-// An arrow leaves the held pattern in view even if the focus is off the cloth, as it is after a
+// An arrow leaves the held figure in view even if the focus is off the cloth, as it is after a
 // zoom. This waits for the release, since the frame keeps to itself the presses that pan it.
 pub fn release(event: KeyEvent) {
   if event.key.starts_with("Arrow") { hand.bring_into_view() }

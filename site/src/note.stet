@@ -1,4 +1,4 @@
-// Describes the pattern in the player's hand, or else whatever they're pointing at.
+// Describes what's in the player's hand, or else whatever they're pointing at.
 import ./hand
 import ./rules/motif { Motif }
 import ./rules/neighbors { mood_of }

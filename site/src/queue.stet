@@ -1,4 +1,4 @@
-// The figures that are still to be stitched, in the order that they were placed.
+// The figures that are still to be stitched, in the order that they were bought.
 import icons { Icon }
 import ./frame
 import ./hand

@@ -57,12 +57,12 @@ pub fn buy(placement: Placement) -> Refusal? {
   refusal
 }
 
-pub fn move(from: Placement, to: Placement) -> Bool {
+pub fn move(from: Placement, to: Placement) -> Refusal? {
   claim after Hoop.move(_, _, _) returned _ { save called }
 
-  has_moved = @hoop.move(from, to)
+  refusal = @hoop.move(from, to)
   save()
-  has_moved
+  refusal
 }
 
 pub fn unpick(placement: Placement) {

@@ -20,7 +20,7 @@ pub fn paint_plan(pen: CanvasRenderingContext2D, stamps: Stamps, figure: Figure)
   paint_tacking(pen, figure.plot(), "rgb(90 62 30 / 0.45)")
 }
 
-// The pattern in the player's hand. It's marked in red if it can't be put down where it is.
+// The figure in the player's hand. It's marked in red if it can't be put down where it is.
 pub fn paint_held(
   pen: CanvasRenderingContext2D,
   stamps: Stamps,

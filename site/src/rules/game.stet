@@ -54,7 +54,7 @@ pub fn Game.refusal(self, placement: Placement) -> Refusal? {
   none
 }
 
-// Pays for a pattern and queues it, or does neither and says why.
+// Pays for a pattern or an ornament and queues it, or does neither and says why.
 pub fn Game.buy(edit self, placement: Placement) -> Refusal? {
   spec price = price_of(old @sampler.figures, placement.motif)
   claim result == old @refusal(placement)
@@ -74,10 +74,16 @@ pub fn Game.buy(edit self, placement: Placement) -> Refusal? {
   none
 }
 
-// Moves a queued figure for free, or returns false if it can't go there.
-pub fn Game.move(edit self, from: Placement, to: Placement) -> Bool {
+// A move is free, so neither the shop nor the purse can refuse it.
+pub fn Game.move_refusal(self, from: Placement, to: Placement) -> Refusal? {
+  if @sampler.can_move(from, to) { none } else { :no_room }
+}
+
+// Moves a queued figure, or leaves it where it is and says why.
+pub fn Game.move(edit self, from: Placement, to: Placement) -> Refusal? {
   spec figures = old @sampler.figures
-  claim result
+  claim result == old @move_refusal(from, to)
+  claim (result is none)
     == ((any figure in figures { figure.placement == from and not figure.is_finished() })
       and to.motif == from.motif
       and to.plot().is_on_cloth()
@@ -85,11 +91,16 @@ pub fn Game.move(edit self, from: Placement, to: Placement) -> Bool {
         other.placement == from or not other.plot().overlaps(to.plot())
       })
 
-  claim if result { is_moved(old @sampler, @sampler, from, to) } else { identical(self, old self) }
+  claim if result is none {
+    is_moved(old @sampler, @sampler, from, to)
+  } else {
+    identical(self, old self)
+  }
+
   claim @sampler.needle == old @sampler.needle
   claim identical(@pantry, old @pantry) and @ticks == old @ticks
 
-  @sampler.move(from, to)
+  if @sampler.move(from, to) { none } else { @move_refusal(from, to) }
 }
 
 // Takes an unfinished figure off the cloth, and gives back its floss and what was paid for it.

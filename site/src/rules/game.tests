@@ -163,7 +163,7 @@ test "a figure is moved for free, even onto its own old place, with its crosses,
   heart = planned(:heart, 45, 18)
   moved = Figure { ..the, placement: Placement { ..the.placement, left: 1 } }
   var game = game_of(cloth_a + [the, heart], floss: [(:red, 5)], goods: [:wool])
-  expect game.move(the.placement, moved.placement)
+  expect game.move(the.placement, moved.placement) is none
   expect game == game_of(cloth_a + [moved, heart], floss: [(:red, 5)], goods: [:wool])
   expect game.unpick(the.placement) is none and game.unpick(moved.placement) == moved
   expect game.pantry.pennies == 94 and game.sampler.floss(:red) == 16
@@ -182,7 +182,7 @@ test "a move is refused onto another figure or off the cloth, and only a queued 
     (finished(:hen, 35, 6).placement, finished(:hen, 36, 6).placement),
   ] {
     var game = copy before
-    expect not game.move(from, to) and game == before
+    expect game.move(from, to) == :no_room and game == before
   }
 }
 
@@ -191,7 +191,7 @@ test "the needle stays with a figure that's moved, although an earlier one has i
   var game = game_of([the, planned(:heart, 20, 0)], floss: [(:cream, 1), (:red, 26)])
   while game.sampler.figures[1].stitched < 5 { _ = game.tick() }
   game.sampler.add_floss(:blue, 27)
-  expect game.move(planned(:heart, 20, 0).placement, planned(:heart, 40, 30).placement)
+  expect game.move(planned(:heart, 20, 0).placement, planned(:heart, 40, 30).placement) is none
   served = List.filled_by(200, _ => game.tick()).filter_map(news => news.stitched?.placement.left)
   expect served == List.filled(22, 40) + List.filled(27, 0)
 }
@@ -201,7 +201,7 @@ test "crosses that are made before a move go with it, and the needle makes the n
   moved = Placement { ..the.placement, left: 45, top: 18 }
   var game = after(2, game_of(cloth_a + [the], floss: [(:red, 100)]))
   expect game.sampler.figures.last() == Figure { ..the, stitched: 12 }
-  expect game.move(the.placement, moved)
+  expect game.move(the.placement, moved) is none
   expect List.filled_by(4, _ => game.tick()).filter_map(news => news.stitched)
     == [Figure { ..the, placement: moved, stitched: 13 }]
 }
@@ -297,7 +297,7 @@ test "whatever happens between its turns, the needle serves the figures that a m
             is_mirrored: is_mirrored and from.motif is :pattern(_),
           }
 
-          expect game.move(from, to) == model.move(at, to)
+          expect (game.move(from, to) is none) == model.move(at, to)
           expect game.sampler.figures.map(figure => figure.placement)
             == model.figures.map(figure => figure.placement)
         }

@@ -92,7 +92,7 @@ pub fn Hoop.buy(edit self, placement: Placement) -> Refusal? {
   @work.game.buy(placement)
 }
 
-pub fn Hoop.move(edit self, from: Placement, to: Placement) -> Bool {
+pub fn Hoop.move(edit self, from: Placement, to: Placement) -> Refusal? {
   claim identical((@work.game, result), after_moving(old @work.game, from, to))
 
   @work.game.move(from, to)
@@ -116,9 +116,9 @@ fn after_buying(take game: Game, placement: Placement) -> (Game, Refusal?) {
   (game, refusal)
 }
 
-fn after_moving(take game: Game, from: Placement, to: Placement) -> (Game, Bool) {
-  has_moved = game.move(from, to)
-  (game, has_moved)
+fn after_moving(take game: Game, from: Placement, to: Placement) -> (Game, Refusal?) {
+  refusal = game.move(from, to)
+  (game, refusal)
 }
 
 fn after_unpicking(take game: Game, placement: Placement) -> (Game, Figure?) {

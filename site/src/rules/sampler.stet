@@ -6,7 +6,8 @@ import ./patterns { starters }
 import ./threads { Color }
 
 pub type Sampler {
-  // They're in the order that they were placed, so the unfinished ones are the queue.
+  // They're in the order that they were bought, which a move doesn't change. The unfinished ones
+  // are the queue.
   pub readonly figures: List<Figure>,
   // The position in `figures` of the one that got a cross at the needle's last turn. It's none if
   // the needle had to wait then, or that figure has been unpicked.

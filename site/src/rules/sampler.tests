@@ -95,7 +95,7 @@ test "after a wait, new floss goes to the first of two hearts" {
   expect progress(sampler) == [7, 1]
 }
 
-test "after a wait, three hearts are served in the order that they were placed" {
+test "after a wait, three hearts are served in the order that they were bought" {
   var sampler = resting([:heart, :heart, :heart], 3)
   sampler.add_floss(:red, 30)
   stitch_while_possible(edit sampler)
