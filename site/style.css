@@ -8,8 +8,6 @@
   --font-size: 16px;
   --radius: 6px;
 
-  --guide-height: 3.5rem;
-
   --felt: #263d38;
   /* It's fixed to the window, so the guide can have it too with no seam. */
   --lit-felt: radial-gradient(ellipse at 35% 40%, #31504a, var(--felt) 75%) fixed var(--felt);
@@ -50,18 +48,6 @@ body {
   grid-template-columns: minmax(0, 1fr);
   gap: 0.6rem;
   align-content: safe center;
-}
-
-.stand {
-  container-type: inline-size;
-
-  /* The guide has space of its own above its words, for when it's at the top of the screen. */
-  margin-top: -0.41rem;
-}
-
-/* This keeps the guide's place while it's pinned to a magnified screen. */
-.stand:has(> .pinned) {
-  padding-top: var(--guide-height);
 }
 
 .sidebar {
@@ -120,19 +106,6 @@ body {
 @media (width >= 78rem) and (height < 50rem) {
   .app {
     grid-template-columns: minmax(0, 1fr) 31rem;
-  }
-}
-
-/* Here the guide's buttons go below its words, which may take two lines, or three on a phone. */
-@media (width < 75rem) {
-  :root {
-    --guide-height: 5.4rem;
-  }
-}
-
-@media (width < 40rem) {
-  :root {
-    --guide-height: 6.5rem;
   }
 }
 

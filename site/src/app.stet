@@ -6,9 +6,7 @@ import ./basket { Basket }
 import ./book { Book }
 import ./border_chooser { BorderChooser }
 import ./clock
-import ./cloth { Cloth }
 import ./framing { Framing }
-import ./guide { Guide }
 import ./hand
 import ./help { Help }
 import ./keys
@@ -19,6 +17,7 @@ import ./queue { Queue }
 import ./rules/hoop { Hoop }
 import ./session
 import ./sheets
+import ./stand { Stand }
 
 // The hoop is made once, as the page opens. After that its game is replaced only when the player
 // has said yes, or by another tab's or the spare copy, and nothing else writes over its save.
@@ -39,10 +38,7 @@ view Page() {
   <div class="app light" on.keydown={keys.press(event)} on.keyup={keys.release(event)}>
     <Masthead/>
     <main class="worktable">
-      <div id="stand" class="stand">
-        <Guide/>
-        <Cloth/>
-      </div>
+      <Stand/>
       <Basket/>
     </main>
     <aside class="sidebar">

@@ -10,27 +10,25 @@ import ./session
 pub view Cloth() {
   live finished = session.figures.count(figure => figure.is_finished())
 
-  <div class="frame">
-    <Frame held={hand.held?.plot().middle()}>
-      // allow(a11y): The arrows and Enter do all that a click does.
-      <canvas
-        id="cloth"
-        width={full_width}
-        height={full_height}
-        tabindex="0"
-        role="application"
-        aria-label="The cloth, with {@finished.with_noun("finished figure", "finished figures")}"
-        class.placing={hand.held is not none}
-        on.mount={await animate(element)}
-        on.pointermove={if not event.touch { hand.point_at(square_under(event)) }}
-        on.pointerleave={if not event.touch { hand.point_away() }}
-        // A stylus may touch the cloth without having hovered over it.
-        on.pointerdown={if event.pen { hand.point_at(square_under(event)) }}
-        on.click={click(event)}
-        on.keydown={press(event)}
-      ></canvas>
-    </Frame>
-  </div>
+  <Frame held={hand.held?.plot().middle()}>
+    // allow(a11y): The arrows and Enter do all that a click does.
+    <canvas
+      id="cloth"
+      width={full_width}
+      height={full_height}
+      tabindex="0"
+      role="application"
+      aria-label="The cloth, with {@finished.with_noun("finished figure", "finished figures")}"
+      class.placing={hand.held is not none}
+      on.mount={await animate(element)}
+      on.pointermove={if not event.touch { hand.point_at(square_under(event)) }}
+      on.pointerleave={if not event.touch { hand.point_away() }}
+      // A stylus may touch the cloth without having hovered over it.
+      on.pointerdown={if event.pen { hand.point_at(square_under(event)) }}
+      on.click={click(event)}
+      on.keydown={press(event)}
+    ></canvas>
+  </Frame>
 }
 
 fn square_under(event: PointerEvent) -> Square {

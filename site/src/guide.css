@@ -1,6 +1,6 @@
 /* It stays at the top of the window until the cloth has gone behind it. It has room for a long
    line, so that the cloth doesn't move under the pointer, and grows only if that isn't enough.
-   The padding on the right is where the frame's zoom buttons go. */
+   Its measures are in stand.css. */
 .guide {
   position: sticky;
   top: 0;
@@ -9,7 +9,7 @@
   align-items: center;
   gap: 0.8rem;
   min-height: var(--guide-height);
-  padding-right: 7.4rem;
+  padding-right: var(--zoom-buttons-room);
   background: var(--lit-felt);
   color: var(--on-felt);
 }
@@ -41,12 +41,13 @@ p {
   gap: 0.3rem;
 }
 
+/* The buttons go below the words, and stand.css makes the guide taller at this same width. */
 @media (width < 75rem) {
   .guide {
     flex-direction: column;
     align-items: start;
     gap: 0;
-    padding: 0.4rem 0 0.5rem;
+    padding: var(--guide-headroom) 0 0.5rem;
   }
 
   .choices {

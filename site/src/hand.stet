@@ -54,12 +54,11 @@ pub live refusal: Refusal? = match (@origin, @held) {
 // A figure that's being moved always has room, where it lies.
 pub live fits_nowhere = @to_buy is some(motif) and first_room(session.plots, motif) is none
 
-pub live is_out_of_view =
-  @held is some(placement) and not frame.in_view.has(placement.plot().middle())
+pub live is_out_of_view = @held is some(placement) and not frame.was_in_view(placement)
 
 // The view moves only if it has no free place for the motif.
 pub fn pick_up(motif: Motif) {
-  placement = first_room(session.plots, motif, within: frame.in_frame)
+  placement = first_room(session.plots, motif, within: frame.framed_squares)
     else first_room(session.plots, motif)
     else Placement { motif, left: 0, top: 0 }
   @grip = Grip { placement }
@@ -72,7 +71,7 @@ pub fn pick_up_queued(placement: Placement) {
 }
 
 pub fn bring_into_view() {
-  if @held is some(placement) { frame.show(placement) }
+  if @held is some(placement) { frame.bring_into_view(placement) }
 }
 
 pub fn put_back() { @grip = none }
@@ -114,15 +113,15 @@ pub fn mirror() {
 
 pub fn put_down() {
   // Nothing is bought or moved to a place that's out of view.
-  claim before Hoop.buy(_, bought) { last frame.shows(bought) returned true }
-  claim before Hoop.move(_, _, to) { last frame.shows(to) returned true }
+  claim before Hoop.buy(_, bought) { last frame.is_in_view_now(bought) returned true }
+  claim before Hoop.move(_, _, to) { last frame.is_in_view_now(to) returned true }
 
   // A figure that's being moved is never charged for as a new one.
   claim if old @grip?.origin is not none { Hoop.buy never called }
 
   placement = @grip?.placement else return
   old_place = @grip?.origin
-  if not frame.shows(placement) { return bring_into_view() }
+  if not frame.is_in_view_now(placement) { return bring_into_view() }
   refused = match old_place {
     none => session.buy(placement)
     some(from) => session.move(from, placement)
