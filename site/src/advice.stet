@@ -1,5 +1,6 @@
 // What the page suggests doing next, and what it foresees for a figure that's about to be placed.
 import ./rules/figure { Figure, Placement }
+import ./rules/motif { Motif }
 import ./rules/neighbors { Effect, effect_between, mood_of }
 import ./rules/patterns { Pattern }
 import ./rules/peacock { RoomLost, room_lost }
@@ -75,9 +76,9 @@ pub fn forecasts(figures: [Figure], placement: Placement) -> List<Forecast> {
   }
 
   if source_of(figures, placement, :frightens) is some(source) {
-    found.push(Forecast { text: "Frightened by {words.one(source)}.", is_bad: true })
+    found.push(Forecast { text: "Frightened by {words.noun_with_article(source)}.", is_bad: true })
   } else if source_of(figures, placement, :helps) is some(source) {
-    found.push(Forecast { text: "Helped by {words.one(source)}.", is_bad: false })
+    found.push(Forecast { text: "Helped by {words.noun_with_article(source)}.", is_bad: false })
   }
 
   found
@@ -94,6 +95,7 @@ fn once_finished(placement: Placement) -> Figure {
   Figure { placement, paid: 0, stitched: placement.chart().crosses.size }
 }
 
-fn source_of(figures: [Figure], placement: Placement, effect: Effect) -> Pattern? {
-  figures.first_where(other => effect_between(other.placement, placement) == effect)?.pattern()
+fn source_of(figures: [Figure], placement: Placement, effect: Effect) -> Motif? {
+  source = try figures.first_where(other => effect_between(other.placement, placement) == effect)
+  source.placement.motif
 }

@@ -20,8 +20,8 @@ pub fn celebrate(figure: Figure, figures: [Figure]) {
   is_first =
     figures.count(other => other.pattern() == figure.pattern() and other.is_finished()) == 1
   if is_first and figure.pattern() == :peacock { sheets.show_unasked(:framing) }
-  unlocked = unlocked_by(figures, figure).map(words.name)
-  if not unlocked.is_empty() { toasts.show("Now on sale: {words.listed(unlocked)}.") }
+  unlocked = unlocked_by(figures, figure)
+  if not unlocked.is_empty() { toasts.show(words.now_on_sale(unlocked)) }
 }
 
 // A busy figure's newest label takes the place of its last, so that they don't pile up.

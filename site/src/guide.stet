@@ -60,11 +60,11 @@ view Outlook(placement: Placement) {
   live foreseen = forecasts(hand.others, placement)
 
   if hand.fits_nowhere {
-    <span class="bad">"This cloth has no room left for {words.one_of(placement.motif)}."</span>
+    <span class="bad">"This cloth has no room left for {words.noun_with_article(placement.motif)}."</span>
   } else if hand.refusal is some(reason) {
     <span class="bad">{words.refusal(session.game, placement.motif, reason)}</span>
   } else if @foreseen.is_empty() {
-    "Choose a place for the {words.name_of(placement.motif)}. Once finished, it stays for good."
+    "Choose a place for the {words.noun(placement.motif)}. Once finished, it stays for good."
   } else {
     for forecast in @foreseen key forecast.text {
       <span class={if forecast.is_bad { "bad" } else { "good" }}>

@@ -81,7 +81,7 @@ task let_go {
   run while @origin is some(origin) and not session.game.sampler.is_queued(origin)
 
   if session.figures.first_where(figure => figure.placement == @origin) is some(figure) {
-    toasts.show("The {words.name_of(figure.placement.motif)} is finished, so it stays where it is.")
+    toasts.show("The {words.noun(figure.placement.motif)} is finished, so it stays where it is.")
   }
 
   put_back()

@@ -58,7 +58,7 @@ view Row(figure: Figure) {
     <span class="count">"{figure.stitched}/{figure.size()}"</span>
     <button
       class="move ghost icon small"
-      aria-label="Move the {words.full_name(figure.placement.motif)}"
+      aria-label="Move the {words.noun_with_line(figure.placement.motif)}"
       data-tip="Move it for free, with its crosses"
       on.click={pick_up()}
     >
@@ -66,7 +66,7 @@ view Row(figure: Figure) {
     </button>
     <button
       class="unpick ghost icon small"
-      aria-label="Unpick the {words.full_name(figure.placement.motif)}"
+      aria-label="Unpick the {words.noun_with_line(figure.placement.motif)}"
       data-tip="Unpick it, and get back its floss and pennies"
       on.click={session.unpick(figure.placement)}
     >

@@ -22,12 +22,7 @@ pub fn listed(words: [Text], last_word: Str = "and") -> Text {
   if words.size == 1 { last } else { "{words[..words.size - 1].join(", ")} {last_word} {last}" }
 }
 
-pub fn name(pattern: Pattern) -> Text { pattern.label.lower_ascii() }
-
-pub fn one(pattern: Pattern) -> Text {
-  if pattern == :oak { "an oak" } else { "a {name(pattern)}" }
-}
-
+// A motif's name where it stands alone, as in a heading. words.tests has all four ways to name one.
 pub fn title(motif: Motif) -> Text {
   match motif {
     :pattern(pattern) => pattern.label
@@ -38,30 +33,31 @@ pub fn title(motif: Motif) -> Text {
   }
 }
 
-pub fn name_of(motif: Motif) -> Text {
-  match motif {
-    :pattern(pattern) => name(pattern)
-    :ornament(ornament) => match ornament.shape {
-      :lettering(_) => "lettering"
-      :border(_) => title(motif).lower_ascii()
-    }
-  }
+// Its name inside a sentence. Lettering's line is left out, since it's too long for the guide.
+pub fn noun(motif: Motif) -> Text {
+  if is_lettering(motif) { "lettering" } else { title(motif).lower_ascii() }
 }
 
-// Lettering's words are too long for the guide's line, but tell one button from another.
-pub fn full_name(motif: Motif) -> Text {
-  if motif.as_ornament()?.shape is some(:lettering(_)) {
-    "lettering {title(motif)}"
-  } else {
-    name_of(motif)
-  }
+// The same with lettering's line, which tells one button from another.
+pub fn noun_with_line(motif: Motif) -> Text {
+  if is_lettering(motif) { "lettering {title(motif)}" } else { noun(motif) }
 }
 
-pub fn one_of(motif: Motif) -> Text {
-  match motif {
-    :pattern(pattern) => one(pattern)
-    :ornament(_) => "that {name_of(motif)}"
+// Any copy of a pattern will do, but an ornament is the one that the player has made.
+pub fn noun_with_article(motif: Motif) -> Text {
+  article = match motif {
+    :pattern(:oak) => "an"
+    :pattern(_) => "a"
+    :ornament(_) => "that"
   }
+
+  "{article} {noun(motif)}"
+}
+
+fn is_lettering(motif: Motif) -> Bool { motif.as_ornament()?.shape is some(:lettering(_)) }
+
+pub fn now_on_sale(patterns: [Pattern]) -> Text {
+  "Now on sale: {listed(patterns.map(pattern => noun(:pattern(pattern))))}."
 }
 
 pub fn pennies(count: Int) -> Text { count.with_noun("penny", "pennies") }
@@ -83,19 +79,20 @@ fn way_of_life(pattern: Pattern) -> Text {
   if job(pattern) is some(sentence) { sentences.push(sentence) }
   for other in Pattern.all {
     match effect_of(other, pattern) {
-      some(:helps) => sentences.push("Twice as fast near {one(other)}.")
-      some(:frightens) => sentences.push("Stops near {one(other)}.")
+      some(:helps) => sentences.push("Twice as fast near {noun_with_article(:pattern(other))}.")
+      some(:frightens) => sentences.push("Stops near {noun_with_article(:pattern(other))}.")
       none => {}
     }
 
     if effect_of(pattern, other) == :frightens {
-      sentences.push("Frightens any {name(other)} nearby.")
+      sentences.push("Frightens any {noun(:pattern(other))} nearby.")
     }
   }
 
   helped = Pattern.all.filter(other => effect_of(pattern, other) == :helps)
   if not helped.is_empty() {
-    sentences.push("Doubles the pace of any {listed(helped.map(name), last_word: "or")} nearby.")
+    nouns = helped.map(other => noun(:pattern(other)))
+    sentences.push("Doubles the pace of any {listed(nouns, last_word: "or")} nearby.")
   }
 
   sentences.join(" ")
@@ -129,7 +126,7 @@ pub fn refusal(game: Game, motif: Motif, reason: Refusal) -> Text {
   match reason {
     :not_on_sale => {
       colors = if motif is :ornament(_) { "color" } else { "colors" }
-      "First finish {listed(missing_for(figures, motif).map(one))}, to supply its {colors}."
+      "First finish {one_of_each(missing_for(figures, motif))}, to supply its {colors}."
     }
     :too_dear => "You're {pennies(price_of(figures, motif) - game.pantry.pennies)} short."
     :no_room => "It would overlap another figure there."
@@ -143,7 +140,11 @@ pub fn supply(figures: [Figure], color: Color) -> Text {
     return "{color.label} costs {pennies(pennies_a_cross(color))} a cross."
   }
 
-  "{color.label} is locked. It waits for {listed(missing.map(one))} to be finished."
+  "{color.label} is locked. It waits for {one_of_each(missing)} to be finished."
+}
+
+fn one_of_each(patterns: [Pattern]) -> Text {
+  listed(patterns.map(pattern => noun_with_article(:pattern(pattern))))
 }
 
 pub const line_rule = "A line may have A to Z, digits, spaces and . , ' - & ! ?"
