@@ -1,4 +1,4 @@
-import test_tabs { css, open_tab, wait }
+import test_tabs { becomes_true, css, open_tab, wait }
 import ./page_helpers {
   choose, click_square, hold_at, open_cloth_a, open_game, picture_name, placements, rows_pictured,
   saved_game, small_the, text_of,
@@ -9,6 +9,38 @@ import ./rules/patterns { Pattern }
 import ./rules/plot { Plot }
 
 with test_tabs
+
+test "README.md's first game runs as shown, from a bare cloth to a hen and a saved picture" {
+  set_time_limit(120s)
+  tab = open_tab("/")
+  tab.set_frame_rate(2)
+  expect text_of(tab, "#purse") == "60 pennies"
+  for pattern in [Pattern.sheep, :cornflower, :wheel, :marigold, :poppy] {
+    choose(tab, pattern)
+    tab.press("enter")
+  }
+
+  expect text_of(tab, "#purse") == "16 pennies"
+  wait(45s)
+  expect text_of(tab, "#card-hen .price") == "Locked"
+  expect becomes_true(10s, () => tab.is_visible("Nothing is queued. The needle is resting."))
+  expect text_of(tab, "#card-hen .price") == "16"
+
+  choose(tab, :hen)
+  tab.press("enter")
+  wait(15s)
+  expect becomes_true(15s, () => tab.is_visible("The cloth, with 6 finished figures"))
+  pennies = saved_game(tab).pantry.pennies
+  wait(4s)
+  expect saved_game(tab).pantry.pennies == pennies + 3
+
+  tab.click("Save picture")
+  tab.type("Sign your work", "Ada")
+  expect picture_name(tab) == "Worked by Ada: 6 figures · 363 crosses"
+  tab.click("Download")
+  expect becomes_true(10s, () => tab.downloads().size == 1)
+  expect tab.downloads()[0].name == "living-sampler.png"
+}
 
 test "a new player stitches the five starters, and then a hen from floss that the cloth has made" {
   set_time_limit(120s)
