@@ -60,7 +60,9 @@ view Outlook(placement: Placement) {
   live foreseen = forecasts(hand.others, placement)
 
   if hand.fits_nowhere {
-    <span class="bad">"This cloth has no room left for {words.noun_with_article(placement.motif)}."</span>
+    <span class="bad">
+      "This cloth has no room left for {words.noun_with_article(placement.motif)}."
+    </span>
   } else if hand.refusal is some(reason) {
     <span class="bad">{words.refusal(session.game, placement.motif, reason)}</span>
   } else if @foreseen.is_empty() {

@@ -1,7 +1,8 @@
 // The game that's being played, and keeping it in the browser.
 //
 // It's kept in two places, which every tab shares. The save is written at each change and every
-// second. The spare copy outlasts a crash, and is written only when the finished figures change.
+// second. The spare copy outlasts a crash, and is written at each last stitch and whenever a
+// sampler is given up.
 //
 // One rule keeps tabs in step: no game takes the place of another if that would lose a finished
 // figure, unless the player has given that sampler up. So when a tab finds that another has saved,
